@@ -1,0 +1,129 @@
+// Points, segments and polygons in the plane. Lengths are in millimeters, x runs to the right, and
+// y runs up.
+import vectors { Vec2 }
+
+pub type Point = Vec2<F64>
+
+// Lengths below this are only rounding error.
+pub const rounding_error = 0.000_001
+
+pub fn point(x: F64, y: F64) -> Point { Vec2 { x, y } }
+
+// The angle is in radians, clockwise from 12 o'clock.
+pub fn polar(radius: F64, angle: F64) -> Point { point(radius * angle.sin(), radius * angle.cos()) }
+
+// The angle that `polar` takes, from -pi to pi.
+pub fn clock_angle(at: Point) -> F64 { at.x.atan2(at.y) }
+
+pub fn distance(a: Point, b: Point) -> F64 { (a - b).length() }
+
+// The turn from one direction to another, from -180 to 180 degrees. A left turn is positive.
+pub fn turn(from: Point, to: Point) -> F64 { from.cross(to).atan2(from.dot(to)).to_degrees() }
+
+// The counterclockwise angle from one direction to another, from 0 to 360 degrees.
+pub fn sweep(from: Point, to: Point) -> F64 { turn(from, to).floor_mod(360.0) }
+
+pub data Segment { start: Point, end: Point }
+
+pub fn Segment.direction(self) -> Point { @end - @start }
+
+pub fn Segment.length(self) -> F64 { @direction().length() }
+
+pub fn Segment.at(self, fraction: F64) -> Point { @start + @direction() * fraction }
+
+pub fn Segment.nearest(self, to: Point) -> Point {
+  length_squared = @direction().length_squared()
+  if length_squared == 0.0 { return @start }
+  @at(((to - @start).dot(@direction()) / length_squared).clamp(0.0, 1.0))
+}
+
+pub fn Segment.distance_to(self, to: Point) -> F64 { distance(@nearest(to), to) }
+
+// How far a point is to the left of this segment's line. It's negative on the right.
+pub fn Segment.offset(self, of: Point) -> F64 { @direction().cross(of - @start) / @length() }
+
+fn Segment.separates_ends(self, other: Segment) -> Bool {
+  (a, b) = (@offset(other.start), @offset(other.end))
+  min(a, b) < -rounding_error and max(a, b) > rounding_error
+}
+
+// Where two segments cross. Those that only touch, or run along each other, don't cross.
+pub fn Segment.crossing(self, other: Segment) -> Point? {
+  if not @separates_ends(other) or not other.separates_ends(self) { return none }
+  (a, b) = (other.offset(@start), other.offset(@end))
+  @at(a / (a - b))
+}
+
+// The shortest distance between two segments.
+pub fn Segment.gap(self, other: Segment) -> F64 {
+  if @crossing(other) is not none { return 0.0 }
+  min(
+    min(@distance_to(other.start), @distance_to(other.end)),
+    min(other.distance_to(@start), other.distance_to(@end)),
+  )
+}
+
+pub data Bounds { low: Point, high: Point }
+
+pub fn Bounds.of(points: [Point]) -> Bounds {
+  require points.size > 0
+
+  var bounds = Bounds { low: points[0], high: points[0] }
+  for at in points {
+    bounds = Bounds { low: bounds.low.min(at), high: bounds.high.max(at) }
+  }
+
+  bounds
+}
+
+pub fn Segment.bounds(self) -> Bounds { Bounds { low: @start.min(@end), high: @start.max(@end) } }
+
+pub fn Bounds.center(self) -> Point { (@low + @high) / 2.0 }
+
+pub fn Bounds.grown(self, margin: F64) -> Bounds {
+  Bounds { low: @low - point(margin, margin), high: @high + point(margin, margin) }
+}
+
+pub fn Bounds.has(self, at: Point) -> Bool {
+  @low.x <= at.x <= @high.x and @low.y <= at.y <= @high.y
+}
+
+pub fn Bounds.overlaps(self, other: Bounds) -> Bool {
+  @low.x <= other.high.x
+    and other.low.x <= @high.x
+    and @low.y <= other.high.y
+    and other.low.y <= @high.y
+}
+
+// The side of a polygon that starts at the given corner.
+pub fn side(polygon: [Point], corner: Int) -> Segment {
+  next = if corner + 1 == polygon.size { 0 } else { corner + 1 }
+  Segment { start: polygon[corner], end: polygon[next] }
+}
+
+pub fn sides(polygon: [Point]) -> List<Segment> {
+  List.filled_by(polygon.size, corner => side(polygon, corner))
+}
+
+// It's positive if the polygon runs counterclockwise.
+pub fn signed_area(polygon: [Point]) -> F64 {
+  var twice = 0.0
+  for corner in 0..polygon.size {
+    edge = side(polygon, corner)
+    twice += (edge.start - polygon[0]).cross(edge.end - polygon[0])
+  }
+
+  twice / 2.0
+}
+
+// Uses the even-odd rule, so a part that the polygon goes round twice is outside it.
+pub fn encloses(polygon: [Point], at: Point) -> Bool {
+  var is_inside = false
+  for corner in 0..polygon.size {
+    edge = side(polygon, corner)
+    if (edge.start.y > at.y) == (edge.end.y > at.y) { continue }
+    if edge.at((at.y - edge.start.y) / edge.direction().y).x > at.x { is_inside = not is_inside }
+  }
+
+  is_inside
+}

@@ -1,0 +1,38 @@
+fn segment(x1: F64, y1: F64, x2: F64, y2: F64) -> Segment {
+  Segment { start: point(x1, y1), end: point(x2, y2) }
+}
+
+test "angles run clockwise from 12 o'clock" {
+  expect distance(polar(2.0, 0.0), point(0.0, 2.0)) < rounding_error
+  expect distance(polar(2.0, F64(90).to_radians()), point(2.0, 0.0)) < rounding_error
+  expect clock_angle(polar(5.0, 1.25)).is_near(1.25, rounding_error)
+}
+
+test "a left turn is positive, and a sweep goes the long way round a right turn" {
+  expect turn(point(1.0, 0.0), point(0.0, 3.0)) == 90.0
+  expect turn(point(1.0, 0.0), point(0.0, -3.0)) == -90.0
+  expect sweep(point(1.0, 0.0), point(0.0, -3.0)) == 270.0
+}
+
+test "segments that only touch or overlap don't cross" {
+  base = segment(0.0, 0.0, 4.0, 0.0)
+  expect base.crossing(segment(1.0, -1.0, 1.0, 3.0)) == point(1.0, 0.0)
+  expect base.crossing(segment(1.0, 0.0, 1.0, 3.0)) is none
+  expect base.crossing(segment(2.0, 0.0, 6.0, 0.0)) is none
+  expect base.crossing(segment(5.0, -1.0, 5.0, 1.0)) is none
+}
+
+test "a gap is measured between the nearest points" {
+  base = segment(0.0, 0.0, 4.0, 0.0)
+  expect base.gap(segment(1.0, -1.0, 1.0, 3.0)) == 0.0
+  expect base.gap(segment(1.0, 2.0, 1.0, 3.0)) == 2.0
+  expect base.gap(segment(7.0, 4.0, 9.0, 9.0)) == 5.0
+}
+
+test "a notch is outside its polygon" {
+  notched = [point(0.0, 0.0), point(4.0, 0.0), point(4.0, 4.0), point(2.0, 2.0), point(0.0, 4.0)]
+  expect signed_area(notched) == 12.0
+  expect signed_area(notched.reversed()) == -12.0
+  expect encloses(notched, point(1.0, 2.0))
+  expect not encloses(notched, point(2.0, 3.0))
+}
