@@ -1,0 +1,151 @@
+// The hobbyist's design file: the size and symmetry of a window, and the polygons of one wedge.
+import colors
+import ./geometry { Point }
+import ./symmetry { Repeats, Symmetry }
+
+// Ten meters is larger than any rose window, and keeps the rounding error far below a hair's width.
+const max_length = 10_000.0
+
+pub type Radius = F64 where 10.0 <= it <= max_length
+
+// `name` is the color as the design first spells it.
+pub data Glass { name: Text, color: colors.Color }
+
+// A position in a design's list of glasses.
+pub type GlassId = Size
+
+pub data Polygon { glass: GlassId, corners: List<Point>, line: Int }
+
+// Later polygons cover earlier ones. No two glasses have the same color.
+pub data Design {
+  radius: Radius,
+  symmetry: Symmetry,
+  glasses: List<Glass>,
+  background: GlassId,
+  polygons: List<Polygon>,
+}
+
+pub data Mistake { line: Int?, message: Text }
+
+pub fn Mistake.describe(self) -> Text {
+  if @line is some(line) { "line {line}: {@message}" } else { @message }
+}
+
+type Keyword = radius | repeat | background | polygon
+
+data Word { text: Text, line: Int }
+
+// A keyword, and the words up to the next one.
+data Statement { keyword: Keyword, line: Int, words: List<Word> }
+
+pub fn parse(text: Str) -> Design {
+  var radius: Radius? = none, symmetry: Symmetry? = none, background: GlassId? = none
+  var glasses = List<Glass>(), polygons = List<Polygon>(), seen = Set<Keyword>()
+  for statement in statements(text) {
+    if not seen.add(statement.keyword) and statement.keyword != :polygon {
+      fail statement.mistake("{statement.keyword.name} is given twice")
+    }
+
+    match statement.keyword {
+      :radius => radius = parse_radius(statement)
+      :repeat => symmetry = parse_symmetry(statement)
+      :background => {
+        [word] = statement.words else fail statement.mistake("background takes one color")
+        background = add_glass(edit glasses, word)
+      }
+      :polygon => polygons.push(parse_polygon(statement, edit glasses))
+    }
+  }
+
+  Design {
+    radius: radius else fail missing("radius 200"),
+    symmetry: symmetry else fail missing("repeat 8"),
+    background: background else fail missing("background ivory"),
+    glasses,
+    polygons,
+  }
+}
+
+fn missing(example: Str) -> Mistake {
+  Mistake { line: none, message: "the design needs a line such as `{example}`" }
+}
+
+fn Statement.mistake(self, message: Str) -> Mistake { Mistake { line: @line, message } }
+
+fn Word.mistake(self, problem: Str) -> Mistake {
+  Mistake { line: @line, message: "`{@text}` {problem}" }
+}
+
+fn statements(text: Str) -> List<Statement> {
+  var found = List<Statement>()
+  for index, line_text in text.trim_prefix("\u{feff}").lines() {
+    (code, _) = line_text.cut_text("//")
+    for spelling in code.words() {
+      word = Word { text: spelling, line: index + 1 }
+      if Keyword.from_name(spelling) is some(keyword) {
+        found.push(Statement { keyword, line: word.line, words: [] })
+      } else if found.is_empty() {
+        fail word.mistake("isn't one of radius, repeat, background and polygon")
+      } else {
+        found[found.size - 1].words.push(word)
+      }
+    }
+  }
+
+  found
+}
+
+fn parse_radius(statement: Statement) -> Radius {
+  mistake = statement.mistake("radius takes a length from 10 to 10000 mm")
+  [word] = statement.words else fail mistake
+  Radius.of(word.text.to_float() else fail mistake) else fail mistake
+}
+
+fn parse_symmetry(statement: Statement) -> Symmetry {
+  mistake = statement.mistake("repeat takes a count from 2 to 360, and `mirrored` if you want it")
+  (count, is_mirrored) = match statement.words.map(word => word.text) {
+    [only] => (only.to_int(), false)
+    [first, "mirrored"] => (first.to_int(), true)
+    else => fail mistake
+  }
+
+  Symmetry { repeats: Repeats.of(count else fail mistake) else fail mistake, is_mirrored }
+}
+
+// Two spellings of one color are the same glass.
+fn add_glass(edit glasses: List<Glass>, word: Word) -> GlassId {
+  color = colors.parse(word.text) else fail word.mistake("isn't a color, such as teal or #208080")
+  if color.alpha() != 255 {
+    fail word.mistake("is transparent, and glass needs a solid color")
+  }
+
+  if glasses.find_where(glass => glass.color == color) is some(known) { return known }
+  glasses.push(Glass { name: word.text, color })
+  glasses.size - 1
+}
+
+fn parse_polygon(statement: Statement, edit glasses: List<Glass>) -> Polygon {
+  mistake = statement.mistake("polygon takes a color and at least three points")
+  glass = add_glass(edit glasses, statement.words.first() else fail mistake)
+  corners = statement.words[1..].map(word => parse_point(word))
+  if corners.size < 3 { fail mistake }
+  Polygon { glass, corners, line: statement.line }
+}
+
+// Reads `X,Y` or `DISTANCE@DEGREES`.
+fn parse_point(word: Word) -> Point {
+  if word.text.cut(',') is (x, some(y)) {
+    return geometry.point(parse_coordinate(x, word), parse_coordinate(y, word))
+  }
+
+  (length, some(degrees)) = word.text.cut('@') else fail not_a_point(word)
+  geometry.polar(parse_coordinate(length, word), parse_coordinate(degrees, word).to_radians())
+}
+
+fn parse_coordinate(text: Str, word: Word) -> F64 {
+  number = text.to_float() else fail not_a_point(word)
+  if not (number.abs() <= max_length) { fail word.mistake("has a number outside -10000 to 10000") }
+  number
+}
+
+fn not_a_point(word: Word) -> Mistake { word.mistake("isn't a point, such as 20,80 or 90@15") }

@@ -1,0 +1,60 @@
+import ./geometry { distance, point, rounding_error }
+
+const header = "radius 100\nrepeat 6\nbackground ivory\n"
+
+fn mistake_in(text: Str) -> Text {
+  _ = parse(text) catch mistake { return mistake.describe() }
+  "no mistake"
+}
+
+test "reads every part of the format" {
+  design = parse("""
+    // A comment.
+    radius 150.5  repeat 8 mirrored
+    polygon red 0,0 -1.5,80  // A polygon can go on over several lines.
+      90@90
+    background #fff
+    """)
+
+  expect design.radius == 150.5
+  expect design.symmetry == Symmetry { repeats: 8, is_mirrored: true }
+  expect design.glasses[design.background].name == "#fff"
+  expect design.polygons.size == 1
+
+  corners = design.polygons[0].corners
+  expect corners[..2] == [point(0.0, 0.0), point(-1.5, 80.0)]
+  expect distance(corners[2], point(90.0, 0.0)) < rounding_error
+}
+
+test "two spellings of a color are one glass" {
+  design = parse("{header}polygon red 0,0 1,1 0,1 polygon #FF0000 0,0 1,1 0,1")
+  expect design.glasses.map(glass => glass.name) == ["ivory", "red"]
+  expect design.polygons.map(polygon => polygon.glass) == [1, 1]
+}
+
+test "a file from a Windows editor is read" {
+  expect parse("\u{feff}radius 100\r\nrepeat 6\r\nbackground ivory\r\n").radius == 100.0
+}
+
+test "a mistake in a setting names its line" {
+  expect mistake_in("") == "the design needs a line such as `radius 200`"
+  expect mistake_in("radius 50 repeat 3") == "the design needs a line such as `background ivory`"
+  expect mistake_in("\nsize 5")
+    == "line 2: `size` isn't one of radius, repeat, background and polygon"
+  expect mistake_in("{header}repeat 6") == "line 4: repeat is given twice"
+  expect mistake_in("background red blue") == "line 1: background takes one color"
+  expect mistake_in("radius {each("", "9.9", "10001", "nan", "big", "50 60")}")
+    == "line 1: radius takes a length from 10 to 10000 mm"
+  expect mistake_in("repeat {each("", "1", "361", "2.5", "6 flipped")}")
+    == "line 1: repeat takes a count from 2 to 360, and `mirrored` if you want it"
+}
+
+test "a mistake in a polygon names its line" {
+  expect mistake_in("polygon red 0,0 1,1")
+    == "line 1: polygon takes a color and at least three points"
+  expect mistake_in("polygon rde") == "line 1: `rde` isn't a color, such as teal or #208080"
+  expect mistake_in("polygon #f008")
+    == "line 1: `#f008` is transparent, and glass needs a solid color"
+  expect mistake_in("polygon red 0,0\n1, 1") == "line 2: `1,` isn't a point, such as 20,80 or 90@15"
+  expect mistake_in("polygon red 1e9,0") == "line 1: `1e9,0` has a number outside -10000 to 10000"
+}
