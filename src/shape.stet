@@ -1,0 +1,97 @@
+// The shape of a piece of glass, which may have holes.
+import ./geometry { Bounds, Point, Segment, point }
+
+// The first outline runs counterclockwise round the outside, and the others clockwise round holes.
+// So the glass is always on the left.
+pub data Shape { outlines: List<List<Point>> } where outlines.size > 0
+
+// A point in a shape, and its distance from the nearest side.
+pub data Spot { at: Point, depth: F64 }
+
+// A square that's being searched for a deep spot.
+data Cell { middle: Spot, half_side: F64 }
+
+// `has_room` may accept a shape that's this much too narrow, which is what lets its search end.
+pub const room_slack = 0.97
+
+pub fn Shape.area(self) -> F64 {
+  var area = 0.0
+  for outline in @outlines { area += geometry.signed_area(outline) }
+  area
+}
+
+pub fn Shape.sides(self) -> List<Segment> { @outlines.flat_map(outline => geometry.sides(outline)) }
+
+pub fn Shape.bounds(self) -> Bounds { Bounds.of(@outlines[0]) }
+
+pub fn Shape.centroid(self) -> Point {
+  origin = @outlines[0][0]
+  var moment = point(0.0, 0.0)
+  for side in @sides() {
+    (a, b) = (side.start - origin, side.end - origin)
+    moment += (a + b) * a.cross(b)
+  }
+
+  origin + moment / (6.0 * @area())
+}
+
+pub fn Shape.has(self, at: Point) -> Bool {
+  @outlines.count(outline => geometry.encloses(outline, at)) % 2 == 1
+}
+
+// The distance to the nearest side. It's negative outside the shape.
+pub fn Shape.depth(self, at: Point) -> F64 {
+  var nearest = F64.infinity()
+  for outline in @outlines {
+    for corner in 0..outline.size {
+      nearest = min(nearest, geometry.side(outline, corner).distance_to(at))
+    }
+  }
+
+  if @has(at) { nearest } else { -nearest }
+}
+
+// Whether a circle of this width fits in the shape.
+pub fn Shape.has_room(self, width: F64) -> Bool {
+  enough = room_slack * width / 2.0
+  @search((found, possible) => found >= enough or possible < width / 2.0).depth >= enough
+}
+
+// A spot in the shape that's nearly as deep as any. It's the centroid if that will do.
+pub fn Shape.deepest_spot(self) -> Spot {
+  @search((found, possible) => {
+    slack = if found < 0.1 { found } else { 0.1 * found }  // A hairline needs only a rough answer.
+    possible - found <= max(slack, 0.001)
+  })
+}
+
+// Divides the most promising square again and again. `is_done` is given the greatest depth that has
+// been found, and the greatest that's still possible.
+fn Shape.search(self, is_done: fn(F64, F64) -> Bool) -> Spot {
+  bounds = @bounds()
+  var best = @spot(@centroid()), cells = Heap<Cell>()
+  var cell = Cell {
+    middle: @spot(bounds.center()),
+    half_side: (bounds.high - bounds.low).max_abs_component() / 2.0,
+  }
+
+  while not is_done(best.depth, cell.potential()) {
+    half_side = cell.half_side / 2.0
+    for (x, y) in [(-1.0, -1.0), (-1.0, 1.0), (1.0, -1.0), (1.0, 1.0)] {
+      middle = @spot(cell.middle.at + point(x, y) * half_side)
+      if middle.depth > best.depth { best = middle }
+      cells.push(Cell { middle, half_side }, is_more_promising)
+    }
+
+    cell = cells.pop(is_more_promising) else panic("four cells were just added")
+  }
+
+  best
+}
+
+fn Shape.spot(self, at: Point) -> Spot { Spot { at, depth: @depth(at) } }
+
+// No point in the cell is deeper than this.
+fn Cell.potential(self) -> F64 { @middle.depth + @half_side * F64(2).sqrt() }
+
+fn is_more_promising(a: Cell, b: Cell) -> Bool { a.potential() > b.potential() }

@@ -1,0 +1,33 @@
+fn rectangle(low: Point, high: Point) -> List<Point> {
+  [low, point(high.x, low.y), high, point(low.x, high.y)]
+}
+
+// A square frame that's 2 wide on three sides, and 12 wide on the right.
+fn frame() -> Shape {
+  hole = rectangle(point(2.0, 2.0), point(18.0, 28.0)).reversed()
+  Shape { outlines: [rectangle(point(0.0, 0.0), point(30.0, 30.0)), hole] }
+}
+
+test "a hole isn't part of a shape" {
+  expect frame().area() == 900.0 - 416.0
+  expect frame().depth(point(1.0, 15.0)) == 1.0
+  expect frame().depth(point(5.0, 15.0)) == -3.0
+}
+
+test "the deepest spot is in the widest part" {
+  spot = frame().deepest_spot()
+  expect spot.at.x > 18.0 and spot.depth >= 6.0 / 1.1
+}
+
+test "a hairline has a spot inside it" {
+  sliver = Shape { outlines: [[point(0.0, 0.0), point(300.0, 200.0), point(300.0, 200.1)]] }
+  expect sliver.has(sliver.deepest_spot().at)
+}
+
+test "a strip has room for its own width, and not for much more" (width: u8) {
+  side = F64(width) + 1.0
+  strip = Shape { outlines: [rectangle(point(0.0, 0.0), point(side, 400.0))] }
+  expect strip.has_room(side)
+  expect not strip.has_room(side * 1.04)
+  expect strip.centroid().x.is_near(side / 2.0, geometry.rounding_error)
+}
