@@ -1,0 +1,85 @@
+// Finds the regions that a network of lead lines encloses.
+import ./geometry { Bounds, Point, rounding_error }
+import ./shape { Shape }
+import ./symmetry { Edge, Node, Symmetry }
+
+// `loops` has the nodes of each of the shape's outlines. A loop passes a node twice where the
+// region touches itself.
+pub data Region { loops: List<List<Node>>, shape: Shape }
+
+pub fn Region.edges(self) -> List<Edge> {
+  @loops.flat_map(nodes => {
+    List.filled_by(nodes.size, at => Edge { from: nodes[at], to: nodes[(at + 1) % nodes.size] })
+  })
+}
+
+pub fn Region.first_edge(self) -> Edge { Edge { from: @loops[0][0], to: @loops[0][1] } }
+
+data Loop { nodes: List<Node>, outline: List<Point>, area: F64, bounds: Bounds }
+
+// The regions on the left of these edges, which may meet only at their ends. Any edges that face
+// the outside are ignored.
+pub fn trace(symmetry: Symmetry, edges: [Edge]) -> List<Region> {
+  loops = closed_loops(symmetry, edges)
+  outers = loops.filter(each => each.area > rounding_error).sorted_by(each => each.area)
+  var regions = outers.map(outer => {
+    Region { loops: [outer.nodes], shape: Shape { outlines: [outer.outline] } }
+  })
+
+  for hole in loops {
+    if hole.area > rounding_error { continue }
+    if outers.find_where(outer => outer.surrounds(hole)) is some(smallest) {
+      regions[smallest].loops.push(hole.nodes)
+      regions[smallest].shape.outlines.push(hole.outline)
+    }
+  }
+
+  regions
+}
+
+// A loop that shares a node with a hole is one of the regions that fill it.
+fn Loop.surrounds(self, hole: Loop) -> Bool {
+  @bounds.has(hole.outline[0])
+    and not @nodes.has(hole.nodes[0])
+    and geometry.encloses(@outline, hole.outline[0])
+}
+
+// Follows the edges, taking the sharpest left turn at each node.
+fn closed_loops(symmetry: Symmetry, edges: [Edge]) -> List<Loop> {
+  var exits = Map<Node, List<Node>>()
+  for edge in edges { exits.get_or_insert(edge.from, []).push(edge.to) }
+
+  var loops = List<Loop>(), followed = Set<Edge>()
+  for first in edges {
+    var nodes = List<Node>(), edge = first
+    while followed.add(edge) {
+      nodes.push(edge.from)
+      edge = Edge { from: edge.to, to: leftmost(symmetry, edge, exits[edge.to]) }
+    }
+
+    if nodes.is_empty() { continue }
+    outline = nodes.map(node => symmetry.point(node))
+    area = geometry.signed_area(outline)
+    loops.push(Loop { nodes, area, bounds: Bounds.of(outline), outline })
+  }
+
+  loops
+}
+
+// It only turns back at a dead end.
+fn leftmost(symmetry: Symmetry, arrival: Edge, exits: [Node]) -> Node {
+  if exits is [only] { return only }
+
+  came = symmetry.segment(arrival)
+  var best = arrival.from, best_turn = -F64.infinity()
+  for exit in exits {
+    if exit == arrival.from { continue }
+    turn = geometry.turn(came.direction(), symmetry.point(exit) - came.end)
+    if turn > best_turn {
+      best = exit
+      best_turn = turn
+    }
+  }
+
+  best
+}
