@@ -22,6 +22,8 @@ pub Node is Ordered
 
 pub const center = Node { radius: 0, sector: 0, tick: 0 }
 
+pub fn Node.is_on_sector_seam(self) -> Bool { @tick == 0 }
+
 // One side of a straight lead line. It borders the glass on its left.
 pub data Edge { from: Node, to: Node }
 
@@ -64,6 +66,19 @@ pub fn Symmetry.point(self, node: Node) -> Point {
 
 pub fn Symmetry.segment(self, edge: Edge) -> Segment {
   Segment { start: @point(edge.from), end: @point(edge.to) }
+}
+
+// The parts of an edge that goes through these nodes, which can be in any order.
+pub fn Symmetry.split(self, edge: Edge, stops: [Node]) -> List<Edge> {
+  start = @point(edge.from)
+  var parts = List<Edge>(), from = edge.from
+  for to in stops.sorted_by(stop => geometry.distance(start, @point(stop))) {
+    if to == from or to == edge.to { continue }
+    parts.push(Edge { from, to })
+    from = to
+  }
+
+  parts + [Edge { from, to: edge.to }]
 }
 
 // The node at a point. A point that's within `snap` of a seam between two wedges is moved onto it.

@@ -1,0 +1,40 @@
+import random
+import ./geometry { point, polar }
+
+const quarter = Symmetry { repeats: 4, is_mirrored: false }
+
+fn segment(x1: F64, y1: F64, x2: F64, y2: F64) -> Segment {
+  Segment { start: point(x1, y1), end: point(x2, y2) }
+}
+
+test "crossing lines are split, and overlapping ones are shared" {
+  expect untangle(quarter, [segment(1.0, 1.0, 9.0, 9.0), segment(1.0, 9.0, 9.0, 1.0)]).size == 4
+  expect untangle(quarter, [segment(1.0, 5.0, 6.0, 5.0), segment(9.0, 5.0, 4.0, 5.0)]).size == 3
+}
+
+test "a line that stops just short of another is joined to it" {
+  expect untangle(quarter, [segment(1.0, 5.0, 9.0, 5.0), segment(4.0, 5.05, 4.0, 9.0)]).size == 3
+  expect untangle(quarter, [segment(1.0, 5.0, 9.0, 5.0), segment(4.0, 5.2, 4.0, 9.0)]).size == 2
+}
+
+test "a node on one seam splits the other too" {
+  seams = [segment(0.0, 0.0, 0.0, 9.0), segment(0.0, 0.0, 9.0, 0.0)]
+  expect untangle(quarter, seams + [segment(0.02, 4.0, 3.0, 3.0)]).size == 5
+}
+
+test "a heap of lines, even a tiny one, ends up with no crossings" (seed: u32, symmetry: Symmetry) {
+  var rng = random.new(seed)
+  size = each(0.5, 2.0, 10.0)
+  nearest = each(0.0, 30.0)
+  points = List.filled_by(40, _ => {
+    polar(nearest + size * rng.float(), min(symmetry.wedge_angle(), size / nearest) * rng.float())
+  })
+
+  lines = untangle(symmetry, geometry.sides(points))
+  for a in lines {
+    for b in lines {
+      if [a.from, a.to].any(end => end == b.from or end == b.to) { continue }
+      expect symmetry.segment(a).gap(symmetry.segment(b)) >= touch_distance
+    }
+  }
+}
