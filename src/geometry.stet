@@ -127,3 +127,9 @@ pub fn encloses(polygon: [Point], at: Point) -> Bool {
 
   is_inside
 }
+
+// How many equal chords keep within `error` of an arc. The angle is in radians.
+pub fn arc_steps(radius: F64, angle: F64, error: F64) -> Int {
+  steps = angle * (radius / (8.0 * error)).sqrt()
+  max(steps.ceil().to_int() else panic("the arc is finite"), 1)
+}

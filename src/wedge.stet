@@ -1,0 +1,90 @@
+// Paints a design's polygons into its wedge, and finds the lines where one meets another.
+import ./design { Design, GlassId, Polygon }
+import ./geometry { Point, Segment, point, polar, rounding_error }
+import ./network { weld_distance }
+import ./regions
+import ./symmetry { Edge }
+
+// How far the straight lines of the rim may stray from a circle.
+const rim_error = 0.03
+
+// What shows in some part of the wedge.
+pub type Layer = background | polygon(Size)
+
+pub fn Layer.glass(self, design: Design) -> GlassId {
+  match self {
+    :background => design.background
+    :polygon(at) => design.polygons[at].glass
+  }
+}
+
+// The layer on the left of each edge. An edge on the rim or a seam only faces into the wedge.
+pub fn paint(design: Design) -> Map<Edge, Layer> {
+  outlines = design.polygons.map(polygon => polygon.corners.map(corner => snapped(design, corner)))
+  var segments = border(design)
+  for outline in outlines {
+    segments.append(geometry.sides(outline).filter_map(side => clipped(design, side)))
+  }
+
+  edges = network.untangle(design.symmetry, segments).flat_map(line => [line, line.reversed()])
+  var layers = Map<Edge, Layer>()
+  for cell in regions.trace(design.symmetry, edges) {
+    inside = cell.shape.deepest_spot().at
+    top = outlines.find_last_where(outline => geometry.encloses(outline, inside))
+    for edge in cell.edges() {
+      layers[edge] = if top is some(at) { :polygon(at) } else { :background }
+    }
+  }
+
+  layers
+}
+
+// A corner that nearly lies on a seam or the rim was meant to.
+fn snapped(design: Design, corner: Point) -> Point {
+  is_on_rim = (corner.length() - design.radius).abs() < weld_distance
+  at = if is_on_rim { corner * (design.radius / corner.length()) } else { corner }
+  design.symmetry.point(design.symmetry.node(at, weld_distance))
+}
+
+// The two seams and the rim.
+fn border(design: Design) -> List<Segment> {
+  angle = design.symmetry.wedge_angle()
+  steps = geometry.arc_steps(design.radius, angle, rim_error)
+  rim = List.filled_by(steps + 1, step => polar(design.radius, angle * F64(step) / F64(steps)))
+  geometry.sides([point(0.0, 0.0)] + rim)
+}
+
+// The part of a segment that's in the wedge.
+fn clipped(design: Design, segment: Segment) -> Segment? {
+  center = point(0.0, 0.0)
+  first_seam = Segment { start: point(0.0, 1.0), end: center }
+  second_seam = Segment { start: center, end: polar(1.0, design.symmetry.wedge_angle()) }
+  within_radius(try left_of(try left_of(segment, first_seam), second_seam), design.radius)
+}
+
+fn left_of(segment: Segment, line: Segment) -> Segment? {
+  (a, b) = (line.offset(segment.start), line.offset(segment.end))
+  if min(a, b) > -rounding_error { return segment }
+  if max(a, b) < rounding_error { return none }
+
+  crossing = segment.at(a / (a - b))
+  if a > 0.0 {
+    Segment { ..segment, end: crossing }
+  } else {
+    Segment { ..segment, start: crossing }
+  }
+}
+
+fn within_radius(segment: Segment, radius: F64) -> Segment? {
+  length = segment.length()
+  if length < rounding_error { return none }
+
+  // The chord is measured along the segment's line, as fractions of the segment.
+  middle = -segment.start.dot(segment.direction()) / (length * length)
+  half_chord_squared = radius * radius - segment.at(middle).length_squared()
+  if half_chord_squared <= 0.0 { return none }
+
+  half_chord = half_chord_squared.sqrt() / length
+  (from, to) = (max(middle - half_chord, 0.0), min(middle + half_chord, 1.0))
+  if from < to { Segment { start: segment.at(from), end: segment.at(to) } } else { none }
+}

@@ -1,0 +1,66 @@
+// The lead lines of a whole window. Only one copy of each line is stored, so whatever is done to a
+// line is done to all of its copies.
+import ./design { Design, GlassId }
+import ./regions { Region }
+import ./symmetry { Edge, Symmetry }
+import ./wedge
+
+// `sides` has the glass on the left of each original edge. The outside of the rim isn't in it.
+pub type Window {
+  pub readonly symmetry: Symmetry,
+  pub readonly unseen_polygons: List<Int>,  // Those that are covered, or outside the wedge.
+  sides: Map<Edge, GlassId>,
+}
+
+// Repeats the design's wedge. A polygon merges with its neighbor across a seam if the glass
+// matches.
+pub fn Window.new(design: Design) -> Window {
+  symmetry = design.symmetry
+  layers = wedge.paint(design)
+  glasses =
+    Map.of_pairs(layers.map((edge, layer) => (symmetry.original(edge), layer.glass(design))))
+
+  var sides = Map<Edge, GlassId>()
+  for edge, layer in layers {
+    is_merged = if layers.get(edge.reversed()) is some(neighbor) {
+      neighbor == layer
+    } else {
+      glasses.get(symmetry.original(edge.reversed())) == layer.glass(design)
+    }
+
+    if not is_merged { sides[symmetry.original(edge)] = layer.glass(design) }
+  }
+
+  seen = Set.of(layers.values())
+  unseen_polygons =
+    List.filled_by(design.polygons.size, at => at).filter(at => not seen.has(:polygon(at)))
+  var window = Window { symmetry, unseen_polygons, sides }
+  window.remove_loose_lines()
+  window
+}
+
+// One piece of each set that the symmetry moves onto each other.
+pub fn Window.original_pieces(self) -> List<Region> {
+  regions.trace(@symmetry, @symmetry.repeat(@sides.keys()).into_list())
+    .filter(piece => piece.edges().has(@identity(piece)))
+}
+
+// The same for a piece and its copies, and different for any other piece.
+pub fn Window.identity(self, piece: Region) -> Edge {
+  piece.edges().map(edge => @symmetry.original(edge)).min() else panic("a piece has edges")
+}
+
+pub fn Window.glass(self, piece: Region) -> GlassId {
+  @sides[@symmetry.original(piece.first_edge())]
+}
+
+// Removes each line that has the same piece on both sides, since a score can't stop partway across
+// the glass.
+pub fn Window.remove_loose_lines(edit self) {
+  for piece in @original_pieces() {
+    edges = Set.of(piece.edges())
+    for edge in edges {
+      if edges.has(edge.reversed()) { @sides.swap_remove(@symmetry.original(edge)) }
+    }
+  }
+}
