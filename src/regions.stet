@@ -1,7 +1,7 @@
 // Finds the regions that a network of lead lines encloses.
 import ./geometry { Bounds, Point, rounding_error }
 import ./shape { Shape }
-import ./symmetry { Edge, Node, Symmetry }
+import ./symmetry { Edge, Move, Node, Symmetry }
 
 // `loops` has the nodes of each of the shape's outlines. A loop passes a node twice where the
 // region touches itself.
@@ -82,4 +82,26 @@ fn leftmost(symmetry: Symmetry, arrival: Edge, exits: [Node]) -> Node {
   }
 
   best
+}
+
+// The moves that make each different copy of a region. A symmetrical region has fewer than others.
+pub fn Region.placements(self, symmetry: Symmetry) -> List<Move> {
+  edges = @edges()
+  var placed = Set<Edge>(), moves = List<Move>()
+  for move in symmetry.moves() {
+    if placed.has(symmetry.moved_edge(edges[0], move)) { continue }
+    moves.push(move)
+    for edge in edges { placed.add(symmetry.moved_edge(edge, move)) }
+  }
+
+  moves
+}
+
+pub fn Region.moved_shape(self, symmetry: Symmetry, move: Move) -> Shape {
+  outlines = @loops.map(nodes => {
+    outline = nodes.map(node => symmetry.point(symmetry.moved_node(node, move)))
+    if move.is_flipped { outline.reversed() } else { outline }
+  })
+
+  Shape { outlines }
 }

@@ -41,3 +41,8 @@ test "one bridge to an island divides nothing, and a second one does" {
 test "a loose line is a hole with no area" {
   expect summary(square(0, 10) + path([(3, 3), (5, 7)])) == "100 [4, 2]"
 }
+
+test "a symmetrical region has fewer copies" {
+  expect trace(fourfold, square(-5, 5))[0].placements(fourfold).size == 1
+  expect trace(fourfold, square(2, 5))[0].placements(fourfold).size == 4
+}
