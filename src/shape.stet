@@ -95,3 +95,33 @@ fn Shape.spot(self, at: Point) -> Spot { Spot { at, depth: @depth(at) } }
 fn Cell.potential(self) -> F64 { @middle.depth + @half_side * F64(2).sqrt() }
 
 fn is_more_promising(a: Cell, b: Cell) -> Bool { a.potential() > b.potential() }
+
+// One corner of one outline. A shape that touches itself has several at the same point.
+pub data Vertex { outline: Size, index: Size }
+
+pub fn Shape.vertices(self) -> List<Vertex> {
+  var vertices = List<Vertex>()
+  for outline, points in @outlines {
+    for index in 0..points.size { vertices.push(Vertex { outline, index }) }
+  }
+
+  vertices
+}
+
+pub fn Shape.point(self, vertex: Vertex) -> Point { @outlines[vertex.outline][vertex.index] }
+
+// The vertex that's this many steps further along the outline, or back if it's negative.
+pub fn Shape.step(self, vertex: Vertex, steps: Int) -> Vertex {
+  Vertex { ..vertex, index: (vertex.index + steps).floor_mod(@outlines[vertex.outline].size) }
+}
+
+pub fn Shape.side_from(self, vertex: Vertex) -> Segment {
+  geometry.side(@outlines[vertex.outline], vertex.index)
+}
+
+pub fn Shape.side_to(self, vertex: Vertex) -> Segment { @side_from(@step(vertex, -1)) }
+
+// How many degrees the outline turns into the glass here. It's negative at an outward corner.
+pub fn Shape.inward_turn(self, vertex: Vertex) -> F64 {
+  -geometry.turn(@side_to(vertex).direction(), @side_from(vertex).direction())
+}

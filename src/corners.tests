@@ -1,0 +1,37 @@
+import ./shapes { arc, points, polygon }
+
+fn sharp_indexes(shape: Shape, limit: CornerLimit) -> List<Int> {
+  shape.vertices().filter(vertex => is_sharp(shape, vertex, limit)).map(vertex => Int(vertex.index))
+}
+
+// A block with a bite out of its top. The bite's points run from right to left.
+fn bitten(bite: [Point]) -> Shape {
+  Shape { outlines: [points([(-50.0, 0.0), (-50.0, -50.0), (50.0, -50.0), (50.0, 0.0)]) + bite] }
+}
+
+test "a notch is sharp if it turns by more than the limit, and a point never is" {
+  notched = polygon([(0.0, 0.0), (40.0, 0.0), (40.0, 40.0), (20.0, 20.0), (0.0, 40.0)])
+  expect sharp_indexes(notched, each(0.0, 30.0, 89.9)) == [3]
+  expect sharp_indexes(notched, each(90.0, 170.0)) == []
+}
+
+test "a straight side is never sharp" {
+  expect sharp_indexes(polygon([(0.0, 0.0), (1.1, 3.3), (3.0, 9.0), (-5.0, 9.0)]), 0.0) == []
+}
+
+test "a tight curve is sharp, though each of its corners is gentle" {
+  expect sharp_indexes(bitten(arc(2.0, 110, 250, 10)), 30.0).size > 0
+  expect sharp_indexes(bitten(arc(20.0, 110, 250, 10)), 30.0) == []
+}
+
+test "a bay is too deep once it nears half a circle" {
+  expect deep_bays(bitten(arc(20.0, 100, 260, 10)), 30.0).is_empty()
+
+  [bay] = deep_bays(bitten(arc(20.0, 80, 280, 10)), 30.0) else panic("there's one bay")
+  expect bay.vertices.size == 19 and bay.turn.is_near(190.0, angle_error)
+}
+
+test "a round hole is one bay" {
+  ring = Shape { outlines: [arc(50.0, 0, 350, 10).reversed(), arc(20.0, 0, 350, 10)] }
+  expect deep_bays(ring, 30.0).map(bay => bay.turn.round()) == [360.0]
+}
