@@ -2,7 +2,10 @@
 import cli
 import io
 import system
+import ./corners { CornerLimit }
 import ./design
+import ./flaws { Limits }
+import ./necks { NeckLimit }
 import ./network
 import ./picture
 import ./plan { Plan }
@@ -11,13 +14,19 @@ type LeadWidth = F64 where 0.0 < it <= 100.0, "must be above 0 and at most 100"
 
 // Turns one wedge of a round window into a stained glass design that can be cut, drawn as SVG.
 data Options {
-  design: cli.FileOrDash,  // the design file, or - for standard input
-  out: cli.File?,          // where to save the picture, in place of standard output
-  lead: LeadWidth = 3.0,   // how wide to draw the lead
+  design: cli.FileOrDash,      // the design file, or - for standard input
+  out: cli.File?,              // where to save the picture, in place of standard output
+  corner: CornerLimit = 30.0,  // the sharpest inward turn that you can cut
+  neck: NeckLimit = 5.0,       // the thinnest glass that you can cut
+  lead: LeadWidth = 3.0,       // how wide to draw the lead
 }
 
 Options is cli.Cli {
-  design as "DESIGN", out as "-o --out FILE", lead as "--lead MM"
+  design as "DESIGN"
+  out as "-o --out FILE"
+  corner as "--corner DEGREES"
+  neck as "--neck MM"
+  lead as "--lead MM"
 }
 
 type Failure = bad_design(Text) | cannot_start(Text) | write_failed(Text)
@@ -31,8 +40,8 @@ fn read_design(options: Options) -> Text {
   bytes.into_text() else fail Failure.bad_design("the design isn't UTF-8 text")
 }
 
-fn make_plan(text: Str) -> Plan {
-  Plan.new(design.parse(text)) catch e {
+fn make_plan(text: Str, limits: Limits) -> Plan {
+  Plan.new(design.parse(text), limits) catch e {
     fail Failure.bad_design(match e {
       design.Mistake(mistake) => mistake.describe()
       network.Tangle(tangle) =>
@@ -43,7 +52,7 @@ fn make_plan(text: Str) -> Plan {
 
 fn run(options: Options) {
   text = read_design(options) catch io.Error(e) { fail Failure.cannot_start("{e}") }
-  plan = make_plan(text)
+  plan = make_plan(text, Limits { corner: options.corner, neck: options.neck })
   for line in plan.unseen_lines {
     io.print_error("glass: line {line}: this polygon is covered or outside the wedge")
   }

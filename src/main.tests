@@ -23,6 +23,15 @@ test "the picture is printed or saved" with scenarios {
   })
 }
 
+test "what's too hard to cut is flagged" with scenarios {
+  with_tool(() => {
+    // The star has five notches, and its five points are notches in the background.
+    expect run_command("star").stdout.count("<title>sharp inward corner</title>") == 10
+    expect run_command("star --corner 170").stdout.count("<title>sharp inward corner</title>") == 0
+    expect run_command("star --neck 30").stdout.count("<title>thin neck</title>") == 5
+  })
+}
+
 test "a polygon that doesn't show gets a warning" with scenarios {
   with_tool(() => {
     result = run_command("-", input: "{star}\npolygon red -9,9 -20,9 -20,20")

@@ -1,25 +1,36 @@
 // Draws the window.
 import markup
 import ./geometry { Bounds, point }
-import ./plan { Piece, Plan }
+import ./pieces { Flag }
+import ./plan { Placed, Plan }
 import ./svg
 
 const lead_color = "#26262b"
+const flag_color = "#e0101a"
 
 pub fn draw(plan: Plan, lead_width: F64) -> Text {
   reach = 1.06 * plan.radius + lead_width
   bounds = Bounds { low: point(-reach, -reach), high: point(reach, reach) }
+  flags = plan.pieces.flat_map(placed => placed.piece.flags())
   svg.document("Stained glass window", bounds, """
     <g stroke="{lead_color}" stroke-width="{svg.number(lead_width)}" stroke-linejoin="round">
     {plan.pieces.map(draw_piece)}<circle r="{svg.number(plan.radius)}" fill="none" stroke-width="{svg.number(2.0 * lead_width)}"/>
     </g>
-
+    {flags.map(flag => draw_flag(flag, plan.radius / 50.0))}
     """)
 }
 
-fn draw_piece(piece: Piece) -> Html {
+fn draw_piece(placed: Placed) -> Html {
   """
-    <path class="piece" fill="{piece.glass.color.text()}" d="{svg.path(piece.shape)}"/>
+    <path class="piece" fill="{placed.glass.color.text()}" d="{svg.path(placed.piece.shape)}"/>
+
+    """
+}
+
+// A red ring with a white edge shows on any glass.
+fn draw_flag(flag: Flag, radius: F64) -> Html {
+  """
+    <g class="flag" fill="none" transform="translate({svg.x(flag.at)},{svg.y(flag.at)})"><title>{flag.kind.label}</title><circle r="{svg.number(radius)}" stroke="#fff" stroke-width="{svg.number(0.6 * radius)}"/><circle r="{svg.number(radius)}" stroke="{flag_color}" stroke-width="{svg.number(0.33 * radius)}"/></g>
 
     """
 }

@@ -99,10 +99,31 @@ fn is_more_promising(a: Cell, b: Cell) -> Bool { a.potential() > b.potential() }
 // One corner of one outline. A shape that touches itself has several at the same point.
 pub data Vertex { outline: Size, index: Size }
 
+pub spec fn Shape.has_vertex(self, vertex: Vertex) -> Bool {
+  vertex.outline < @outlines.size and vertex.index < @outlines[vertex.outline].size
+}
+
 pub fn Shape.vertices(self) -> List<Vertex> {
+  claim every vertex: Vertex {
+    if @has_vertex(vertex) { result.has(vertex) }
+  }
+
   var vertices = List<Vertex>()
   for outline, points in @outlines {
-    for index in 0..points.size { vertices.push(Vertex { outline, index }) }
+    invariant every done: Vertex {
+      if @has_vertex(done) and done.outline < outline { vertices.has(done) }
+    }
+
+    for index in 0..points.size {
+      invariant every done: Vertex {
+        if @has_vertex(done)
+            and (done.outline < outline or (done.outline == outline and done.index < index)) {
+          vertices.has(done)
+        }
+      }
+
+      vertices.push(Vertex { outline, index })
+    }
   }
 
   vertices

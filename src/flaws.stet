@@ -1,0 +1,75 @@
+// Everything that makes a piece too hard to cut.
+import ./corners { CornerLimit }
+import ./geometry { Point, rounding_error }
+import ./necks { NeckLimit }
+import ./shape { Shape, Vertex }
+
+// What the cutter can manage.
+pub data Limits { corner: CornerLimit, neck: NeckLimit }
+
+// The cases are in the order that they're best mended in.
+pub table Kind | label: Str {
+  sliver       | "too thin"
+  neck         | "thin neck"
+  corner       | "sharp inward corner"
+  bay          | "deep inward curve"
+  hole         | "hole"
+}
+
+// `severity` is at least 1, and falls when a cut mends part of the flaw. Such a cut would begin at
+// one of `starts`.
+pub data Flaw { kind: Kind, at: Point, severity: F64, starts: List<Vertex> }
+
+pub fn find(shape: Shape, limits: Limits) -> List<Flaw> {
+  var flaws = List<Flaw>()
+  if not shape.has_room(limits.neck) {
+    flaws.push(Flaw { kind: :sliver, at: shape.deepest_spot().at, severity: 1.0, starts: [] })
+  }
+
+  for neck in necks.find(shape, limits.neck) {
+    flaws.push(Flaw { kind: :neck, at: neck.middle(), severity: 1.0, starts: [neck.vertex] })
+  }
+
+  for vertex in shape.vertices() {
+    if not corners.is_sharp(shape, vertex, limits.corner) { continue }
+    severity = 1.0 + shape.inward_turn(vertex) / 180.0
+    flaws.push(Flaw { kind: :corner, at: shape.point(vertex), severity, starts: [vertex] })
+  }
+
+  for bay in corners.deep_bays(shape, limits.corner) {
+    // The square makes a cut in the middle of a bay count for more than one near its end.
+    severity = (bay.turn / corners.max_bay_turn).powi(2)
+    at = shape.point(bay.vertices[bay.vertices.size / 2])
+    flaws.push(Flaw { kind: :bay, at, severity, starts: bay.vertices })
+  }
+
+  for hole in holes(shape) {
+    // A hole that touches nothing takes two cuts to open.
+    severity = if hole.size == shape.outlines[hole[0].outline].size { 2.0 } else { 1.0 }
+    flaws.push(Flaw { kind: :hole, at: shape.point(hole[0]), severity, starts: hole })
+  }
+
+  flaws
+}
+
+// The clockwise loops in a shape's outlines. A hole that touches the outside at one point, or is
+// tied to it by one line, is a loop in the first outline.
+fn holes(shape: Shape) -> List<List<Vertex>> {
+  var loops = List<List<Vertex>>()
+  for outline, points in shape.outlines {
+    var path = List<Vertex>()
+    for index, at in points {
+      if path.find_last_where(earlier => points[earlier.index] == at) is some(start) {
+        loops.push(path.split_off(start))
+      }
+
+      path.push(Vertex { outline, index })
+    }
+
+    loops.push(path)
+  }
+
+  loops.filter(vertices => {
+    geometry.signed_area(vertices.map(vertex => shape.point(vertex))) < -rounding_error
+  })
+}

@@ -1,0 +1,37 @@
+// A finished piece of glass, and the flags on it.
+import ./corners { CornerLimit }
+import ./geometry { Point }
+import ./flaws { Kind }
+import ./shape { Shape, Vertex }
+
+// A flaw that's left in a finished piece.
+pub data Flag { kind: Kind, at: Point }
+
+pub type Piece {
+  pub readonly shape: Shape,
+  pub readonly corner_limit: CornerLimit,
+  pub readonly flagged_corners: List<Vertex>,
+  pub readonly other_flags: List<Flag>,
+}
+  // No inward corner is beyond the limit, unless it's flagged.
+  claim every vertex: Vertex {
+    if @shape.has_vertex(vertex) and @shape.inward_turn(vertex) > @corner_limit + 0.01 {
+      @flagged_corners.has(vertex)
+    }
+  }
+
+// A piece measures its own corners, so its caller can't leave one out.
+pub fn Piece.new(
+  take shape: Shape,
+  corner_limit: CornerLimit,
+  take other_flags: List<Flag>,
+) -> Piece {
+  flagged_corners = shape.vertices().filter(vertex => corners.is_sharp(shape, vertex, corner_limit))
+  Piece { shape, corner_limit, flagged_corners, other_flags }
+}
+
+pub fn Piece.flags(self) -> List<Flag> {
+  claim result.count(flag => flag.kind == :corner) >= @flagged_corners.size
+
+  @flagged_corners.map(vertex => Flag { kind: :corner, at: @shape.point(vertex) }) + @other_flags
+}
