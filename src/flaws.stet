@@ -4,8 +4,8 @@ import ./geometry { Point, rounding_error }
 import ./necks { NeckLimit }
 import ./shape { Shape, Vertex }
 
-// What the cutter can manage.
-pub data Limits { corner: CornerLimit, neck: NeckLimit }
+// What the cutter can manage, and the longest line that may be added.
+pub data Limits { corner: CornerLimit = 30.0, neck: NeckLimit = 5.0, longest: F64 = F64.infinity() }
 
 // The cases are in the order that they're best mended in.
 pub table Kind | label: Str {

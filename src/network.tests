@@ -33,7 +33,7 @@ test "a heap of lines, even a tiny one, ends up with no crossings" (seed: u32, s
   lines = untangle(symmetry, geometry.sides(points))
   for a in lines {
     for b in lines {
-      if [a.from, a.to].any(end => end == b.from or end == b.to) { continue }
+      if a.meets(b) { continue }
       expect symmetry.segment(a).gap(symmetry.segment(b)) >= touch_distance
     }
   }

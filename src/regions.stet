@@ -1,6 +1,6 @@
 // Finds the regions that a network of lead lines encloses.
 import ./geometry { Bounds, Point, rounding_error }
-import ./shape { Shape }
+import ./shape { Shape, Vertex }
 import ./symmetry { Edge, Move, Node, Symmetry }
 
 // `loops` has the nodes of each of the shape's outlines. A loop passes a node twice where the
@@ -12,6 +12,8 @@ pub fn Region.edges(self) -> List<Edge> {
     List.filled_by(nodes.size, at => Edge { from: nodes[at], to: nodes[(at + 1) % nodes.size] })
   })
 }
+
+pub fn Region.node(self, vertex: Vertex) -> Node { @loops[vertex.outline][vertex.index] }
 
 pub fn Region.first_edge(self) -> Edge { Edge { from: @loops[0][0], to: @loops[0][1] } }
 

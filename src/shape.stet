@@ -146,3 +146,6 @@ pub fn Shape.side_to(self, vertex: Vertex) -> Segment { @side_from(@step(vertex,
 pub fn Shape.inward_turn(self, vertex: Vertex) -> F64 {
   -geometry.turn(@side_to(vertex).direction(), @side_from(vertex).direction())
 }
+
+// The angle of the glass at a vertex, from 0 to 360 degrees.
+pub fn Shape.inside_angle(self, vertex: Vertex) -> F64 { 180.0 + @inward_turn(vertex) }

@@ -31,6 +31,10 @@ pub Edge is Ordered
 
 pub fn Edge.reversed(self) -> Edge { Edge { from: @to, to: @from } }
 
+pub fn Edge.meets(self, other: Edge) -> Bool {
+  @from == other.from or @from == other.to or @to == other.from or @to == other.to
+}
+
 // The same for both sides of a line.
 pub fn Edge.undirected(self) -> Edge {
   if @from < @to { self } else { @reversed() }

@@ -1,0 +1,246 @@
+// Chooses the best dividing line for one flaw in one piece. It measures each likely line roughly,
+// and then tries the best few, along with their copies, to see what pieces they really leave.
+import ./corners
+import ./flaws { Flaw, Limits }
+import ./geometry { Point, Segment, rounding_error }
+import ./regions { Region }
+import ./shape { Shape, Vertex, room_slack }
+import ./symmetry { Edge, Move, Node, Symmetry, center }
+
+// Angles are in degrees. A cut never makes a point that's sharper than the first, and would rather
+// not make one that's sharper than the second.
+const min_point_angle = 15.0
+const easy_point_angle = 70.0
+
+// A cut ends at a corner, or at least this many millimeters from one.
+const min_stub = 3.0
+
+// A cut doesn't pass nearer than this to another line.
+const clearance = 0.02
+
+// How many cuts are tried for a flaw, and how many more if none of those helps.
+const usual_trials = 12
+const most_trials = 48
+
+// If `line` ends partway along one of the piece's edges, that's `lands_on`.
+pub data Cut { line: Edge, lands_on: Edge? }
+
+// A cut, and the pieces that it and its copies leave of one piece.
+pub data Division { cut: Cut, parts: List<Region> }
+
+data Candidate { cut: Cut, segment: Segment, estimate: F64 }
+
+// A piece that's being divided.
+pub type Bench {
+  symmetry: Symmetry,
+  limits: Limits,
+  piece: Region,
+  own_moves: List<Move>,  // Those that move the piece onto itself.
+  pub readonly flaws: List<Flaw>,
+}
+
+pub fn Bench.new(symmetry: Symmetry, limits: Limits, take piece: Region) -> Bench {
+  edges = Set.of(piece.edges())
+  own_moves =
+    symmetry.moves().filter(move => edges.has(symmetry.moved_edge(piece.first_edge(), move)))
+  Bench { symmetry, limits, own_moves, flaws: flaws.find(piece.shape, limits), piece }
+}
+
+// The cut that mends the most for the least lead.
+pub fn Bench.best_division(self, flaw: Flaw) -> Division? {
+  var best: Division? = none, best_price = F64.infinity()
+  for trial, candidate in @shortlist(flaw) {
+    if trial >= usual_trials and best is not none { break }
+    lines =
+      Set.of(@own_moves.map(move => @symmetry.moved_edge(candidate.cut.line, move).undirected()))
+    parts = @divide(candidate.cut, lines)
+    price = @price(parts, F64(lines.size) * candidate.segment.length()) else continue
+    if price >= best_price { continue }
+    best = Division { cut: candidate.cut, parts }
+    best_price = price
+  }
+
+  best
+}
+
+// The lines that are worth trying. Each start has its turn before any has a second.
+fn Bench.shortlist(self, flaw: Flaw) -> List<Candidate> {
+  starts = @likely_starts(flaw)
+  var ranked = List<(Int, Candidate)>()
+  for start in starts {
+    var rank = 0
+    for candidate in @candidates(start).sorted_by(each => each.estimate) {
+      if rank * starts.size >= most_trials { break }
+      if not @is_clear(candidate) { continue }
+      ranked.push((rank, candidate))
+      rank += 1
+    }
+  }
+
+  ranked.sorted_by(((rank, _)) => rank).map(((_, candidate)) => candidate)
+}
+
+// A few that are spread along the flaw, and a few on mirrors, where a cut needs fewer copies.
+fn Bench.likely_starts(self, flaw: Flaw) -> List<Vertex> {
+  is_on_mirror = flaw.starts.filter(start => {
+    node = @piece.node(start)
+    @own_moves.any(move => move.is_flipped and @symmetry.moved_node(node, move) == node)
+  })
+
+  var starts = copy is_on_mirror.first_items(2)
+  count = min(flaw.starts.size, 7)
+  for at in 0..count {
+    starts.push_unique(flaw.starts[(2 * at + 1) * flaw.starts.size / (2 * count)])
+  }
+
+  starts
+}
+
+// The lines from a vertex to each other vertex, straight across to each side, in a fan of
+// directions, and to the center of the window.
+fn Bench.candidates(self, start: Vertex) -> List<Candidate> {
+  shape = @piece.shape
+  from = shape.point(start)
+  rays = fan(shape, start)
+  var found = List<Candidate>()
+  for end in shape.vertices() {
+    if @to_vertex(start, end) is some(candidate) { found.push(candidate) }
+
+    side = shape.side_from(end)
+    if side.length() < 2.0 * min_stub or side.offset(from) < clearance { continue }
+    for landing in [side.nearest(from)] + rays.filter_map(ray => side.crossing(ray)) {
+      if @to_side(start, end, landing) is some(candidate) { found.push(candidate) }
+    }
+  }
+
+  if shape.depth(@symmetry.point(center)) > clearance {
+    if @candidate(start, center, none, 1.0) is some(candidate) { found.push(candidate) }
+  }
+
+  found
+}
+
+// Long rays that share out the angle at a vertex evenly, or carry straight on from its sides.
+fn fan(shape: Shape, vertex: Vertex) -> List<Segment> {
+  ahead = shape.side_from(vertex)
+  inside = shape.inside_angle(vertex)
+  reach = geometry.distance(shape.bounds().low, shape.bounds().high)
+  [inside / 2.0, inside / 4.0, inside * 0.75, 180.0, inside - 180.0].map(degrees => {
+    angle = geometry.clock_angle(ahead.direction()) - degrees.to_radians()
+    Segment { start: ahead.start, end: ahead.start + geometry.polar(reach, angle) }
+  })
+}
+
+fn Bench.to_vertex(self, start: Vertex, end: Vertex) -> Candidate? {
+  shape = @piece.shape
+  factor = try @vertex_factor(end, shape.point(start))
+  @candidate(start, @piece.node(end), none, factor)
+}
+
+fn Bench.to_side(self, start: Vertex, end: Vertex, landing: Point) -> Candidate? {
+  shape = @piece.shape
+  side = shape.side_from(end)
+  stub = min(geometry.distance(landing, side.start), geometry.distance(landing, side.end))
+  if stub < min_stub { return none }
+
+  factor = try split_factor(180.0, geometry.sweep(side.direction(), shape.point(start) - landing))
+  edge = Edge { from: @piece.node(end), to: @piece.node(shape.step(end, 1)) }
+  @candidate(start, @symmetry.node(landing, rounding_error), edge, factor)
+}
+
+fn Bench.candidate(self, start: Vertex, to: Node, lands_on: Edge?, end_factor: F64) -> Candidate? {
+  line = Edge { from: @piece.node(start), to }
+  segment = @symmetry.segment(line)
+  if not (clearance < segment.length() <= @limits.longest) { return none }
+
+  start_factor = try @vertex_factor(start, segment.end)
+  Candidate {
+    cut: Cut { line, lands_on },
+    segment,
+    estimate: segment.length() * start_factor * end_factor,
+  }
+}
+
+// How much dearer a line is for meeting this vertex. It's cheaper if it mends a sharp corner.
+fn Bench.vertex_factor(self, vertex: Vertex, toward: Point) -> F64? {
+  ahead = @piece.shape.side_from(vertex)
+  inside = @piece.shape.inside_angle(vertex)
+  angle = geometry.sweep(ahead.direction(), toward - ahead.start)
+  sharp = 180.0 + @limits.corner + corners.angle_error
+  is_mended = inside > sharp and max(angle, inside - angle) <= sharp
+  (try split_factor(inside, angle)) * if is_mended { 0.5 } else { 1.0 }
+}
+
+// It's none if the line is outside the glass, or would make too sharp a point.
+fn split_factor(inside: F64, angle: F64) -> F64? {
+  if min(angle, inside - angle) < min_point_angle { return none }
+  1.0 + 3.0 * (pointiness(angle) + pointiness(inside - angle))
+}
+
+fn pointiness(angle: F64) -> F64 {
+  (max(easy_point_angle - angle, 0.0) / easy_point_angle).powi(2)
+}
+
+// Whether a line keeps clear of the piece's edges and of its own copies, except at its ends.
+fn Bench.is_clear(self, candidate: Candidate) -> Bool {
+  (line, shape) = (candidate.cut.line, @piece.shape)
+  reach = candidate.segment.bounds().grown(clearance)
+  for vertex in shape.vertices() {
+    side = shape.side_from(vertex)
+    if not side.bounds().overlaps(reach) or side.gap(candidate.segment) >= clearance { continue }
+    edge = Edge { from: @piece.node(vertex), to: @piece.node(shape.step(vertex, 1)) }
+    if not edge.meets(line) and edge.undirected() != candidate.cut.lands_on?.undirected() {
+      return false
+    }
+  }
+
+  @own_moves.all(move => {
+    other = @symmetry.moved_edge(line, move)
+    other.meets(line) or @symmetry.segment(other).gap(candidate.segment) >= clearance
+  })
+}
+
+fn Bench.divide(self, cut: Cut, lines: Set<Edge>) -> List<Region> {
+  var stops = Map<Edge, List<Node>>()
+  if cut.lands_on is some(edge) {
+    for move in @own_moves {
+      stops.get_or_insert(@symmetry.moved_edge(edge, move).undirected(), [])
+        .push(@symmetry.moved_node(cut.line.to, move))
+    }
+  }
+
+  var edges = lines.keys().flat_map(line => [line, line.reversed()])
+  for edge in @piece.edges() {
+    if stops.get(edge.undirected()) is some(nodes) {
+      edges.append(@symmetry.split(edge, nodes))
+    } else {
+      edges.push(edge)
+    }
+  }
+
+  regions.trace(@symmetry, edges)
+}
+
+// The lead that's spent for each flaw mended. It's none if the parts are no better than the piece.
+fn Bench.price(self, parts: [Region], length: F64) -> F64? {
+  // The margin keeps every copy of a part from being flagged as too thin.
+  if not parts.all(part => part.shape.has_room(@limits.neck / room_slack)) { return none }
+
+  before = point_angles(@piece.shape)
+  after = parts.flat_map(part => point_angles(part.shape))
+  if after.count(is_too_sharp) > before.count(is_too_sharp) { return none }
+
+  mended = severity(@flaws) - severity(parts.flat_map(part => flaws.find(part.shape, @limits)))
+  if mended < 0.05 { return none }
+
+  new_points = (after.sum(pointiness) - before.sum(pointiness)) / F64(@own_moves.size)
+  length * (1.0 + 3.0 * new_points) / mended
+}
+
+fn point_angles(shape: Shape) -> List<F64> {
+  shape.vertices().map(vertex => shape.inside_angle(vertex))
+}
+
+fn is_too_sharp(angle: F64) -> Bool { angle < min_point_angle - corners.angle_error }
+
+fn severity(found: [Flaw]) -> F64 { found.sum(flaw => flaw.severity) }
