@@ -10,6 +10,7 @@ import ./network
 import ./picture
 import ./plan { Plan }
 
+type Longest = F64 where it >= 0.0, "can't be negative"
 type LeadWidth = F64 where 0.0 < it <= 100.0, "must be above 0 and at most 100"
 
 // Turns one wedge of a round window into a stained glass design that can be cut, drawn as SVG.
@@ -18,6 +19,7 @@ data Options {
   out: cli.File?,              // where to save the picture, in place of standard output
   corner: CornerLimit = 30.0,  // the sharpest inward turn that you can cut
   neck: NeckLimit = 5.0,       // the thinnest glass that you can cut
+  longest: Longest?,           // the longest line to add, which is the radius unless you say
   lead: LeadWidth = 3.0,       // how wide to draw the lead
 }
 
@@ -26,6 +28,7 @@ Options is cli.Cli {
   out as "-o --out FILE"
   corner as "--corner DEGREES"
   neck as "--neck MM"
+  longest as "--longest MM"
   lead as "--lead MM"
 }
 
@@ -40,8 +43,12 @@ fn read_design(options: Options) -> Text {
   bytes.into_text() else fail Failure.bad_design("the design isn't UTF-8 text")
 }
 
-fn make_plan(text: Str, limits: Limits) -> Plan {
-  Plan.new(design.parse(text), limits) catch e {
+fn make_plan(text: Str, options: Options) -> Plan {
+  {
+    drawing = design.parse(text)
+    longest = options.longest else drawing.radius
+    Plan.new(drawing, Limits { corner: options.corner, neck: options.neck, longest })
+  } catch e {
     fail Failure.bad_design(match e {
       design.Mistake(mistake) => mistake.describe()
       network.Tangle(tangle) =>
@@ -52,7 +59,7 @@ fn make_plan(text: Str, limits: Limits) -> Plan {
 
 fn run(options: Options) {
   text = read_design(options) catch io.Error(e) { fail Failure.cannot_start("{e}") }
-  plan = make_plan(text, Limits { corner: options.corner, neck: options.neck })
+  plan = make_plan(text, options)
   for line in plan.unseen_lines {
     io.print_error("glass: line {line}: this polygon is covered or outside the wedge")
   }

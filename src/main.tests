@@ -15,7 +15,8 @@ test "the picture is printed or saved" with scenarios {
     printed = run_command("star")
     expect printed.exit_code == 0
     expect printed.stdout.starts_with("<svg ") and printed.stdout.ends_with("</svg>\n")
-    expect printed.stdout.count(`<path class="piece"`) == 2
+    expect printed.stdout.count(`<path class="piece"`) == 10
+    expect printed.stdout.count(`<path class="added"`) == 10
 
     expect run_command("-", input: star) == printed
     expect run_command("star -o star.svg").exit_code == 0
@@ -23,12 +24,15 @@ test "the picture is printed or saved" with scenarios {
   })
 }
 
-test "what's too hard to cut is flagged" with scenarios {
+test "what's too hard to cut is flagged if no line may be added" with scenarios {
   with_tool(() => {
     // The star has five notches, and its five points are notches in the background.
-    expect run_command("star").stdout.count("<title>sharp inward corner</title>") == 10
-    expect run_command("star --corner 170").stdout.count("<title>sharp inward corner</title>") == 0
-    expect run_command("star --neck 30").stdout.count("<title>thin neck</title>") == 5
+    expect run_command("star --longest 0").stdout.count("<title>sharp inward corner</title>") == 10
+    expect run_command("star").stdout.count(`class="flag"`) == 0
+    expect run_command("star --longest 0 --corner 170").stdout
+        .count("<title>sharp inward corner</title>")
+      == 0
+    expect run_command("star --longest 0 --neck 30").stdout.count("<title>thin neck</title>") == 5
   })
 }
 

@@ -1,11 +1,12 @@
 // Draws the window.
 import markup
-import ./geometry { Bounds, point }
+import ./geometry { Bounds, Segment, point }
 import ./pieces { Flag }
 import ./plan { Placed, Plan }
 import ./svg
 
 const lead_color = "#26262b"
+const added_color = "#a9abb5"
 const flag_color = "#e0101a"
 
 pub fn draw(plan: Plan, lead_width: F64) -> Text {
@@ -16,6 +17,8 @@ pub fn draw(plan: Plan, lead_width: F64) -> Text {
     <g stroke="{lead_color}" stroke-width="{svg.number(lead_width)}" stroke-linejoin="round">
     {plan.pieces.map(draw_piece)}<circle r="{svg.number(plan.radius)}" fill="none" stroke-width="{svg.number(2.0 * lead_width)}"/>
     </g>
+    <g stroke="{added_color}" stroke-width="{svg.number(lead_width / 4.0)}" stroke-linecap="round">
+    {plan.added_lines().map(draw_added_line)}</g>
     {flags.map(flag => draw_flag(flag, plan.radius / 50.0))}
     """)
 }
@@ -23,6 +26,14 @@ pub fn draw(plan: Plan, lead_width: F64) -> Text {
 fn draw_piece(placed: Placed) -> Html {
   """
     <path class="piece" fill="{placed.glass.color.text()}" d="{svg.path(placed.piece.shape)}"/>
+
+    """
+}
+
+// A pale core tells an added lead from the hobbyist's own.
+fn draw_added_line(line: Segment) -> Html {
+  """
+    <path class="added" d="M{svg.x(line.start)},{svg.y(line.start)} {svg.x(line.end)},{svg.y(line.end)}"/>
 
     """
 }

@@ -1,15 +1,19 @@
 // The lead lines of a whole window. Only one copy of each line is stored, so whatever is done to a
 // line is done to all of its copies.
+import ./cuts { Cut }
 import ./design { Design, GlassId }
 import ./regions { Region }
-import ./symmetry { Edge, Symmetry }
+import ./symmetry { Edge, Node, Symmetry }
 import ./wedge
 
-// `sides` has the glass on the left of each original edge. The outside of the rim isn't in it.
+// The glass on the left of an edge, and whether its line was added to the hobbyist's.
+data Side { glass: GlassId, is_added: Bool = false }
+
+// `sides` has each original edge. The outside of the rim isn't in it.
 pub type Window {
   pub readonly symmetry: Symmetry,
   pub readonly unseen_polygons: List<Int>,  // Those that are covered, or outside the wedge.
-  sides: Map<Edge, GlassId>,
+  sides: Map<Edge, Side>,
 }
 
 // Repeats the design's wedge. A polygon merges with its neighbor across a seam if the glass
@@ -20,7 +24,7 @@ pub fn Window.new(design: Design) -> Window {
   glasses =
     Map.of_pairs(layers.map((edge, layer) => (symmetry.original(edge), layer.glass(design))))
 
-  var sides = Map<Edge, GlassId>()
+  var sides = Map<Edge, Side>()
   for edge, layer in layers {
     is_merged = if layers.get(edge.reversed()) is some(neighbor) {
       neighbor == layer
@@ -28,7 +32,9 @@ pub fn Window.new(design: Design) -> Window {
       glasses.get(symmetry.original(edge.reversed())) == layer.glass(design)
     }
 
-    if not is_merged { sides[symmetry.original(edge)] = layer.glass(design) }
+    if not is_merged {
+      sides[symmetry.original(edge)] = Side { glass: layer.glass(design) }
+    }
   }
 
   seen = Set.of(layers.values())
@@ -51,7 +57,41 @@ pub fn Window.identity(self, piece: Region) -> Edge {
 }
 
 pub fn Window.glass(self, piece: Region) -> GlassId {
-  @sides[@symmetry.original(piece.first_edge())]
+  @sides[@symmetry.original(piece.first_edge())].glass
+}
+
+// Whether all of a piece's edges are still whole.
+pub fn Window.has_piece(self, piece: Region) -> Bool {
+  piece.edges().all(edge => @sides.has(@symmetry.original(edge)))
+}
+
+// Both sides of each line that was added, all round the window.
+pub fn Window.added_lines(self) -> Set<Edge> {
+  claim @symmetry.keeps(result)
+
+  @symmetry.repeat(@sides.filter((_, side) => side.is_added).keys())
+}
+
+pub fn Window.add_line(edit self, cut: Cut, glass: GlassId) {
+  if cut.lands_on is some(edge) {
+    @split(edge, cut.line.to)
+    @split(edge.reversed(), cut.line.to)
+  }
+
+  for edge in [cut.line, cut.line.reversed()] {
+    @sides[@symmetry.original(edge)] = Side { glass, is_added: true }
+  }
+}
+
+fn Window.split(edit self, edge: Edge, at: Node) {
+  // There's nothing to split outside the rim, or if this is a copy of the side that was just split.
+  side = @sides.swap_remove(@symmetry.original(edge)) else return
+
+  // A line that crosses a mirror gets the node's reflection too.
+  stops = @symmetry.moves()
+    .filter(move => @symmetry.moved_edge(edge, move).undirected() == edge.undirected())
+    .map(move => @symmetry.moved_node(at, move))
+  for part in @symmetry.split(edge, stops) { @sides[@symmetry.original(part)] = side }
 }
 
 // Removes each line that has the same piece on both sides, since a score can't stop partway across

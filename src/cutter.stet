@@ -1,0 +1,46 @@
+// Adds lines to a window until no flaw is left that a line can mend.
+import ./cuts { Bench, Division }
+import ./flaws { Limits }
+import ./geometry { Point }
+import ./symmetry { Edge }
+import ./window { Window }
+
+// This ends, because each cut either ties a hole to the rest of its piece, or divides the piece
+// into parts that are no thinner than the limit.
+pub fn add_lines(edit window: Window, limits: Limits) {
+  while cut_each_piece(edit window, limits) {}
+
+  // A hole that got its first cut may have had no room for a second.
+  window.remove_loose_lines()
+}
+
+// Returns whether it made any cut.
+fn cut_each_piece(edit window: Window, limits: Limits) -> Bool {
+  var waiting = window.original_pieces().reversed(), stuck = List<Point>(), has_cut = false
+  while waiting.pop() is some(piece) {
+    // If a neighbor's cut has ended on this piece, it has a new node, and waits for the next round.
+    if not window.has_piece(piece) { continue }
+
+    division = first_division(Bench.new(window.symmetry, limits, piece), edit stuck) else continue
+    window.add_line(division.cut, window.glass(piece))
+    has_cut = true
+
+    var seen = Set<Edge>()
+    waiting.append(division.parts.filter(part => seen.add(window.identity(part))))
+  }
+
+  has_cut
+}
+
+// `stuck` has the places where no cut helped earlier in this round.
+fn first_division(bench: Bench, edit stuck: List<Point>) -> Division? {
+  if bench.flaws.any(flaw => flaw.kind == :sliver) { return none }
+
+  for flaw in bench.flaws.sorted_by(each => (Int(each.kind), -each.severity)) {
+    if stuck.has(flaw.at) { continue }
+    if bench.best_division(flaw) is some(division) { return division }
+    stuck.push(flaw.at)
+  }
+
+  none
+}

@@ -1,0 +1,36 @@
+import ./design
+
+// The flaws that are left, and the number of pieces and added lines in the whole window.
+fn outcome(text: Str, limits: Limits = Limits {}) -> Text {
+  var window = Window.new(design.parse("radius 100 background ivory {text}"))
+  add_lines(edit window, limits)
+
+  originals = window.original_pieces()
+  left = originals.flat_map(piece => flaws.find(piece.shape, limits)).map(flaw => flaw.kind.name)
+  count = originals.sum(piece => piece.placements(window.symmetry).size)
+  "{count} pieces, {window.added_lines().size / 2} added, flaws: {Set.of(left).keys().join(" ")}"
+}
+
+test "a window with no flaws gets no lines" {
+  expect outcome("repeat 6 polygon red 0,0 200@0 200@30") == "12 pieces, 0 added, flaws: "
+}
+
+test "a ring is opened even if the cutter can manage its corners" {
+  expect outcome("repeat 6 polygon red 0,0 60@0 60@60", Limits { corner: 90.0 })
+    == "7 pieces, 6 added, flaws: "
+}
+
+test "a thin neck is cut across even if its corners are gentle" {
+  petal = "repeat 4 mirrored polygon red 0,0 0,100 12,100 1,60 14,14"
+  expect outcome(petal, Limits { corner: 170.0, longest: 3.0 }).starts_with("9 pieces, 4 added")
+}
+
+test "a hole that only one cut can reach keeps no loose line" {
+  expect outcome("repeat 2 polygon red 92,0 40,20 40,-20", Limits { longest: 9.0 })
+    == "3 pieces, 0 added, flaws: corner hole"
+}
+
+test "a piece that's too thin is left whole" {
+  expect outcome("repeat 2 polygon red 0,0 200@0 200@90 200@180 polygon blue 97@80 97@100 99@90")
+    .contains("sliver")
+}
