@@ -6,6 +6,11 @@ import ./symmetry { Repeats, Symmetry }
 // Ten meters is larger than any rose window, and keeps the rounding error far below a hair's width.
 const max_length = 10_000.0
 
+// An arc is drawn as straight sides that stray from it by at most this much, and turn by at most
+// this many degrees.
+const arc_error = 0.03
+const max_arc_turn = 10.0
+
 pub type Radius = F64 where 10.0 <= it <= max_length
 
 // `name` is the color as the design first spells it.
@@ -127,9 +132,44 @@ fn add_glass(edit glasses: List<Glass>, word: Word) -> GlassId {
 fn parse_polygon(statement: Statement, edit glasses: List<Glass>) -> Polygon {
   mistake = statement.mistake("polygon takes a color and at least three points")
   glass = add_glass(edit glasses, statement.words.first() else fail mistake)
-  corners = statement.words[1..].map(word => parse_point(word))
+  var corners = List<Point>(), rest = statement.words[1..]
+  while rest.first() is some(word) {
+    if word.text != "via" {
+      corners.push(parse_point(word))
+      rest = rest[1..]
+      continue
+    }
+
+    (some(from), some(through)) =
+      (corners.last(), rest.get(1)) else fail word.mistake("needs a point on each side")
+
+    to = if rest.get(2) is some(next) { parse_point(next) } else { corners[0] }
+    corners.append(
+      arc(from, parse_point(through), to)
+        else fail through.mistake("is too nearly in line with the ends of its arc")
+    )
+    rest = rest[2..]
+  }
+
   if corners.size < 3 { fail mistake }
   Polygon { glass, corners, line: statement.line }
+}
+
+// The corners that stand for an arc, without its ends.
+fn arc(from: Point, through: Point, to: Point) -> List<Point>? {
+  center = try geometry.circle_center(from, through, to)
+  radius = geometry.distance(center, from)
+  if not (radius <= 2.0 * max_length) { return none }
+
+  counterclockwise = geometry.sweep(from - center, to - center)
+  is_clockwise = (through - from).cross(to - through) < 0.0
+  degrees = if is_clockwise { 360.0 - counterclockwise } else { -counterclockwise }
+  for_turns = (degrees.abs() / max_arc_turn).ceil().to_int() else panic("the angle is finite")
+  steps = max(for_turns, geometry.arc_steps(radius, degrees.abs().to_radians(), arc_error))
+  start = geometry.clock_angle(from - center)
+  List.filled_by(steps - 1, step => {
+    center + geometry.polar(radius, start + degrees.to_radians() * F64(step + 1) / F64(steps))
+  })
 }
 
 // Reads `X,Y` or `DISTANCE@DEGREES`.

@@ -26,6 +26,26 @@ test "reads every part of the format" {
   expect distance(corners[2], point(90.0, 0.0)) < rounding_error
 }
 
+test "an arc goes through its middle point, either way round" {
+  ends = each("0,50 via 30,40 50,0", "50,0 via 30,40 0,50")
+  corners = parse("{header}polygon red 0,0 {ends}").polygons[0].corners
+  expect corners[1..].all(corner => corner.length().is_near(50.0, rounding_error))
+  expect geometry.signed_area(corners).abs().is_near(1963.5, 2.0)
+}
+
+test "an arc at the end of a polygon returns to its start" {
+  corners = parse("{header}polygon red 0,10 via 5,15 0,20 via -5,15").polygons[0].corners
+  expect corners.all(corner => distance(corner, point(0.0, 15.0)).is_near(5.0, rounding_error))
+  expect geometry.signed_area(corners).is_near(78.5, 0.5)
+}
+
+test "a mistake in an arc names its line" {
+  expect mistake_in("polygon red {each("via 1,1 2,0", "0,0 1,1 via")}")
+    == "line 1: `via` needs a point on each side"
+  expect mistake_in("polygon red 0,0 via 5,5 {each("9,9", "2,2.000001", "0,0")}")
+    == "line 1: `5,5` is too nearly in line with the ends of its arc"
+}
+
 test "two spellings of a color are one glass" {
   design = parse("{header}polygon red 0,0 1,1 0,1 polygon #FF0000 0,0 1,1 0,1")
   expect design.glasses.map(glass => glass.name) == ["ivory", "red"]

@@ -133,3 +133,11 @@ pub fn arc_steps(radius: F64, angle: F64, error: F64) -> Int {
   steps = angle * (radius / (8.0 * error)).sqrt()
   max(steps.ceil().to_int() else panic("the arc is finite"), 1)
 }
+
+// The center of the circle through three points. It's none if they're in a straight line.
+pub fn circle_center(a: Point, b: Point, c: Point) -> Point? {
+  (u, v) = (b - a, c - a)
+  if u.cross(v) == 0.0 { return none }
+  normal = u * v.length_squared() - v * u.length_squared()
+  a + point(-normal.y, normal.x) / (2.0 * u.cross(v))
+}
