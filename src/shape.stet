@@ -149,3 +149,7 @@ pub fn Shape.inward_turn(self, vertex: Vertex) -> F64 {
 
 // The angle of the glass at a vertex, from 0 to 360 degrees.
 pub fn Shape.inside_angle(self, vertex: Vertex) -> F64 { 180.0 + @inward_turn(vertex) }
+
+pub fn Shape.mapped(self, move: fn(Point) -> Point) -> Shape {
+  Shape { outlines: @outlines.map(outline => outline.map(at => move(at))) }
+}
