@@ -9,6 +9,7 @@ import ./necks { NeckLimit }
 import ./network
 import ./picture
 import ./plan { Plan }
+import ./report
 
 type Longest = F64 where it >= 0.0, "can't be negative"
 type LeadWidth = F64 where 0.0 < it <= 100.0, "must be above 0 and at most 100"
@@ -51,8 +52,7 @@ fn make_plan(text: Str, options: Options) -> Plan {
   } catch e {
     fail Failure.bad_design(match e {
       design.Mistake(mistake) => mistake.describe()
-      network.Tangle(tangle) =>
-        "too many lines cross near {tangle.at.x.to_fixed(1)},{tangle.at.y.to_fixed(1)}"
+      network.Tangle(tangle) => "too many lines cross near {report.coordinates(tangle.at)}"
     })
   }
 }
@@ -64,8 +64,16 @@ fn run(options: Options) {
     io.print_error("glass: line {line}: this polygon is covered or outside the wedge")
   }
 
-  io.save_or_print(options.out?.path(), add => add(picture.draw(plan, options.lead))) catch e {
-    fail Failure.write_failed("{e}")
+  write(plan, options) catch e { fail Failure.write_failed("{e}") }
+}
+
+// The cut list goes to standard output only if the picture doesn't.
+fn write(plan: Plan, options: Options) {
+  io.save_or_print(options.out?.path(), add => add(picture.draw(plan, options.lead)))
+  if options.out is none {
+    io.print_error(report.cut_list(plan).trim_end())
+  } else {
+    io.write_stdout(report.cut_list(plan))
   }
 }
 

@@ -24,6 +24,33 @@ test "the picture is printed or saved" with scenarios {
   })
 }
 
+test "the cut list has each template, and each flag that's left" with scenarios {
+  with_tool(() => {
+    expect run_command("star -o star.svg").stdout == """
+      10 pieces from 2 templates, with 10 added lines.
+
+      template  quantity  reversed  glass
+             1         5         0  gold
+             2         5         0  ivory
+
+      Nothing is flagged.
+
+      """
+    expect run_command("star").stderr == run_command("star -o star.svg").stdout
+    expect run_command("star -o star.svg --longest 25").stdout == """
+      6 pieces from 2 templates, with 5 added lines.
+
+      template  quantity  reversed  glass
+             1         1         0  gold
+             2         5         0  ivory
+
+      Flagged as too hard to cut:
+        template 1: sharp inward corner at 17.6,24.3 and 4 more
+
+      """
+  })
+}
+
 test "what's too hard to cut is flagged if no line may be added" with scenarios {
   with_tool(() => {
     // The star has five notches, and its five points are notches in the background.

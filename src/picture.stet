@@ -15,7 +15,7 @@ pub fn draw(plan: Plan, lead_width: F64) -> Text {
   flags = plan.pieces.flat_map(placed => placed.piece.flags())
   svg.document("Stained glass window", bounds, """
     <g stroke="{lead_color}" stroke-width="{svg.number(lead_width)}" stroke-linejoin="round">
-    {plan.pieces.map(draw_piece)}<circle r="{svg.number(plan.radius)}" fill="none" stroke-width="{svg.number(2.0 * lead_width)}"/>
+    {plan.pieces.map(placed => draw_piece(plan, placed))}<circle r="{svg.number(plan.radius)}" fill="none" stroke-width="{svg.number(2.0 * lead_width)}"/>
     </g>
     <g stroke="{added_color}" stroke-width="{svg.number(lead_width / 4.0)}" stroke-linecap="round">
     {plan.added_lines().map(draw_added_line)}</g>
@@ -23,9 +23,9 @@ pub fn draw(plan: Plan, lead_width: F64) -> Text {
     """)
 }
 
-fn draw_piece(placed: Placed) -> Html {
+fn draw_piece(plan: Plan, placed: Placed) -> Html {
   """
-    <path class="piece" fill="{placed.glass.color.text()}" d="{svg.path(placed.piece.shape)}"/>
+    <path class="piece" fill="{plan.templates[placed.template].glass.color.text()}" d="{svg.path(placed.piece.shape)}"/>
 
     """
 }

@@ -1,51 +1,104 @@
-// The finished window, with every piece in its place.
+// The finished window, with every piece in its place and counted under its template.
 import ./cutter
 import ./design { Design, Glass }
 import ./flaws { Limits }
-import ./pieces { Flag, Piece }
 import ./geometry { Segment }
+import ./pieces { Flag, Piece }
+import ./regions { Region }
+import ./shape { Shape, Spot }
 import ./symmetry { Edge, Symmetry }
+import ./templates { Drawer, Match }
 import ./window { Window }
 
-pub data Placed { piece: Piece, glass: Glass }
+// `shape` is face up, and `quantity` includes the pieces that are cut with it face down.
+pub data Template { shape: Shape, glass: Glass, quantity: Int }
+
+// `template` is a position in the plan's templates. The user's numbers start at 1.
+pub data Placed { piece: Piece, template: Size, is_flipped: Bool, label: Spot }
 
 pub type Plan {
   pub readonly radius: F64,
   pub readonly symmetry: Symmetry,
-  pub readonly pieces: List<Placed>,
-  added: Set<Edge>,                      // Both sides of each added line.
+  pub readonly limits: Limits,
   pub readonly unseen_lines: List<Int>,  // The design's lines whose polygons don't show.
+  pub readonly templates: List<Template> = [],
+  pub readonly pieces: List<Placed> = [],
+  added: Set<Edge>,  // Both sides of each added line.
 }
   // Every added line is repeated under the window's symmetry.
   claim @symmetry.keeps(@added)
 
+  // Every piece's corners were measured against this cutter's limit.
+  claim every placed in @pieces { identical(placed.piece.corner_limit, @limits.corner) }
+
+  // The quantities add up to the number of pieces, and each counts the pieces with its number.
+  claim @templates.sum(template => template.quantity) == @pieces.size
+  claim every placed in @pieces { placed.template < @templates.size }
+  claim every at, template in @templates {
+    template.quantity == @pieces.count(placed => placed.template == at)
+  }
+
 pub fn Plan.new(design: Design, limits: Limits) -> Plan {
+  claim if succeeds {
+    result.symmetry == design.symmetry and identical(result.limits, limits)
+  }
+
   var window = Window.new(design)
   cutter.add_lines(edit window, limits)
 
-  symmetry = window.symmetry
-  var placed = List<Placed>()
-  for original in window.original_pieces() {
-    glass = design.glasses[window.glass(original)]
-    other_flaws = flaws.find(original.shape, limits).filter(flaw => flaw.kind != :corner)
-    for move in original.placements(symmetry) {
-      flags =
-        other_flaws.map(flaw => Flag { kind: flaw.kind, at: symmetry.moved_point(flaw.at, move) })
-      piece = Piece.new(original.moved_shape(symmetry, move), limits.corner, flags)
-      placed.push(Placed { piece, glass })
-    }
+  var plan = Plan {
+    radius: design.radius,
+    symmetry: window.symmetry,
+    limits,
+    unseen_lines: window.unseen_polygons.map(at => design.polygons[at].line),
+    added: window.added_lines(),
   }
 
-  unseen_lines = window.unseen_polygons.map(at => design.polygons[at].line)
-  Plan {
-    radius: design.radius,
-    symmetry,
-    pieces: placed,
-    added: window.added_lines(),
-    unseen_lines,
+  // The numbers run outward from the center.
+  var drawer = Drawer.new()
+  for original in window.original_pieces().sorted_by(piece => piece.shape.centroid().length()) {
+    glass = window.glass(original)
+    found = drawer.find_or_add(original.shape, glass)
+    if found.template == plan.templates.size {
+      plan.add_template(original.shape, design.glasses[glass])
+    }
+
+    plan.place_copies(original, found, drawer.reflected(found))
   }
+
+  plan
+}
+
+// `reflected` is the match for the copies that are mirror images.
+fn Plan.place_copies(edit self, original: Region, found: Match, reflected: Match) {
+  spot = original.shape.deepest_spot()
+  other_flaws = flaws.find(original.shape, @limits).filter(flaw => flaw.kind != :corner)
+  for move in original.placements(@symmetry) {
+    flags =
+      other_flaws.map(flaw => Flag { kind: flaw.kind, at: @symmetry.moved_point(flaw.at, move) })
+    piece = Piece.new(original.moved_shape(@symmetry, move), @limits.corner, flags)
+    Match { template, is_flipped } = if move.is_flipped { reflected } else { found }
+    label = Spot { ..spot, at: @symmetry.moved_point(spot.at, move) }
+    @place(Placed { piece, template, is_flipped, label })
+  }
+}
+
+fn Plan.add_template(edit self, shape: Shape, glass: Glass) {
+  @templates.push(Template { shape, glass, quantity: 0 })
+}
+
+fn Plan.place(edit self, take placed: Placed) {
+  proved require identical(placed.piece.corner_limit, @limits.corner)
+
+  @templates[placed.template].quantity += 1
+  @pieces.push(placed)
 }
 
 pub fn Plan.added_lines(self) -> List<Segment> {
   @added.filter(edge => edge == edge.undirected()).map(edge => @symmetry.segment(edge))
+}
+
+// How many of a template's pieces are cut with it face down.
+pub fn Plan.flipped_quantity(self, template: Int) -> Int {
+  @pieces.count(placed => placed.template == template and placed.is_flipped)
 }
