@@ -24,6 +24,18 @@ test "the picture is printed or saved" with scenarios {
   })
 }
 
+test "each piece is numbered, and the legend has each template's quantity" with scenarios {
+  with_tool(() => {
+    picture = run_command("-", input: "{star}\npolygon blue 70@20 80@25 90@18").stdout
+    numbers = picture.lines().filter(line => line.contains(`class="number"`))
+    expect numbers.size == picture.count(`class="piece"`)
+    expect numbers.count(line => line.ends_with("r</text>")) >= 5
+    expect numbers.count(line => line.ends_with(">1</text>")) == 5
+    expect picture.contains(">1:</tspan> cut 5</text>")
+    expect picture.contains("cut 10, 5 reversed (r)</text>")
+  })
+}
+
 test "the cut list has each template, and each flag that's left" with scenarios {
   with_tool(() => {
     expect run_command("star -o star.svg").stdout == """

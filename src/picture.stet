@@ -1,25 +1,35 @@
 // Draws the window.
 import markup
 import ./geometry { Bounds, Segment, point }
+import ./legend
 import ./pieces { Flag }
 import ./plan { Placed, Plan }
 import ./svg
 
-const lead_color = "#26262b"
 const added_color = "#a9abb5"
 const flag_color = "#e0101a"
 
 pub fn draw(plan: Plan, lead_width: F64) -> Text {
-  reach = 1.06 * plan.radius + lead_width
-  bounds = Bounds { low: point(-reach, -reach), high: point(reach, reach) }
+  // Flags and writing grow with the window, so that they can be read when all of it is in view.
+  unit = plan.radius / 100.0
+  reach = 106.0 * unit + lead_width
+  bounds = Bounds {
+    low: point(-reach, -reach - legend.height(plan) * unit),
+    high: point(reach, reach),
+  }
+
   flags = plan.pieces.flat_map(placed => placed.piece.flags())
   svg.document("Stained glass window", bounds, """
-    <g stroke="{lead_color}" stroke-width="{svg.number(lead_width)}" stroke-linejoin="round">
-    {plan.pieces.map(placed => draw_piece(plan, placed))}<circle r="{svg.number(plan.radius)}" fill="none" stroke-width="{svg.number(2.0 * lead_width)}"/>
-    </g>
+    <g stroke="{svg.ink}" stroke-width="{svg.number(lead_width)}" stroke-linejoin="round">
+    {plan.pieces.map(placed => draw_piece(plan, placed))}</g>
     <g stroke="{added_color}" stroke-width="{svg.number(lead_width / 4.0)}" stroke-linecap="round">
     {plan.added_lines().map(draw_added_line)}</g>
-    {flags.map(flag => draw_flag(flag, plan.radius / 50.0))}
+    <circle r="{svg.number(plan.radius + lead_width / 2.0)}" fill="none" stroke="{svg.ink}" stroke-width="{svg.number(2.0 * lead_width)}"/>
+    {flags.map(flag => draw_flag(flag, 2.0 * unit))}<g text-anchor="middle" font-weight="bold">
+    {plan.pieces.map(placed => draw_number(plan, placed, lead_width, unit))}</g>
+    <g fill="{svg.ink}" transform="translate(0,{svg.number(reach)}) scale({svg.number(unit)})">
+    {legend.draw(plan)}</g>
+
     """)
 }
 
@@ -42,6 +52,23 @@ fn draw_added_line(line: Segment) -> Html {
 fn draw_flag(flag: Flag, radius: F64) -> Html {
   """
     <g class="flag" fill="none" transform="translate({svg.x(flag.at)},{svg.y(flag.at)})"><title>{flag.kind.label}</title><circle r="{svg.number(radius)}" stroke="#fff" stroke-width="{svg.number(0.6 * radius)}"/><circle r="{svg.number(radius)}" stroke="{flag_color}" stroke-width="{svg.number(0.33 * radius)}"/></g>
+
+    """
+}
+
+// A reversed piece has an r after its number.
+fn draw_number(plan: Plan, placed: Placed, lead_width: F64, unit: F64) -> Html {
+  number = "{placed.template + 1}{if placed.is_flipped { "r" } else { "" }}"
+
+  // A digit is about 0.56 of the font's size wide, and 0.72 of it high.
+  room = 2.0 * placed.label.depth - lead_width
+  size = (room / (0.56 * F64(number.size)).hypot(0.72)).clamp(1.5 * unit, 4.2 * unit)
+  baseline = placed.label.at - point(0.0, 0.36 * size)
+
+  (lightness, _, _) = plan.templates[placed.template].glass.color.to_oklab()
+  color = if lightness > 0.65 { svg.ink } else { "#fff" }
+  """
+    <text class="number" x="{svg.x(baseline)}" y="{svg.y(baseline)}" font-size="{svg.number(size)}" fill="{color}">{number}</text>
 
     """
 }

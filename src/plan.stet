@@ -71,7 +71,7 @@ pub fn Plan.new(design: Design, limits: Limits) -> Plan {
 
 // `reflected` is the match for the copies that are mirror images.
 fn Plan.place_copies(edit self, original: Region, found: Match, reflected: Match) {
-  spot = original.shape.deepest_spot()
+  spot = original.shape.label_spot()
   other_flaws = flaws.find(original.shape, @limits).filter(flaw => flaw.kind != :corner)
   for move in original.placements(@symmetry) {
     flags =

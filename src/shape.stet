@@ -153,3 +153,33 @@ pub fn Shape.inside_angle(self, vertex: Vertex) -> F64 { 180.0 + @inward_turn(ve
 pub fn Shape.mapped(self, move: fn(Point) -> Point) -> Shape {
   Shape { outlines: @outlines.map(outline => outline.map(at => move(at))) }
 }
+
+// A spot that's nearly as deep as any, and as near to the middle of the shape as that allows.
+pub fn Shape.label_spot(self) -> Spot {
+  (deepest, centroid) = (@deepest_spot(), @centroid())
+  inward = @sides().map(side => {
+    normal = point(-side.direction().y, side.direction().x) / side.length()
+    side.nearest(centroid) + normal * deepest.depth
+  })
+
+  ([centroid, deepest.at] + inward)
+      .map(at => @spot(at))
+      .filter(spot => spot.depth >= deepest.depth - 0.07 * deepest.depth.abs())
+      .min_by(spot => geometry.distance(spot.at, centroid))
+    else panic("the deepest spot is one")
+}
+
+// The shape turned to fit the smallest rectangle, with its long way across the page.
+pub fn Shape.laid_flat(self) -> Shape {
+  var best = copy self, best_area = F64.infinity()
+  for degrees in 0..180 {
+    cos_sin = geometry.polar(1.0, F64(degrees).to_radians())
+    turned = @mapped(at => at.rotate(cos_sin))
+    size = turned.bounds().high - turned.bounds().low
+    if size.x < size.y or size.x * size.y >= best_area { continue }
+    best_area = size.x * size.y
+    best = turned
+  }
+
+  best
+}

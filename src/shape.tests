@@ -1,3 +1,5 @@
+import ./shapes
+
 fn rectangle(low: Point, high: Point) -> List<Point> {
   [low, point(high.x, low.y), high, point(low.x, high.y)]
 }
@@ -30,4 +32,17 @@ test "a strip has room for its own width, and not for much more" (width: u8) {
   expect strip.has_room(side)
   expect not strip.has_room(side * 1.04)
   expect strip.centroid().x.is_near(side / 2.0, geometry.rounding_error)
+}
+
+test "a curved strip is labeled in its middle" {
+  strip = Shape { outlines: [shapes.arc(100.0, 0, 60, 2) + shapes.arc(120.0, 0, 60, 2).reversed()] }
+  expect geometry.distance(strip.label_spot().at, geometry.polar(110.0, F64(30).to_radians())) < 3.0
+}
+
+test "a tilted rectangle is laid flat" {
+  tilted = Shape { outlines: [rectangle(point(0.0, 0.0), point(10.0, 40.0))] }.mapped(
+    at => at.rotate(geometry.polar(1.0, F64(25).to_radians()))
+  )
+  bounds = tilted.laid_flat().bounds()
+  expect geometry.distance(bounds.high - bounds.low, point(40.0, 10.0)) < 0.01
 }

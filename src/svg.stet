@@ -3,7 +3,8 @@ import markup
 import ./geometry { Bounds, Point }
 import ./shape { Shape }
 
-pub const paper = "#faf7f0"
+const paper = "#faf7f0"
+pub const ink = "#26262b"
 
 // `bounds` has y running up, like every point that's given to this module.
 pub fn document(title: Str, bounds: Bounds, body: Html) -> Text {
