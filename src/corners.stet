@@ -44,7 +44,7 @@ fn within_reach(shape: Shape, vertex: Vertex, direction: Int) -> Point {
   at
 }
 
-// A run of gentle inward corners, and the sum of their turns.
+// A stretch of outline with only gentle inward corners, and the sum of their turns.
 pub data Bay { vertices: List<Vertex> = [], turn: F64 = 0.0 }
 
 // A sharp corner ends a bay too, since it needs a cut of its own.
@@ -64,7 +64,7 @@ pub fn deep_bays(shape: Shape, limit: CornerLimit) -> List<Bay> {
         bays.push(replace(edit bay, Bay {}))
       } else {
         bay.turn += shape.inward_turn(vertex)
-        if is_inward(shape, vertex) { bay.vertices.push(vertex) }
+        if is_inward(shape, vertex) or not bay.vertices.is_empty() { bay.vertices.push(vertex) }
       }
     }
 

@@ -11,9 +11,15 @@ import ./symmetry { Edge, Move, Node, Symmetry, center }
 // not make one that's sharper than the second.
 const min_point_angle = 15.0
 const easy_point_angle = 70.0
+const pointiness_weight = 3.0
 
-// A cut ends at a corner, or at least this many millimeters from one.
-const min_stub = 3.0
+// A cut ends at a node, or at least this many millimeters from one.
+const min_stub = 0.2
+
+// It looks like a slip if a cut misses a junction by less than this, and tidy if it ends on one.
+const near_miss = 5.0
+const near_miss_factor = 1.5
+const junction_factor = 0.85
 
 // A cut doesn't pass nearer than this to another line.
 const clearance = 0.02
@@ -36,14 +42,21 @@ pub type Bench {
   limits: Limits,
   piece: Region,
   own_moves: List<Move>,  // Those that move the piece onto itself.
+  junctions: Set<Node>,   // The piece's nodes where three or more lines meet.
   pub readonly flaws: List<Flaw>,
 }
 
-pub fn Bench.new(symmetry: Symmetry, limits: Limits, take piece: Region) -> Bench {
+pub fn Bench.new(
+  symmetry: Symmetry,
+  limits: Limits,
+  take piece: Region,
+  all_junctions: Set<Node>,
+) -> Bench {
   edges = Set.of(piece.edges())
   own_moves =
     symmetry.moves().filter(move => edges.has(symmetry.moved_edge(piece.first_edge(), move)))
-  Bench { symmetry, limits, own_moves, flaws: flaws.find(piece.shape, limits), piece }
+  junctions = Set.of(edges.map(edge => edge.from)).intersection(all_junctions)
+  Bench { symmetry, limits, own_moves, junctions, flaws: flaws.find(piece.shape, limits), piece }
 }
 
 // The cut that mends the most for the least lead.
@@ -54,13 +67,25 @@ pub fn Bench.best_division(self, flaw: Flaw) -> Division? {
     lines =
       Set.of(@own_moves.map(move => @symmetry.moved_edge(candidate.cut.line, move).undirected()))
     parts = @divide(candidate.cut, lines)
-    price = @price(parts, F64(lines.size) * candidate.segment.length()) else continue
+    line = candidate.cut.line
+    length = F64(lines.size) * candidate.segment.length()
+    price = @price(parts, length * @untidiness(line.from) * @untidiness(line.to)) else continue
     if price >= best_price { continue }
     best = Division { cut: candidate.cut, parts }
     best_price = price
   }
 
   best
+}
+
+// How much dearer a line is for the way that it looks at this end.
+fn Bench.untidiness(self, end: Node) -> F64 {
+  if @junctions.has(end) { return junction_factor }
+
+  at = @symmetry.point(end)
+  is_near_miss =
+    @junctions.any(junction => geometry.distance(@symmetry.point(junction), at) < near_miss)
+  if is_near_miss { near_miss_factor } else { 1.0 }
 }
 
 // The lines that are worth trying. Each start has its turn before any has a second.
@@ -80,20 +105,22 @@ fn Bench.shortlist(self, flaw: Flaw) -> List<Candidate> {
   ranked.sorted_by(((rank, _)) => rank).map(((_, candidate)) => candidate)
 }
 
-// A few that are spread along the flaw, and a few on mirrors, where a cut needs fewer copies.
+// A few that are spread along the flaw, a few at junctions, and a few on mirrors, where a cut needs
+// fewer copies.
 fn Bench.likely_starts(self, flaw: Flaw) -> List<Vertex> {
-  is_on_mirror = flaw.starts.filter(start => {
+  on_mirrors = flaw.starts.filter(start => {
     node = @piece.node(start)
     @own_moves.any(move => move.is_flipped and @symmetry.moved_node(node, move) == node)
   })
 
-  var starts = copy is_on_mirror.first_items(2)
+  at_junctions = flaw.starts.filter(start => @junctions.has(@piece.node(start)))
+  var starts = Set.of(on_mirrors.first_items(2) + at_junctions.first_items(2))
   count = min(flaw.starts.size, 7)
   for at in 0..count {
-    starts.push_unique(flaw.starts[(2 * at + 1) * flaw.starts.size / (2 * count)])
+    starts.add(flaw.starts[(2 * at + 1) * flaw.starts.size / (2 * count)])
   }
 
-  starts
+  starts.into_list()
 }
 
 // The lines from a vertex to each other vertex, straight across to each side, in a fan of
@@ -134,7 +161,8 @@ fn fan(shape: Shape, vertex: Vertex) -> List<Segment> {
 fn Bench.to_vertex(self, start: Vertex, end: Vertex) -> Candidate? {
   shape = @piece.shape
   factor = try @vertex_factor(end, shape.point(start))
-  @candidate(start, @piece.node(end), none, factor)
+  to = @piece.node(end)
+  @candidate(start, to, none, if @junctions.has(to) { factor * junction_factor } else { factor })
 }
 
 fn Bench.to_side(self, start: Vertex, end: Vertex, landing: Point) -> Candidate? {
@@ -174,7 +202,7 @@ fn Bench.vertex_factor(self, vertex: Vertex, toward: Point) -> F64? {
 // It's none if the line is outside the glass, or would make too sharp a point.
 fn split_factor(inside: F64, angle: F64) -> F64? {
   if min(angle, inside - angle) < min_point_angle { return none }
-  1.0 + 3.0 * (pointiness(angle) + pointiness(inside - angle))
+  1.0 + pointiness_weight * (pointiness(angle) + pointiness(inside - angle))
 }
 
 fn pointiness(angle: F64) -> F64 {
@@ -196,8 +224,19 @@ fn Bench.is_clear(self, candidate: Candidate) -> Bool {
 
   @own_moves.all(move => {
     other = @symmetry.moved_edge(line, move)
-    other.meets(line) or @symmetry.segment(other).gap(candidate.segment) >= clearance
+    if not other.meets(line) {
+      return @symmetry.segment(other).gap(candidate.segment) >= clearance
+    }
+
+    other.undirected() == line.undirected()
+      or @angle_between(line, other) >= min_point_angle - corners.angle_error
   })
+}
+
+// The lines have to share one end.
+fn Bench.angle_between(self, a: Edge, b: Edge) -> F64 {
+  angle = geometry.turn(@symmetry.segment(a).direction(), @symmetry.segment(b).direction()).abs()
+  if a.from == b.from or a.to == b.to { angle } else { 180.0 - angle }
 }
 
 fn Bench.divide(self, cut: Cut, lines: Set<Edge>) -> List<Region> {
@@ -226,21 +265,15 @@ fn Bench.price(self, parts: [Region], length: F64) -> F64? {
   // The margin keeps every copy of a part from being flagged as too thin.
   if not parts.all(part => part.shape.has_room(@limits.neck / room_slack)) { return none }
 
-  before = point_angles(@piece.shape)
-  after = parts.flat_map(part => point_angles(part.shape))
-  if after.count(is_too_sharp) > before.count(is_too_sharp) { return none }
-
   mended = severity(@flaws) - severity(parts.flat_map(part => flaws.find(part.shape, @limits)))
   if mended < 0.05 { return none }
 
-  new_points = (after.sum(pointiness) - before.sum(pointiness)) / F64(@own_moves.size)
-  length * (1.0 + 3.0 * new_points) / mended
+  new_points = parts.sum(part => total_pointiness(part.shape)) - total_pointiness(@piece.shape)
+  length * (1.0 + pointiness_weight * new_points / F64(@own_moves.size)) / mended
 }
 
-fn point_angles(shape: Shape) -> List<F64> {
-  shape.vertices().map(vertex => shape.inside_angle(vertex))
+fn total_pointiness(shape: Shape) -> F64 {
+  shape.vertices().sum(vertex => pointiness(shape.inside_angle(vertex)))
 }
-
-fn is_too_sharp(angle: F64) -> Bool { angle < min_point_angle - corners.angle_error }
 
 fn severity(found: [Flaw]) -> F64 { found.sum(flaw => flaw.severity) }

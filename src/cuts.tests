@@ -1,10 +1,17 @@
 import ./design
 import ./window { Window }
 
-// The cut for the first flaw in the smallest piece, as its two ends and how many parts it leaves.
+// The cut for the first flaw in the smallest flawed piece, as its two ends and how many parts it
+// leaves.
 fn first_cut(text: Str, limits: Limits = Limits {}) -> Text {
   window = Window.new(design.parse("radius 200 background ivory {text}"))
-  bench = Bench.new(window.symmetry, limits, window.original_pieces()[0])
+  bench = Bench.new(
+    window.symmetry,
+    limits,
+    window.original_pieces().first_where(piece => flaws.find(piece.shape, limits).size > 0)
+      else panic("a piece has a flaw"),
+    window.junctions(),
+  )
   division = bench.best_division(bench.flaws[0]) else return "none"
   segment = window.symmetry.segment(division.cut.line)
   ends =
@@ -21,6 +28,10 @@ test "a notch is cut straight across to the other side" {
 test "one cut joins two notches that face each other" {
   expect first_cut("repeat 4 polygon red 20,20 54,40 80,20 80,80 50,60 20,80")
     == "50,60 to 54,40 leaves 2"
+}
+
+test "a cut ends on a junction that it would otherwise just miss" {
+  expect first_cut("{notched} polygon blue 53,20 80,20 80,5") == "50,40 to 53,20 leaves 2"
 }
 
 test "no cut is longer than the limit" {

@@ -17,12 +17,15 @@ pub fn add_lines(edit window: Window, limits: Limits) {
 // Returns whether it made any cut.
 fn cut_each_piece(edit window: Window, limits: Limits) -> Bool {
   var waiting = window.original_pieces().reversed(), stuck = List<Point>(), has_cut = false
+  var junctions = window.junctions()
   while waiting.pop() is some(piece) {
     // If a neighbor's cut has ended on this piece, it has a new node, and waits for the next round.
     if not window.has_piece(piece) { continue }
 
-    division = first_division(Bench.new(window.symmetry, limits, piece), edit stuck) else continue
+    bench = Bench.new(window.symmetry, limits, piece, junctions)
+    division = first_division(bench, edit stuck) else continue
     window.add_line(division.cut, window.glass(piece))
+    for line in window.symmetry.copies(division.cut.line) { junctions.extend([line.from, line.to]) }
     has_cut = true
 
     var seen = Set<Edge>()

@@ -20,6 +20,11 @@ test "a ring is opened even if the cutter can manage its corners" {
     == "7 pieces, 6 added, flaws: "
 }
 
+test "a mirrored ring is cut on its mirrors, where that takes the fewest lines" {
+  expect outcome("repeat 6 mirrored polygon red 0,0 80@0 via 80@15 80@30")
+    == "7 pieces, 6 added, flaws: "
+}
+
 test "a thin neck is cut across even if its corners are gentle" {
   petal = "repeat 4 mirrored polygon red 0,0 0,100 12,100 1,60 14,14"
   expect outcome(petal, Limits { corner: 170.0, longest: 3.0 }).starts_with("9 pieces, 4 added")
@@ -30,7 +35,7 @@ test "a hole that only one cut can reach keeps no loose line" {
     == "3 pieces, 0 added, flaws: corner hole"
 }
 
-test "a piece that's too thin is left whole" {
-  expect outcome("repeat 2 polygon red 0,0 200@0 200@90 200@180 polygon blue 97@80 97@100 99@90")
-    .contains("sliver")
+test "a ring that's too thin is left whole" {
+  expect outcome("repeat 6 polygon red 0,0 97@0 via 97@30 97@60")
+    == "2 pieces, 0 added, flaws: sliver bay hole"
 }

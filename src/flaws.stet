@@ -24,10 +24,10 @@ pub fn find(shape: Shape, limits: Limits) -> List<Flaw> {
   var flaws = List<Flaw>()
   if not shape.has_room(limits.neck) {
     flaws.push(Flaw { kind: :sliver, at: shape.deepest_spot().at, severity: 1.0, starts: [] })
-  }
-
-  for neck in necks.find(shape, limits.neck) {
-    flaws.push(Flaw { kind: :neck, at: neck.middle(), severity: 1.0, starts: [neck.vertex] })
+  } else {
+    for neck in necks.find(shape, limits.neck) {
+      flaws.push(Flaw { kind: :neck, at: neck.middle(), severity: 1.0, starts: [neck.vertex] })
+    }
   }
 
   for vertex in shape.vertices() {

@@ -60,6 +60,17 @@ pub fn Window.glass(self, piece: Region) -> GlassId {
   @sides[@symmetry.original(piece.first_edge())].glass
 }
 
+// The nodes where three or more lines meet.
+pub fn Window.junctions(self) -> Set<Node> {
+  var lines = Map<Node, Int>()
+  for line in Set.of(@symmetry.repeat(@sides.keys()).map(edge => edge.undirected())) {
+    lines.increment(line.from)
+    lines.increment(line.to)
+  }
+
+  Set.of(lines.filter((_, count) => count >= 3).keys())
+}
+
 // Whether all of a piece's edges are still whole.
 pub fn Window.has_piece(self, piece: Region) -> Bool {
   piece.edges().all(edge => @sides.has(@symmetry.original(edge)))
