@@ -1,0 +1,193 @@
+// The rules in NOTES.md, checked slowly and plainly from a finished plan's coordinates. Nothing
+// here knows about nodes, welding or how cuts are chosen.
+import math { tau }
+import ./design { Design }
+import ./flaws { Kind }
+import ./geometry { Point, Segment, distance, point }
+import ./plan { Placed, Plan }
+import ./shape { Shape }
+
+pub fn expect_rules(design: Design, plan: Plan) {
+  for placed in plan.pieces {
+    expect_sharp_corners_flagged(placed, plan.limits.corner)
+    expect_holes_flagged(placed)
+  }
+
+  // Copies have the same necks, so one piece of each template is enough.
+  for template in 0..plan.templates.size {
+    placed = plan.pieces.first_where(each => each.template == template) else panic("it's used")
+    expect_necks_flagged(placed, plan.limits.neck)
+  }
+
+  expect_symmetrical_lines(design, plan)
+  expect_templates_fit(plan)
+  expect_colors(design, plan)
+  expect_seams_merged(design, plan)
+}
+
+fn is_flagged(placed: Placed, kind: Kind) -> Bool {
+  placed.piece.flags().any(flag => flag.kind == kind)
+}
+
+fn turned(at: Point, angle: F64) -> Point {
+  point(at.x * angle.cos() + at.y * angle.sin(), at.y * angle.cos() - at.x * angle.sin())
+}
+
+fn mirrored(at: Point) -> Point { point(-at.x, at.y) }
+
+fn is_same(a: Point, b: Point) -> Bool { distance(a, b) < 0.000_1 }
+
+fn expect_sharp_corners_flagged(placed: Placed, limit: F64) {
+  flags = placed.piece.flags()
+  for outline in placed.piece.shape.outlines {
+    for index, at in outline {
+      before = at - outline[(index + outline.size - 1) % outline.size]
+      after = outline[(index + 1) % outline.size] - at
+      cosine = (before.dot(after) / (before.length() * after.length())).clamp(-1.0, 1.0)
+      if before.cross(after) < 0.0 and cosine.acos().to_degrees() > limit + 0.02 {
+        expect flags.any(flag => flag.kind == :corner and is_same(flag.at, at))
+      }
+    }
+  }
+}
+
+fn expect_holes_flagged(placed: Placed) {
+  outlines = placed.piece.shape.outlines
+  touches_itself = outlines[0].any(a => outlines[0].count(b => is_same(a, b)) > 1)
+  expect is_flagged(placed, :hole) == (outlines.size > 1 or touches_itself)
+}
+
+// A neck is a short line across the glass, with a wider place on each side of it.
+fn expect_necks_flagged(placed: Placed, limit: F64) {
+  if [Kind.neck, Kind.hole, Kind.sliver].any(kind => is_flagged(placed, kind)) { return }
+
+  shape = placed.piece.shape
+  outline = shape.outlines[0]
+  for start in 0..outline.size {
+    round = outline[start..] + outline[..start]
+    for far in 1..outline.size - 1 {
+      across = Segment { start: round[0], end: geometry.side(round, far).nearest(round[0]) }
+      if across.length() > 0.9 * limit or shape.depth(across.at(0.5)) < 0.001 { continue }
+      if shape.sides().any(side => side.crossing(across) is not none) { continue }
+
+      parts = [round[..far + 1] + [across.end], round[far + 1..] + [round[0], across.end]]
+      expect not parts.all(part => Shape { outlines: [part] }.has_room(1.1 * limit))
+    }
+  }
+}
+
+fn expect_symmetrical_lines(design: Design, plan: Plan) {
+  lines = plan.added_lines()
+  sector = tau / F64(design.symmetry.repeats)
+  for line in lines {
+    expect has_line(lines, turned(line.start, sector), turned(line.end, sector))
+    if design.symmetry.is_mirrored {
+      expect has_line(lines, mirrored(line.start), mirrored(line.end))
+    }
+
+    expect line.length() <= plan.limits.longest
+
+    // It really divides some glass.
+    beside = plan.pieces.filter(placed => {
+      placed.piece.shape.bounds().grown(1.0).has(line.start)
+        and has_line(placed.piece.shape.sides(), line.start, line.end)
+    })
+
+    expect beside.size == 2
+    expect plan.templates[beside[0].template].glass == plan.templates[beside[1].template].glass
+  }
+}
+
+fn has_line(lines: [Segment], a: Point, b: Point) -> Bool {
+  lines.any(line => {
+    (is_same(line.start, a) and is_same(line.end, b))
+      or (is_same(line.start, b) and is_same(line.end, a))
+  })
+}
+
+fn expect_templates_fit(plan: Plan) {
+  expect plan.templates.sum(template => template.quantity) == plan.pieces.size
+  for placed in plan.pieces {
+    face_up = plan.templates[placed.template].shape
+    expect can_cover(placed.piece.shape, face_up, placed.is_flipped)
+  }
+}
+
+// Points the farthest corner of the template toward each corner of the piece in turn.
+fn can_cover(piece: Shape, template: Shape, is_flipped: Bool) -> Bool {
+  (middle, template_middle) = (piece.centroid(), template.centroid())
+  corners = template.outlines
+    .flat_map(outline => outline.map(at => at - template_middle))
+    .map(at => if is_flipped { mirrored(at) } else { at })
+    .sorted_by(at => -at.length())
+  piece.outlines[0].any(target => {
+    angle = geometry.clock_angle(target - middle) - geometry.clock_angle(corners[0])
+    corners.all(at => piece.depth(middle + turned(at, angle)).abs() < 0.35)
+  })
+}
+
+// Moves a point into the wedge that the hobbyist drew.
+fn folded(design: Design, at: Point) -> Point {
+  sector = tau / F64(design.symmetry.repeats)
+  angle = geometry.clock_angle(at).floor_mod(sector)
+  geometry.polar(
+    at.length(),
+    if design.symmetry.is_mirrored { min(angle, sector - angle) } else { angle },
+  )
+}
+
+// The glass that was drawn at a point. It's none near a polygon's side or the center, which may
+// have been moved a little.
+fn drawn_glass(design: Design, at: Point) -> Text? {
+  inside = folded(design, at)
+  if inside.length() * design.symmetry.wedge_angle() < 1.0 { return none }
+
+  var glass = design.background
+  for polygon in design.polygons {
+    if geometry.sides(polygon.corners).any(side => side.distance_to(inside) < 0.5) { return none }
+    if geometry.encloses(polygon.corners, inside) { glass = polygon.glass }
+  }
+
+  design.glasses[glass].name
+}
+
+fn pieces_at(plan: Plan, at: Point) -> List<Int> {
+  List
+    .filled_by(plan.pieces.size, index => index)
+    .filter(index => plan.pieces[index].piece.shape.has(at))
+}
+
+fn expect_colors(design: Design, plan: Plan) {
+  area = plan.pieces.sum(placed => placed.piece.shape.area())
+  expect area.is_near(tau / 2.0 * design.radius * design.radius, 0.05 * tau * design.radius)
+  expect plan.pieces.all(placed => placed.piece.shape.has(placed.label.at))
+
+  // These points are spread like the seeds of a sunflower.
+  for seed in 1..150 {
+    at = geometry.polar((design.radius - 0.5) * (F64(seed) / 150.0).sqrt(), 2.399_963 * F64(seed))
+    found = pieces_at(plan, at)
+    expect found.size == 1
+
+    name = drawn_glass(design, at) else continue
+    expect plan.templates[plan.pieces[found[0]].template].glass.name == name
+  }
+}
+
+fn expect_seams_merged(design: Design, plan: Plan) {
+  added = plan.added_lines()
+  for step in 1..30 {
+    radius = design.radius * F64(step) / 30.1
+    seam = design.symmetry.wedge_angle() * F64(step)
+    across = Segment {
+      start: geometry.polar(radius, seam - 0.01 / radius),
+      end: geometry.polar(radius, seam + 0.01 / radius),
+    }
+
+    name = drawn_glass(design, across.start) else continue
+    if drawn_glass(design, across.end) != name or added.any(line => line.gap(across) < 0.001) {
+      continue
+    }
+
+    expect pieces_at(plan, across.start) == pieces_at(plan, across.end)
+  }
+}

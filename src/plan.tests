@@ -1,0 +1,77 @@
+import random
+import ./design
+import ./model
+
+const blossom: Str = embed "../examples/blossom.glass"
+const pinwheel: Str = embed "../examples/pinwheel.glass"
+const snowflake: Str = embed "../examples/snowflake.glass"
+
+fn checked_plan(text: Str, limits: Limits = Limits {}) -> Plan {
+  drawing = design.parse(text)
+  plan = Plan.new(drawing, limits)
+  model.expect_rules(drawing, plan)
+  plan
+}
+
+fn Plan.flag_count(self) -> Int { @pieces.sum(placed => placed.piece.flags().size) }
+
+test "each example keeps the rules, and needs no flags" {
+  expect checked_plan(each(blossom, pinwheel, snowflake)).flag_count() == 0
+}
+
+test "each example keeps the rules for other cutters" {
+  limits =
+    each(Limits { corner: 8.0 }, Limits { corner: 170.0, neck: 12.0 }, Limits { longest: 15.0 })
+  _ = checked_plan(each(blossom, pinwheel, snowflake), limits)
+}
+
+test "tiles of one shape share a template, though they aren't copies under the symmetry" {
+  plan = checked_plan("""
+    radius 100 repeat 4 background ivory
+    polygon red 80@0 120@0 120@30 80@30
+    polygon red 80@30 120@30 120@60 80@60
+    polygon blue 80@60 120@60 120@90 80@90
+    """)
+
+  expect plan.templates.map(template => "{template.quantity} {template.glass.name}").sorted()
+    == ["1 ivory", "4 blue", "8 red"]
+}
+
+type FewRepeats = Int where 2 <= it <= 9
+type FewPolygons = Int where 1 <= it <= 4
+
+// Corners on a grid often meet each other, the seams and the rim. Rough ones just miss them.
+type Hand = free | on_grid | rough
+
+fn random_design(seed: u32, symmetry: Symmetry, polygons: Int, hand: Hand) -> Text {
+  var rng = random.new(seed)
+  var text = "radius 60 background ivory repeat {symmetry.repeats}"
+  if symmetry.is_mirrored { text.add(" mirrored") }
+  for _ in 0..polygons {
+    text.add("\npolygon {["red", "blue", "ivory"][rng.below(3)]}")
+    for _ in 0..3 + rng.below(3) {
+      var radius = 7.0 * rng.float(), angle = 6.0 * rng.float() - 1.0
+      if hand != :free {
+        radius = radius.round()
+        angle = angle.round()
+      }
+
+      slip = if hand == :rough { 0.15 } else { 0.0 }
+      at = geometry.polar(10.0 * radius, symmetry.wedge_angle() * angle / 4.0)
+      text.add(" {at.x + slip * (rng.float() - 0.5)},{at.y + slip * (rng.float() - 0.5)}")
+    }
+  }
+
+  text
+}
+
+test "any design keeps the rules" (
+  seed: u32,
+  repeats: FewRepeats,
+  is_mirrored: Bool,
+  polygons: FewPolygons,
+  hand: Hand,
+) {
+  set_time_limit(120s)
+  _ = checked_plan(random_design(seed, Symmetry { repeats, is_mirrored }, polygons, hand))
+}
