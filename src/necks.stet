@@ -14,7 +14,7 @@ pub fn find(shape: Shape, limit: NeckLimit) -> List<Neck> {
   vertices = shape.vertices()
   narrows = vertices
     .filter(vertex => corners.is_inward(shape, vertex))
-    .filter_map(vertex => narrows_at(shape, vertices, vertex, limit))
+    .flat_map(vertex => narrows_at(shape, vertices, vertex, limit))
     .sorted_by(neck => neck.across.length())
 
   var necks = List<Neck>()
@@ -29,27 +29,37 @@ pub fn find(shape: Shape, limit: NeckLimit) -> List<Neck> {
 
 pub fn Neck.middle(self) -> Point { @across.at(0.5) }
 
-// The shortest way across the glass from an inward corner, if it's under the limit.
-fn narrows_at(shape: Shape, sides: [Vertex], vertex: Vertex, limit: F64) -> Neck? {
+// The ways across the glass from an inward corner that are under the limit, and that would get no
+// shorter if either end slid along the outline.
+fn narrows_at(shape: Shape, sides: [Vertex], vertex: Vertex, limit: F64) -> List<Neck> {
   start = shape.point(vertex)
-  (back, ahead) = (-shape.side_to(vertex).direction(), shape.side_from(vertex).direction())
-  var best: Neck? = none, best_width = limit - rounding_error
-  for far_side in sides {
+  sides.filter_map(far_side => {
     side = shape.side_from(far_side)
-    if not side.bounds().grown(limit).has(start) or side.offset(start) < rounding_error { continue }
+    if not side.bounds().grown(limit).has(start) { return none }
 
-    // If the outline gets any nearer on either side of this corner, the neck is elsewhere.
     across = Segment { start, end: side.nearest(start) }
-    if max(across.direction().dot(back), across.direction().dot(ahead)) > rounding_error {
-      continue
+    if not (rounding_error < across.length() < limit - rounding_error) { return none }
+    if not is_nearest(shape, vertex, across.end) { return none }
+
+    // A side's end is left to the next side.
+    if distance(across.end, side.end) < rounding_error { return none }
+
+    is_facing = if distance(across.end, side.start) < rounding_error {
+      is_nearest(shape, far_side, start)
+        and geometry.sweep(side.direction(), start - side.start) < shape.inside_angle(far_side)
+    } else {
+      side.offset(start) > 0.0
     }
 
-    if across.length() >= best_width { continue }
-    best = Neck { vertex, far_side, across }
-    best_width = across.length()
-  }
+    if is_facing { Neck { vertex, far_side, across } } else { none }
+  })
+}
 
-  best
+// Whether the outline gets no nearer to a point on either side of this vertex.
+fn is_nearest(shape: Shape, vertex: Vertex, to: Point) -> Bool {
+  toward = to - shape.point(vertex)
+  toward.dot(shape.side_to(vertex).direction()) >= -rounding_error
+    and toward.dot(shape.side_from(vertex).direction()) <= rounding_error
 }
 
 fn Neck.widens_on_both_sides(self, shape: Shape, limit: F64) -> Bool {

@@ -56,3 +56,17 @@ test "a hole near the outside makes a neck" {
   hole = points([(30.0, 1.0), (20.0, 30.0), (40.0, 30.0)])
   expect widths(Shape { outlines: [outside, hole] }, 5.0) == [1.0]
 }
+
+test "a neck is found beside the narrower mouth of a small pocket" {
+  pocketed = polygon([
+    (-40.0, 0.0),
+    (-40.0, -20.0),
+    (-1.5, -4.0),
+    (-2.0, -14.0),
+    (2.0, -14.0),
+    (1.5, -4.0),
+    (40.0, -20.0),
+    (40.0, 0.0),
+  ])
+  expect widths(pocketed, 5.0) == [4.0]
+}

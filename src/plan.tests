@@ -65,6 +65,13 @@ fn random_design(seed: u32, symmetry: Symmetry, polygons: Int, hand: Hand) -> Te
   text
 }
 
+// A random run found this one, where a pocket's mouth hid a neck.
+test "a design with a pocket beside a neck keeps the rules" {
+  _ = checked_plan(
+    random_design(3_274_033_989, Symmetry { repeats: 4, is_mirrored: true }, 3, :free)
+  )
+}
+
 test "any design keeps the rules" (
   seed: u32,
   repeats: FewRepeats,
