@@ -93,10 +93,11 @@ fn Bench.shortlist(self, flaw: Flaw) -> List<Candidate> {
   starts = @likely_starts(flaw)
   var ranked = List<(Int, Candidate)>()
   for start in starts {
+    walls = @walls(start)
     var rank = 0
     for candidate in @candidates(start).sorted_by(each => each.estimate) {
       if rank * starts.size >= most_trials { break }
-      if not @is_clear(candidate) { continue }
+      if not candidate.clears(walls) or not @clears_own_copies(candidate) { continue }
       ranked.push((rank, candidate))
       rank += 1
     }
@@ -172,8 +173,7 @@ fn Bench.to_side(self, start: Vertex, end: Vertex, landing: Point) -> Candidate?
   if stub < min_stub { return none }
 
   factor = try split_factor(180.0, geometry.sweep(side.direction(), shape.point(start) - landing))
-  edge = Edge { from: @piece.node(end), to: @piece.node(shape.step(end, 1)) }
-  @candidate(start, @symmetry.node(landing, rounding_error), edge, factor)
+  @candidate(start, @symmetry.node(landing, rounding_error), @piece.edge_from(end), factor)
 }
 
 fn Bench.candidate(self, start: Vertex, to: Node, lands_on: Edge?, end_factor: F64) -> Candidate? {
@@ -209,19 +209,36 @@ fn pointiness(angle: F64) -> F64 {
   (max(easy_point_angle - angle, 0.0) / easy_point_angle).powi(2)
 }
 
-// Whether a line keeps clear of the piece's edges and of its own copies, except at its ends.
-fn Bench.is_clear(self, candidate: Candidate) -> Bool {
-  (line, shape) = (candidate.cut.line, @piece.shape)
-  reach = candidate.segment.bounds().grown(clearance)
-  for vertex in shape.vertices() {
-    side = shape.side_from(vertex)
-    if not side.bounds().overlaps(reach) or side.gap(candidate.segment) >= clearance { continue }
-    edge = Edge { from: @piece.node(vertex), to: @piece.node(shape.step(vertex, 1)) }
-    if not edge.meets(line) and edge.undirected() != candidate.cut.lands_on?.undirected() {
-      return false
-    }
+// One of the piece's edges, and its distance from the start of a cut.
+data Wall { edge: Edge, side: Segment, distance: F64 }
+
+// The nearest come first, since they block the most lines.
+fn Bench.walls(self, start: Vertex) -> List<Wall> {
+  shape = @piece.shape
+  shape.vertices()
+    .map(vertex => {
+      side = shape.side_from(vertex)
+      Wall { edge: @piece.edge_from(vertex), side, distance: side.distance_to(shape.point(start)) }
+    })
+    .sorted_by(wall => wall.distance)
+}
+
+// Whether a line keeps clear of the piece's edges, except at its ends.
+fn Candidate.clears(self, walls: [Wall]) -> Bool {
+  (reach, bounds) = (@segment.length() + clearance, @segment.bounds().grown(clearance))
+  for wall in walls {
+    if wall.distance > reach { break }
+    if not wall.side.bounds().overlaps(bounds) or wall.side.gap(@segment) >= clearance { continue }
+    is_landing = wall.edge.undirected() == @cut.lands_on?.undirected()
+    if not is_landing and not wall.edge.meets(@cut.line) { return false }
   }
 
+  true
+}
+
+// Copies may share an end, if they don't make too sharp a point there.
+fn Bench.clears_own_copies(self, candidate: Candidate) -> Bool {
+  line = candidate.cut.line
   @own_moves.all(move => {
     other = @symmetry.moved_edge(line, move)
     if not other.meets(line) {

@@ -1,6 +1,7 @@
 // Finds the narrow places where a piece would snap in two.
 import ./corners
 import ./geometry { Point, Segment, distance, rounding_error }
+import ./grid { Grid }
 import ./shape { Shape, Vertex }
 
 // The width of the thinnest glass that can be cut.
@@ -12,15 +13,22 @@ pub data Neck { vertex: Vertex, far_side: Vertex, across: Segment }
 // The narrowest comes first. A tapering point isn't a neck, since it doesn't widen again.
 pub fn find(shape: Shape, limit: NeckLimit) -> List<Neck> {
   vertices = shape.vertices()
+  width = (shape.bounds().high - shape.bounds().low).max_abs_component()
+  var sides = Grid.new<Vertex>(limit + width / F64(vertices.size).sqrt())
+  for vertex in vertices {
+    sides.add(vertex, shape.side_from(vertex).bounds().grown(limit))
+  }
+
   narrows = vertices
     .filter(vertex => corners.is_inward(shape, vertex))
-    .flat_map(vertex => narrows_at(shape, vertices, vertex, limit))
+    .flat_map(vertex => narrows_at(shape, sides.near(shape.point(vertex)), vertex, limit))
     .sorted_by(neck => neck.across.length())
 
   var necks = List<Neck>()
   for neck in narrows {
     if necks.any(known => distance(known.middle(), neck.middle()) < limit) { continue }
-    if vertices.any(side => shape.side_from(side).crossing(neck.across) is not none) { continue }
+    nearby = sides.near(neck.across.start)
+    if nearby.any(side => shape.side_from(side).crossing(neck.across) is not none) { continue }
     if neck.widens_on_both_sides(shape, limit) { necks.push(neck) }
   }
 
@@ -35,8 +43,6 @@ fn narrows_at(shape: Shape, sides: [Vertex], vertex: Vertex, limit: F64) -> List
   start = shape.point(vertex)
   sides.filter_map(far_side => {
     side = shape.side_from(far_side)
-    if not side.bounds().grown(limit).has(start) { return none }
-
     across = Segment { start, end: side.nearest(start) }
     if not (rounding_error < across.length() < limit - rounding_error) { return none }
     if not is_nearest(shape, vertex, across.end) { return none }

@@ -1,5 +1,6 @@
 // Turns the sides of overlapping polygons in one wedge into lines that meet only at their ends.
-import ./geometry { Point, Segment, distance }
+import ./geometry { Bounds, Point, Segment, distance }
+import ./grid { Grid }
 import ./symmetry { Edge, Move, Node, Symmetry, center }
 
 // Points that are closer than this are one point, which forgives coordinates typed to one decimal.
@@ -18,7 +19,7 @@ pub data Tangle { at: Point }
 type Network {
   symmetry: Symmetry,
   points: Map<Node, Point> = Map(),
-  grid: Map<(Int, Int), List<Node>> = Map(),  // Each square is weld_distance wide.
+  nodes: Grid<Node> = Grid.new(1.0),
 }
 
 // The segments have to be in the first wedge. The result has each line in just one direction.
@@ -37,11 +38,6 @@ pub fn untangle(symmetry: Symmetry, segments: [Segment]) -> List<Edge> {
     if rounds > max_rounds { fail Tangle { at: first.at } }
     lines = network.split_at_crossings(lines, crossings)
   }
-}
-
-fn grid_square(at: Point) -> (Int, Int) {
-  (x, y) = ((at.x / weld_distance).floor().to_int(), (at.y / weld_distance).floor().to_int())
-  (x else panic("the point is in the window"), y else panic("the point is in the window"))
 }
 
 // A node that's near enough to the point, or else a new one.
@@ -63,23 +59,12 @@ fn Network.weld(edit self, at: Point) -> Node {
 fn Network.add(edit self, node: Node) {
   at = @symmetry.point(node)
   @points[node] = at
-  @grid.get_or_insert(grid_square(at), []).push_unique(node)
+  @nodes.add(node, Bounds.of([at]).grown(weld_distance))
 }
 
 fn Network.node_near(self, at: Point) -> Node? {
-  (column, row) = grid_square(at)
-  var best: Node? = none, best_distance = weld_distance
-  for x in column - 1..=column + 1 {
-    for y in row - 1..=row + 1 {
-      for node in @grid.get((x, y)) else continue {
-        if distance(@points[node], at) >= best_distance { continue }
-        best = node
-        best_distance = distance(@points[node], at)
-      }
-    }
-  }
-
-  best
+  nearest = try @nodes.near(at).min_by(node => distance(@points[node], at))
+  if distance(@points[nearest], at) < weld_distance { nearest } else { none }
 }
 
 // This also drops duplicates, and lines with no length.

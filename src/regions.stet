@@ -7,13 +7,13 @@ import ./symmetry { Edge, Move, Node, Symmetry }
 // region touches itself.
 pub data Region { loops: List<List<Node>>, shape: Shape }
 
-pub fn Region.edges(self) -> List<Edge> {
-  @loops.flat_map(nodes => {
-    List.filled_by(nodes.size, at => Edge { from: nodes[at], to: nodes[(at + 1) % nodes.size] })
-  })
-}
+pub fn Region.edges(self) -> List<Edge> { @shape.vertices().map(vertex => @edge_from(vertex)) }
 
 pub fn Region.node(self, vertex: Vertex) -> Node { @loops[vertex.outline][vertex.index] }
+
+pub fn Region.edge_from(self, vertex: Vertex) -> Edge {
+  Edge { from: @node(vertex), to: @node(@shape.step(vertex, 1)) }
+}
 
 pub fn Region.first_edge(self) -> Edge { Edge { from: @loops[0][0], to: @loops[0][1] } }
 

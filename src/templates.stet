@@ -6,45 +6,46 @@ import ./shape { Shape }
 // the lead hides.
 const fit_tolerance = 0.15
 
-// A shape that's been moved so that its centroid is at the origin.
-pub type Pattern { shape: Shape, farthest: Point, area: F64, perimeter: F64 }
+// A shape that's been moved so that its centroid is at the origin. `probes` has its corners and the
+// middles of its sides. The innermost come first, since a wrong turn shows soonest at a hole or
+// notch.
+type Pattern { shape: Shape, probes: List<Point>, area: F64, perimeter: F64 }
 
-pub fn Pattern.new(shape: Shape) -> Pattern {
+fn Pattern.new(shape: Shape) -> Pattern {
   centroid = shape.centroid()
   centered = shape.mapped(at => at - centroid)
-  farthest = centered.outlines[0].max_by(at => at.length()) else panic("an outline has points")
+  probes =
+    centered.sides().flat_map(side => [side.start, side.at(0.5)]).sorted_by(at => at.length())
   perimeter = shape.sides().sum(side => side.length())
-  Pattern { farthest, shape: centered, area: shape.area(), perimeter }
+  Pattern { probes, shape: centered, area: shape.area(), perimeter }
 }
 
+fn Pattern.farthest(self) -> Point { @probes[@probes.size - 1] }
+
 // The pattern face down.
-pub fn Pattern.flipped(self) -> Pattern {
+fn Pattern.flipped(self) -> Pattern {
   Pattern.new(Shape {
     outlines: @shape.mapped(at => point(-at.x, at.y)).outlines.map(outline => outline.reversed()),
   })
 }
 
 // Whether some turn lays this pattern on the other, without flipping it.
-pub fn Pattern.fits(self, other: Pattern) -> Bool {
+fn Pattern.fits(self, other: Pattern) -> Bool {
   if (@area - other.area).abs() > fit_tolerance * @perimeter { return false }
 
-  reach = @farthest.length()
-  if (reach - other.farthest.length()).abs() > fit_tolerance { return false }
+  farthest = @farthest()
+  if (farthest.length() - other.farthest().length()).abs() > fit_tolerance { return false }
 
   other.shape.outlines[0].any(target => {
-    if (reach - target.length()).abs() > fit_tolerance { return false }
-    cos_sin = point(@farthest.dot(target), @farthest.cross(target)).normalize() else return false
-    turned = @shape.mapped(at => at.rotate(cos_sin))
-    follows(turned, other.shape) and follows(other.shape, turned)
+    if (farthest.length() - target.length()).abs() > fit_tolerance { return false }
+    turn = point(farthest.dot(target), farthest.cross(target)).normalize() else return false
+    @follows(other, turn) and other.follows(self, point(turn.x, -turn.y))
   })
 }
 
-// Whether each corner of a shape, and the middle of each side, is on the other's outline.
-fn follows(shape: Shape, other: Shape) -> Bool {
-  shape.sides().all(side => {
-    other.depth(side.start).abs() <= fit_tolerance
-      and other.depth(side.at(0.5)).abs() <= fit_tolerance
-  })
+// Whether this pattern lies on the other's outline, after a turn with this cosine and sine.
+fn Pattern.follows(self, other: Pattern, turn: Point) -> Bool {
+  @probes.all(probe => other.shape.depth(probe.rotate(turn)).abs() <= fit_tolerance)
 }
 
 // Which template a piece is cut from, and whether that has to be face down.
