@@ -20,6 +20,7 @@ pub fn expect_rules(design: Design, plan: Plan) {
   }
 
   expect_symmetrical_lines(design, plan)
+  expect_no_stray_leads(design, plan)
   expect_templates_fit(plan)
   expect_colors(design, plan)
   expect_seams_merged(design, plan)
@@ -95,6 +96,21 @@ fn expect_symmetrical_lines(design: Design, plan: Plan) {
 
     expect beside.size == 2
     expect plan.templates[beside[0].template].glass == plan.templates[beside[1].template].glass
+  }
+}
+
+// Each side of a piece was drawn by the hobbyist, is on a seam or the rim, or is an added line.
+fn expect_no_stray_leads(design: Design, plan: Plan) {
+  added = plan.added_lines()
+  for placed in plan.pieces {
+    for side in placed.piece.shape.sides() {
+      middle = side.at(0.5)
+      seams = geometry.clock_angle(middle) / design.symmetry.wedge_angle()
+      expect drawn_glass(design, middle) is none
+        or middle.length() > design.radius - 0.5
+        or (not design.symmetry.is_mirrored and seams.is_near(seams.round(), 0.000_001))
+        or has_line(added, side.start, side.end)
+    }
   }
 }
 

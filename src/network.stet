@@ -10,9 +10,6 @@ pub const weld_distance = 0.1
 // halves are shorter than the line, and the splitting has to end.
 const touch_distance = 0.07
 
-// Most designs need two rounds.
-const max_rounds = 50
-
 // The lines near this point kept making new crossings as they were welded.
 pub data Tangle { at: Point }
 
@@ -23,7 +20,8 @@ type Network {
 }
 
 // The segments have to be in the first wedge. The result has each line in just one direction.
-pub fn untangle(symmetry: Symmetry, segments: [Segment]) -> List<Edge> {
+// Most designs need only one round of splitting at crossings.
+pub fn untangle(symmetry: Symmetry, segments: [Segment], max_rounds: Int = 50) -> List<Edge> {
   var network = Network { symmetry }
   var lines = segments.map(segment => {
     Edge { from: network.weld(segment.start), to: network.weld(segment.end) }

@@ -12,6 +12,16 @@ test "crossing lines are split, and overlapping ones are shared" {
   expect untangle(quarter, [segment(1.0, 5.0, 6.0, 5.0), segment(9.0, 5.0, 4.0, 5.0)]).size == 3
 }
 
+test "it says where it was stuck if it runs out of rounds" {
+  crossed = [segment(1.0, 1.0, 9.0, 9.0), segment(1.0, 9.0, 9.0, 1.0)]
+  _ = untangle(quarter, crossed, max_rounds: 0) catch tangle {
+    expect distance(tangle.at, point(5.0, 5.0)) < 0.001
+    return
+  }
+
+  panic("it should have given up")
+}
+
 test "a line that stops just short of another is joined to it" {
   expect untangle(quarter, [segment(1.0, 5.0, 9.0, 5.0), segment(4.0, 5.05, 4.0, 9.0)]).size == 3
   expect untangle(quarter, [segment(1.0, 5.0, 9.0, 5.0), segment(4.0, 5.2, 4.0, 9.0)]).size == 2

@@ -31,7 +31,11 @@ pub fn Piece.new(
 }
 
 pub fn Piece.flags(self) -> List<Flag> {
-  claim result.count(flag => flag.kind == :corner) >= @flagged_corners.size
+  claim every vertex in @flagged_corners {
+    any flag in result {
+      flag.kind == :corner and identical(flag.at, @shape.point(vertex))
+    }
+  }
 
   @flagged_corners.map(vertex => Flag { kind: :corner, at: @shape.point(vertex) }) + @other_flags
 }
