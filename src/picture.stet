@@ -61,8 +61,9 @@ fn draw_number(plan: Plan, placed: Placed, lead_width: F64, unit: F64) -> Html {
   number = "{placed.template + 1}{if placed.is_flipped { "r" } else { "" }}"
 
   // A digit is about 0.56 of the font's size wide, and 0.72 of it high.
+  smallest = min(1.5 * unit, 2.5)
   room = 2.0 * placed.label.depth - lead_width
-  size = (room / (0.56 * F64(number.size)).hypot(0.72)).clamp(1.5 * unit, 4.2 * unit)
+  size = (room / (0.56 * F64(number.size)).hypot(0.72)).clamp(smallest, 4.2 * unit)
   baseline = placed.label.at - point(0.0, 0.36 * size)
 
   (lightness, _, _) = plan.templates[placed.template].glass.color.to_oklab()
