@@ -15,3 +15,27 @@
 4. The template quantities add up to exactly the number of pieces, and every piece fits its template.
 5. The pieces fill the window, with no gap or overlap, in the colors that I drew.
 6. No lead is left on a seam where the glass matches on both sides, unless it was added as a cut.
+
+## Other rules that a user would notice
+- Points within 0.1 mm of each other, a seam or the rim are joined. So is whatever is so near the
+  center that the wedge is under 0.2 mm wide. If that never settles, the design is refused, and the
+  message says where.
+- Arcs and the rim become straight sides within 0.03 mm of the curve. An arc turns by up to 10° at
+  each corner, so a lower `--corner` cuts along arcs too.
+- Colors match if they have the same value, however they're spelled. A transparent one is refused.
+- Where a polygon crosses itself, a part that it goes round twice is outside it.
+- A polygon that doesn't show gets a warning.
+- A lead that has the same piece on both sides is removed.
+- A corner is also measured from 1.5 mm away on each side, so a tight curve counts as a sharp corner.
+- Gentle inward corners that add up to more than 170° in a row are a "deep inward curve", which is
+  cut or flagged whatever `--corner` says.
+- A neck is narrower than `--neck`, and widens on both sides. A tapering point or tail isn't one.
+- A piece with no room for a circle as wide as `--neck`, give or take 3%, is flagged as "too thin",
+  and is never cut. No added line makes such a piece, or a point sharper than 15°.
+- Added lines are straight. They're chosen one at a time, so they aren't always the fewest, and a
+  flag doesn't mean that no set of lines could mend it.
+- An added line that another one ends on is counted as two.
+- Pieces share a template if their outlines agree within 0.15 mm. Numbers run outward from the center,
+  by where each piece's middle is.
+- Outlines and sizes are measured along the middle of the lead, with nothing taken off for its heart.
+- `--out` can't be the design file.
