@@ -68,5 +68,5 @@ The rest is only tested, mostly against a plain model on the examples and on ran
 - The added lines are real borders between pieces, and there are no other new borders.
 - The SVG and the cut list say what was worked out.
 
-The examples take under a tenth of a second, and a window of 5,000 pieces about six seconds. Hundreds
+The examples take under a tenth of a second, and a window of 5,000 pieces about seven seconds. Hundreds
 of repeats of an intricate wedge can take minutes.

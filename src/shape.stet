@@ -110,10 +110,6 @@ pub fn Shape.vertices(self) -> List<Vertex> {
 
   var vertices = List<Vertex>()
   for outline, points in @outlines {
-    invariant every done: Vertex {
-      if @has_vertex(done) and done.outline < outline { vertices.has(done) }
-    }
-
     for index in 0..points.size {
       invariant every done: Vertex {
         if @has_vertex(done)

@@ -49,8 +49,6 @@ pub fn Symmetry.moves(self) -> List<Move> {
 
   var moves = List<Move>()
   for turns in 0..@repeats {
-    invariant every move: Move { moves.has(move) == (@has_move(move) and move.turns < turns) }
-
     moves.push(Move { turns, is_flipped: false })
     if @is_mirrored { moves.push(Move { turns, is_flipped: true }) }
   }
@@ -224,7 +222,6 @@ pub fn Symmetry.repeat(self, edges: [Edge]) -> Set<Edge> {
 
   var all = Set<Edge>()
   for at, edge in edges {
-    invariant @keeps(all)
     invariant every done in edges[..at] { all.has(done) }
 
     all.add_all(@copies(edge))
