@@ -11,6 +11,10 @@ const max_length = 10_000.0
 const arc_error = 0.03
 const max_arc_turn = 10.0
 
+// Wherever the wedge is under 0.2 mm wide, it's joined to the center. The rim has to be clear of
+// that, or there would be no window left.
+const min_wedge_width = 0.21
+
 pub type Radius = F64 where 10.0 <= it <= max_length
 
 // `name` is the color as the design first spells it.
@@ -62,13 +66,20 @@ pub fn parse(text: Str) -> Design {
     }
   }
 
-  Design {
+  design = Design {
     radius: radius else fail missing("radius 200"),
     symmetry: symmetry else fail missing("repeat 8"),
     background: background else fail missing("background ivory"),
     glasses,
     polygons,
   }
+
+  if design.symmetry.wedge_width(design.radius) < min_wedge_width {
+    problem = "the wedge is under {min_wedge_width} mm wide"
+    fail Mistake { line: none, message: "{problem}, so it needs a larger radius or fewer repeats" }
+  }
+
+  design
 }
 
 fn missing(example: Str) -> Mistake {

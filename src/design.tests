@@ -69,6 +69,13 @@ test "a mistake in a setting names its line" {
     == "line 1: repeat takes a count from 2 to 360, and `mirrored` if you want it"
 }
 
+// These used to give a window with no pieces.
+test "a wedge that's too narrow to hold any glass is refused" {
+  size = each("10 repeat 360", "10 repeat 180 mirrored", "24 repeat 360 mirrored")
+  expect mistake_in("background ivory radius {size}")
+    == "the wedge is under 0.21 mm wide, so it needs a larger radius or fewer repeats"
+}
+
 test "a mistake in a polygon names its line" {
   expect mistake_in("polygon red 0,0 1,1")
     == "line 1: polygon takes a color and at least three points"

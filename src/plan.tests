@@ -37,6 +37,11 @@ test "tiles of one shape share a template, though they aren't copies under the s
     == ["1 ivory", "4 blue", "8 red"]
 }
 
+test "the narrowest wedges still make a window" {
+  size = each("10 repeat 299", "10 repeat 149 mirrored", "24.1 repeat 360 mirrored")
+  expect checked_plan("background ivory radius {size}").pieces.size == 1
+}
+
 type FewRepeats = Int where 2 <= it <= 9
 type FewPolygons = Int where 1 <= it <= 4
 

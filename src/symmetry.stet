@@ -61,6 +61,11 @@ pub fn Symmetry.wedge_angle(self) -> F64 {
   tau / F64(if @is_mirrored { 2 * @repeats } else { @repeats })
 }
 
+// How wide the wedge is at this distance from the center.
+pub fn Symmetry.wedge_width(self, radius: F64) -> F64 {
+  radius * min(@wedge_angle(), tau / 4.0).sin()
+}
+
 pub fn Symmetry.point(self, node: Node) -> Point {
   sectors = F64(node.sector) + F64(node.tick) / F64(ticks_per_sector)
   geometry.polar(F64(node.radius) / units_per_millimeter, sectors / F64(@repeats) * tau)
@@ -88,7 +93,7 @@ pub fn Symmetry.node(self, at: Point, snap: F64) -> Node {
   length = at.length()
 
   // Any nearer to the center, and there would be no room for a node between two seams.
-  if length * min(@wedge_angle(), tau / 4.0).sin() < 2.0 * snap { return center }
+  if @wedge_width(length) < 2.0 * snap { return center }
 
   angle = geometry.clock_angle(at)
   seam = (angle / @wedge_angle()).round()
