@@ -20,6 +20,7 @@
 - Points within 0.1 mm of each other, a seam or the rim are joined. So is whatever is so near the
   center that the wedge is under 0.2 mm wide. If that never settles, the design is refused, and the
   message says where.
+- If the finished pieces wouldn't fill the window, nothing is written. It exits with 1, and says where.
 - A design is refused if its wedge is under 0.21 mm wide even at the rim.
 - Arcs and the rim become straight sides within 0.03 mm of the curve. An arc turns by up to 10° at
   each corner, so a lower `--corner` cuts along arcs too.

@@ -10,6 +10,7 @@ import ./network
 import ./picture
 import ./plan { Plan }
 import ./report
+import ./tiling
 
 type Longest = F64 where it >= 0.0, "can't be negative"
 type LeadWidth = F64 where 0.0 < it <= 100.0, "must be above 0 and at most 100"
@@ -53,6 +54,7 @@ fn make_plan(text: Str, options: Options) -> Plan {
     fail Failure.bad_design(match e {
       design.Mistake(mistake) => mistake.describe()
       network.Tangle(tangle) => "too many lines cross near {report.coordinates(tangle.at)}"
+      tiling.Misfit(misfit) => "the pieces don't fit together near {report.coordinates(misfit.at)}"
     })
   }
 }

@@ -8,6 +8,7 @@ import ./regions { Region }
 import ./shape { Shape, Spot }
 import ./symmetry { Edge, Symmetry }
 import ./templates { Drawer, Match }
+import ./tiling
 import ./window { Window }
 
 // `shape` is face up, and `quantity` includes the pieces that are cut with it face down.
@@ -43,6 +44,11 @@ pub fn Plan.new(design: Design, limits: Limits) -> Plan {
     result.symmetry == design.symmetry and identical(result.limits, limits)
   }
 
+  // The pieces fill the window. That's checked on every call, and it fails if they don't.
+  claim if succeeds {
+    result.pieces.size > 0 and tiling.find_misfit(design.radius, result.shapes()) is none
+  }
+
   var window = Window.new(design)
   cutter.add_lines(edit window, limits)
 
@@ -66,8 +72,11 @@ pub fn Plan.new(design: Design, limits: Limits) -> Plan {
     plan.place_copies(original, found, drawer.reflected(found))
   }
 
+  if tiling.find_misfit(design.radius, plan.shapes()) is some(misfit) { fail misfit }
   plan
 }
+
+fn Plan.shapes(self) -> List<Shape> { @pieces.map(placed => placed.piece.shape) }
 
 // `reflected` is the match for the copies that are mirror images.
 fn Plan.place_copies(edit self, original: Region, found: Match, reflected: Match) {

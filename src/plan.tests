@@ -42,6 +42,12 @@ test "the narrowest wedges still make a window" {
   expect checked_plan("background ivory radius {size}").pieces.size == 1
 }
 
+// This wedge is too narrow, so it has to be made without the parser.
+test "no plan is made if its pieces wouldn't fill the window" {
+  drawing = Design { ..design.parse("radius 100 repeat 360 background ivory"), radius: 10.0 }
+  expect Plan.new(drawing, Limits {}) fails tiling.Misfit { .. }
+}
+
 type FewRepeats = Int where 2 <= it <= 9
 type FewPolygons = Int where 1 <= it <= 4
 
