@@ -2,21 +2,29 @@
 // here knows about nodes, welding or how cuts are chosen.
 import math { tau }
 import ./design { Design }
-import ./flaws { Kind }
-import ./geometry { Point, Segment, distance, point }
-import ./plan { Placed, Plan }
+import ./geometry { Point, Segment }
+import ./model_flaws
+import ./plan { Plan }
+import ./ruler { is_same, mirrored, turned }
 import ./shape { Shape }
 
 pub fn expect_rules(design: Design, plan: Plan) {
   for placed in plan.pieces {
-    expect_sharp_corners_flagged(placed, plan.limits.corner)
-    expect_holes_flagged(placed)
+    model_flaws.expect_corners_and_holes_flagged(
+      placed.piece.shape.outlines,
+      placed.piece.flags(),
+      plan.limits,
+    )
   }
 
   // Copies have the same necks, so one piece of each template is enough.
   for template in 0..plan.templates.size {
     placed = plan.pieces.first_where(each => each.template == template) else panic("it's used")
-    expect_necks_flagged(placed, plan.limits.neck)
+    model_flaws.expect_thin_places_flagged(
+      placed.piece.shape.outlines,
+      placed.piece.flags(),
+      plan.limits,
+    )
   }
 
   expect_symmetrical_lines(design, plan)
@@ -24,57 +32,6 @@ pub fn expect_rules(design: Design, plan: Plan) {
   expect_templates_fit(plan)
   expect_colors(design, plan)
   expect_seams_merged(design, plan)
-}
-
-fn is_flagged(placed: Placed, kind: Kind) -> Bool {
-  placed.piece.flags().any(flag => flag.kind == kind)
-}
-
-fn turned(at: Point, angle: F64) -> Point {
-  point(at.x * angle.cos() + at.y * angle.sin(), at.y * angle.cos() - at.x * angle.sin())
-}
-
-fn mirrored(at: Point) -> Point { point(-at.x, at.y) }
-
-fn is_same(a: Point, b: Point) -> Bool { distance(a, b) < 0.000_1 }
-
-fn expect_sharp_corners_flagged(placed: Placed, limit: F64) {
-  flags = placed.piece.flags()
-  for outline in placed.piece.shape.outlines {
-    for index, at in outline {
-      before = at - outline[(index + outline.size - 1) % outline.size]
-      after = outline[(index + 1) % outline.size] - at
-      cosine = (before.dot(after) / (before.length() * after.length())).clamp(-1.0, 1.0)
-      if before.cross(after) < 0.0 and cosine.acos().to_degrees() > limit + 0.02 {
-        expect flags.any(flag => flag.kind == :corner and is_same(flag.at, at))
-      }
-    }
-  }
-}
-
-fn expect_holes_flagged(placed: Placed) {
-  outlines = placed.piece.shape.outlines
-  touches_itself = outlines[0].any(a => outlines[0].count(b => is_same(a, b)) > 1)
-  expect is_flagged(placed, :hole) == (outlines.size > 1 or touches_itself)
-}
-
-// A neck is a short line across the glass, with a wider place on each side of it.
-fn expect_necks_flagged(placed: Placed, limit: F64) {
-  if [Kind.neck, Kind.hole, Kind.sliver].any(kind => is_flagged(placed, kind)) { return }
-
-  shape = placed.piece.shape
-  outline = shape.outlines[0]
-  for start in 0..outline.size {
-    round = outline[start..] + outline[..start]
-    for far in 1..outline.size - 1 {
-      across = Segment { start: round[0], end: geometry.side(round, far).nearest(round[0]) }
-      if across.length() > 0.9 * limit or shape.depth(across.at(0.5)) < 0.001 { continue }
-      if shape.sides().any(side => side.crossing(across) is not none) { continue }
-
-      parts = [round[..far + 1] + [across.end], round[far + 1..] + [round[0], across.end]]
-      expect not parts.all(part => Shape { outlines: [part] }.has_room(1.1 * limit))
-    }
-  }
 }
 
 fn expect_symmetrical_lines(design: Design, plan: Plan) {

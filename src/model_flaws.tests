@@ -1,0 +1,148 @@
+// What NOTES.md calls too hard to cut, measured plainly and compared with a piece's flags.
+import ./flaws { Kind, Limits }
+import ./geometry { Point, Segment, point }
+import ./pieces { Flag }
+import ./ruler { Outlines, is_same }
+import ./shapes { points }
+
+pub fn places(flags: [Flag], kind: Kind) -> List<Point> {
+  flags.filter(flag => flag.kind == kind).map(flag => flag.at)
+}
+
+// These are quick enough to try on every piece.
+pub fn expect_corners_and_holes_flagged(outlines: Outlines, flags: [Flag], limits: Limits) {
+  corners = places(flags, :corner)
+  var inward = List<Point>()
+  for outline in outlines {
+    for index, at in outline {
+      turn = ruler.inward_turn(outline, index)
+      if turn > limits.corner + 0.011 { expect corners.any(flag => is_same(flag, at)) }
+      if turn > 0.0 { inward.push(at) }
+    }
+  }
+
+  expect corners.all(flag => inward.any(at => is_same(flag, at)))
+
+  touches_itself = Set.of(outlines[0].map(at => (at.x.bits(), at.y.bits()))).size < outlines[0].size
+  holes = places(flags, :hole)
+  expect (holes.size > 0) == (outlines.size > 1 or touches_itself)
+  expect outlines[1..].all(outline => outline.any(at => holes.any(flag => is_same(flag, at))))
+}
+
+pub fn expect_thin_places_flagged(outlines: Outlines, flags: [Flag], limits: Limits) {
+  sides = ruler.sides(outlines)
+  if places(flags, :sliver).size > 0 {
+    expect not ruler.has_room(sides, 1.000_1 * limits.neck)
+    return
+  }
+
+  expect ruler.has_room(sides, 0.95 * limits.neck)
+
+  necks = places(flags, :neck)
+  expect necks.all(at => 0.0 < ruler.clearance(sides, at) < limits.neck / 2.0)
+  expect unflagged_neck(outlines, necks, limits.neck) is none
+}
+
+// A corner, as the position of its outline and its position in that.
+data Corner { outline: Size, index: Size }
+
+// A line across the glass, from a corner to the side that starts at `to`.
+data Chord { line: Segment, from: Corner, to: Corner }
+
+// A neck is a short line across the glass, with a wider place on each side of it. A flag stands for
+// the lines within the limit of it, and so for the whole passage that they block.
+pub fn unflagged_neck(outlines: Outlines, flags: [Point], limit: F64) -> Segment? {
+  chords = short_chords(outlines, limit)
+  flagged = chords.filter(chord => flags.any(flag => ruler.distance([chord.line], flag) < limit))
+
+  // Any line to a hole has the same glass on both sides.
+  for chord in chords {
+    ends = (chord.from.outline, chord.to.outline)
+    if ends.0 == ends.1 { continue }
+    is_flagged = flagged.any(other => {
+      (other.from.outline, other.to.outline) == ends
+        or (other.to.outline, other.from.outline) == ends
+    })
+
+    if not is_flagged { return chord.line }
+  }
+
+  dividing = chords.filter(chord => chord.from.outline == chord.to.outline)
+  if dividing.is_empty() { return none }
+
+  // Wide spots are in one room if no flagged line comes between them.
+  walls = flagged
+    .filter(chord => chord.from.outline == chord.to.outline)
+    .map(chord => one_side(outlines, chord))
+  rooms = ruler.wide_spots(ruler.sides(outlines), 1.1 * limit)
+    .group_by(spot => walls.map(wall => ruler.is_inside(wall, spot)))
+  for chord in dividing {
+    part = one_side(outlines, chord)
+    for _, spots in rooms {
+      if 0 < spots.count(spot => ruler.is_inside(part, spot)) < spots.size { return chord.line }
+    }
+  }
+
+  none
+}
+
+// The sides of the glass that's on one side of a chord.
+fn one_side(outlines: Outlines, chord: Chord) -> List<Segment> {
+  outline = outlines[chord.from.outline]
+  round = outline[chord.from.index..] + outline[..chord.from.index]
+  steps = (chord.to.index - chord.from.index).floor_mod(outline.size)
+  ruler.sides([round[..steps + 1] + [chord.line.end]])
+}
+
+// The shortest way from each inward corner to each side, if it's under the limit and in the glass.
+fn short_chords(outlines: Outlines, limit: F64) -> List<Chord> {
+  sides = ruler.sides(outlines)
+  var corners = List<Corner>(), chords = List<Chord>()
+  for outline, points in outlines {
+    for index in 0..points.size { corners.push(Corner { outline, index }) }
+  }
+
+  for start, from in corners {
+    if ruler.inward_turn(outlines[from.outline], from.index) < 0.02 { continue }
+
+    at = sides[start].start
+    near = sides.filter(side => ruler.distance([side], at) < limit)
+    for end, to in corners {
+      line = Segment { start: at, end: ruler.nearest(sides[end], at) }
+      if not (0.001 < ruler.length(line) < limit - 0.000_01) { continue }
+      if (sides[end].end - sides[end].start).cross(at - sides[end].start) < 0.000_001 { continue }
+      if is_in_glass(line, outlines[from.outline], from.index, near) {
+        chords.push(Chord { line, from, to })
+      }
+    }
+  }
+
+  chords
+}
+
+// Whether a line sets off into the glass from an inward corner, and meets no side before its end.
+pub fn is_in_glass(line: Segment, outline: [Point], index: Int, sides: [Segment]) -> Bool {
+  toward = line.end - line.start
+  before = outline[index] - outline[(index + outline.size - 1) % outline.size]
+  after = outline[(index + 1) % outline.size] - outline[index]
+  max(before.cross(toward), after.cross(toward)) > 0.000_001
+    and not sides.any(
+      side => ruler.meeting(line, side) is some(part) and 0.000_01 < part < 0.999_99
+    )
+}
+
+test "the model doesn't let one neck's flag stand for another" {
+  top = [(90.0, 20.0), (60.0, 2.0), (45.0, 20.0), (30.0, 3.0), (0.0, 20.0)]
+  beads: Outlines = [points([(0.0, 0.0), (90.0, 0.0)] + top)]
+  (first, second) = (point(30.0, 1.5), point(60.0, 1.0))
+  expect unflagged_neck(beads, [first], 5.0)?.start == point(60.0, 2.0)
+  expect unflagged_neck(beads, [second], 5.0)?.start == point(30.0, 3.0)
+  expect unflagged_neck(beads, [first, second], 5.0) is none
+}
+
+test "the model sees a neck beside a hole" {
+  outside = points([(0.0, 0.0), (60.0, 0.0), (60.0, 60.0), (0.0, 60.0)])
+  holed: Outlines = [outside, points([(30.0, 1.0), (20.0, 30.0), (40.0, 30.0)])]
+  expect unflagged_neck(holed, [], 5.0)?.start == point(30.0, 1.0)
+  expect unflagged_neck(holed, [point(30.0, 0.5)], 5.0) is none
+}
