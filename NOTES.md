@@ -30,7 +30,7 @@
 - A lead that has the same piece on both sides is removed.
 - A corner is also measured from 1.5 mm away on each side, so a tight curve counts as a sharp corner.
 - Gentle inward corners that add up to more than 170° in a row are a "deep inward curve", which is
-  cut or flagged whatever `--corner` says.
+  cut or flagged whatever `--corner` says. It ends where the outline has turned back by 1°.
 - A neck is narrower than `--neck`, and widens on both sides. A tapering point or tail isn't one.
 - A piece with no room for a circle as wide as `--neck`, give or take 3%, is flagged as "too thin",
   and is never cut. No added line makes such a piece, or a point sharper than 15°.

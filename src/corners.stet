@@ -14,7 +14,7 @@ const wheel_reach = 1.5
 // Glass can't be broken out of a bay that curves round by more degrees than this.
 pub const max_bay_turn = 170.0
 
-// An outward corner of this many degrees ends a bay.
+// A bay ends where the outline turns outward by this many degrees, at one corner or over several.
 const bay_end_turn = 1.0
 
 pub fn is_inward(shape: Shape, vertex: Vertex) -> Bool { shape.inward_turn(vertex) > angle_error }
@@ -56,16 +56,23 @@ pub fn deep_bays(shape: Shape, limit: CornerLimit) -> List<Bay> {
       shape.inward_turn(vertex) < -bay_end_turn or is_sharp(shape, vertex, limit)
     })
 
-    start = is_end.find(true) else 0
-    var bay = Bay {}
+    start = is_end.find(true)
+      else vertices.find_where(vertex => shape.inward_turn(vertex) < -angle_error)
+      else 0
+
+    // `outward` is how far the outline has turned back since the bay was at its deepest.
+    var bay = Bay {}, outward = 0.0
     for steps in 0..vertices.size {
       vertex = shape.step(vertices[start], steps)
-      if is_end[vertex.index] {
+      outward -= shape.inward_turn(vertex)
+      if is_end[vertex.index] or outward > min(bay.turn, bay_end_turn) {
         bays.push(replace(edit bay, Bay {}))
-      } else {
-        bay.turn += shape.inward_turn(vertex)
-        if is_inward(shape, vertex) or not bay.vertices.is_empty() { bay.vertices.push(vertex) }
+        outward = 0.0
+        continue
       }
+
+      if outward < 0.0 { bay.turn -= replace(edit outward, 0.0) }
+      if is_inward(shape, vertex) or not bay.vertices.is_empty() { bay.vertices.push(vertex) }
     }
 
     bays.push(bay)

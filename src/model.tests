@@ -20,6 +20,7 @@ pub fn expect_rules(design: Design, plan: Plan) {
   // Copies have the same necks, so one piece of each template is enough.
   for template in 0..plan.templates.size {
     placed = plan.pieces.first_where(each => each.template == template) else panic("it's used")
+    model_flaws.expect_deep_curves_flagged(placed.piece.shape.outlines, placed.piece.flags())
     model_flaws.expect_thin_places_flagged(
       placed.piece.shape.outlines,
       placed.piece.flags(),

@@ -29,6 +29,41 @@ pub fn expect_corners_and_holes_flagged(outlines: Outlines, flags: [Flag], limit
   expect outlines[1..].all(outline => outline.any(at => holes.any(flag => is_same(flag, at))))
 }
 
+// A run of gentle inward corners that adds up to more than 170° has a flag on its stretch of
+// outline, and every such flag is on a stretch that turns inward by that much.
+pub fn expect_deep_curves_flagged(outlines: Outlines, flags: [Flag]) {
+  (corners, bays) = (places(flags, :corner), places(flags, :bay))
+  var deep = List<Point>()
+  for outline in outlines {
+    turns = List.filled_by(outline.size, index => ruler.inward_turn(outline, index))
+    is_gentle = outline.map(at => not corners.any(flag => is_same(flag, at)))
+
+    // The program lets a curve waver outward a little, so its stretch may be longer than the run.
+    stretches = runs(outline.size, index => turns[index] > -1.001)
+    for run in runs(outline.size, index => is_gentle[index] and turns[index] > -0.001) {
+      if run.sum(index => turns[index]) < 170.02 { continue }
+      stretch = stretches.first_where(each => each.has(run[0])) else panic("a run is in a stretch")
+      expect stretch.any(index => bays.any(flag => is_same(flag, outline[index])))
+    }
+
+    for stretch in stretches {
+      if stretch.sum(index => max(turns[index], 0.0)) > 170.0 {
+        deep.append(stretch.map(index => outline[index]))
+      }
+    }
+  }
+
+  expect bays.all(flag => deep.any(at => is_same(flag, at)))
+}
+
+// The longest runs of positions round a loop that pass a test.
+fn runs(size: Int, passes: fn(Int) -> Bool) -> List<List<Int>> {
+  positions = List.filled_by(size, index => index)
+  start = positions.find_where(index => not passes(index)) else 0
+  round = positions[start..] + positions[..start]
+  round.split_where(index => not passes(index)).map(run => copy run)
+}
+
 pub fn expect_thin_places_flagged(outlines: Outlines, flags: [Flag], limits: Limits) {
   sides = ruler.sides(outlines)
   if places(flags, :sliver).size > 0 {

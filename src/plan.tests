@@ -37,6 +37,19 @@ test "tiles of one shape share a template, though they aren't copies under the s
     == ["1 ivory", "4 blue", "8 red"]
 }
 
+// The large arc turns outward by under 1° at each corner, which used to cancel the small one's
+// turns.
+test "a deep curve is found though a long outward curve runs on from it" {
+  hook = """
+    radius 5000 repeat 2 background ivory
+    polygon red 3000,0 via 2000,1000 1000,0 via 900,-100 800,0 600,0 600,-500 3000,-500
+    """
+
+  flagged =
+    checked_plan(hook, Limits { longest: 0.0 }).pieces.flat_map(placed => placed.piece.flags())
+  expect flagged.any(flag => flag.kind == :bay and flag.at.x < 1000.0 and flag.at.x > 800.0)
+}
+
 test "the narrowest wedges still make a window" {
   size = each("10 repeat 299", "10 repeat 149 mirrored", "24.1 repeat 360 mirrored")
   expect checked_plan("background ivory radius {size}").pieces.size == 1
