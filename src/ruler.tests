@@ -113,6 +113,34 @@ pub fn wide_spots(sides: [Segment], width: F64) -> List<Point> {
     .filter(at => clearance(sides, at) >= width / 2.0)
 }
 
+// Some lines, which can be looked up by their ends. Each is filed under its middle.
+pub type Lines { all: List<Segment>, by_square: Map<(Int, Int), List<Int>> }
+
+fn square(at: Point) -> (Int, Int) {
+  (at.x.floor().to_int_clamped(), at.y.floor().to_int_clamped())
+}
+
+pub fn Lines.of(all: [Segment]) -> Lines {
+  var by_square = Map<(Int, Int), List<Int>>()
+  for index, line in all {
+    for (x, y) in [(-0.001, -0.001), (-0.001, 0.001), (0.001, -0.001), (0.001, 0.001)] {
+      by_square.get_or_insert(square(middle(line) + point(x, y)), []).push_unique(index)
+    }
+  }
+
+  Lines { all: copy all, by_square }
+}
+
+// The positions of the lines that join two points, in either direction.
+pub fn Lines.find(self, a: Point, b: Point) -> List<Int> {
+  nearby = @by_square.get(square((a + b) / 2.0)) else return []
+  nearby.filter(index => {
+    line = @all[index]
+    (is_same(line.start, a) and is_same(line.end, b))
+      or (is_same(line.start, b) and is_same(line.end, a))
+  })
+}
+
 test "the ruler measures a notched square" {
   outline = [
     point(0.0, 0.0),
