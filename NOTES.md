@@ -31,7 +31,10 @@
 - A corner is also measured from 1.5 mm away on each side, so a tight curve counts as a sharp corner.
 - Gentle inward corners that add up to more than 170° in a row are a "deep inward curve", which is
   cut or flagged whatever `--corner` says. It ends where the outline has turned back by 1°.
-- A neck is narrower than `--neck`, and widens on both sides. A tapering point or tail isn't one.
+- A neck is narrower than `--neck`, and widens on both sides. A tapering point or tail isn't one. To
+  widen, each side needs room for a whole circle that's 1.5 times as wide as the neck, or as wide as
+  `--neck` if that's less, and at least 1.1 times the neck. Necks within `--neck` of each other share
+  a flag.
 - A piece with no room for a circle as wide as `--neck`, give or take 3%, is flagged as "too thin",
   and is never cut. No added line makes such a piece, or a point sharper than 15°.
 - Added lines are straight. They're chosen one at a time, so they aren't always the fewest, and a

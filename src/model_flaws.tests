@@ -84,8 +84,8 @@ data Corner { outline: Size, index: Size }
 // A line across the glass, from a corner to the side that starts at `to`.
 data Chord { line: Segment, from: Corner, to: Corner }
 
-// A neck is a short line across the glass, with a wider place on each side of it. A flag stands for
-// the lines within the limit of it, and so for the whole passage that they block.
+// A neck is a short line across the glass, with room for a wider circle on each side. A flag stands
+// for the lines within the limit of it, and so for the whole passage that they block.
 pub fn unflagged_neck(outlines: Outlines, flags: [Point], limit: F64) -> Segment? {
   chords = short_chords(outlines, limit)
   flagged = chords.filter(chord => flags.any(flag => ruler.distance([chord.line], flag) < limit))
@@ -114,7 +114,8 @@ pub fn unflagged_neck(outlines: Outlines, flags: [Point], limit: F64) -> Segment
   for chord in dividing {
     part = one_side(outlines, chord)
     for _, spots in rooms {
-      if 0 < spots.count(spot => ruler.is_inside(part, spot)) < spots.size { return chord.line }
+      clear = spots.filter(spot => ruler.distance([chord.line], spot) >= 0.55 * limit)
+      if 0 < clear.count(spot => ruler.is_inside(part, spot)) < clear.size { return chord.line }
     }
   }
 
@@ -141,8 +142,18 @@ fn short_chords(outlines: Outlines, limit: F64) -> List<Chord> {
     if ruler.inward_turn(outlines[from.outline], from.index) < 0.02 { continue }
 
     at = sides[start].start
+    distances = sides.map(side => ruler.distance([side], at))
     near = sides.filter(side => ruler.distance([side], at) < limit)
     for end, to in corners {
+      if distances[end] >= limit { continue }
+
+      // It's enough to take the nearest of a row of sides.
+      neighbors = [-1, 1].map(step => {
+        end - to.index + (to.index + step).floor_mod(outlines[to.outline].size)
+      })
+
+      if neighbors.any(other => 0.0 < distances[other] < distances[end] - 0.000_001) { continue }
+
       line = Segment { start: at, end: ruler.nearest(sides[end], at) }
       if not (0.001 < ruler.length(line) < limit - 0.000_01) { continue }
       if (sides[end].end - sides[end].start).cross(at - sides[end].start) < 0.000_001 { continue }

@@ -1,5 +1,5 @@
-import random
 import ./design
+import ./designs { Hand, Kind, Sketch }
 import ./model
 
 const blossom: Str = embed "../examples/blossom.glass"
@@ -61,40 +61,14 @@ test "no plan is made if its pieces wouldn't fill the window" {
   expect Plan.new(drawing, Limits {}) fails tiling.Misfit { .. }
 }
 
-type FewRepeats = Int where 2 <= it <= 9
-type FewPolygons = Int where 1 <= it <= 4
-
-// Corners on a grid often meet each other, the seams and the rim. Rough ones just miss them.
-type Hand = free | on_grid | rough
-
-fn random_design(seed: u32, symmetry: Symmetry, polygons: Int, hand: Hand) -> Text {
-  var rng = random.new(seed)
-  var text = "radius 60 background ivory repeat {symmetry.repeats}"
-  if symmetry.is_mirrored { text.add(" mirrored") }
-  for _ in 0..polygons {
-    text.add("\npolygon {["red", "blue", "ivory"][rng.below(3)]}")
-    for _ in 0..3 + rng.below(3) {
-      var radius = 7.0 * rng.float(), angle = 6.0 * rng.float() - 1.0
-      if hand != :free {
-        radius = radius.round()
-        angle = angle.round()
-      }
-
-      slip = if hand == :rough { 0.15 } else { 0.0 }
-      at = geometry.polar(10.0 * radius, symmetry.wedge_angle() * angle / 4.0)
-      text.add(" {at.x + slip * (rng.float() - 0.5)},{at.y + slip * (rng.float() - 0.5)}")
-    }
-  }
-
-  text
-}
-
 // A random run found this one, where a pocket's mouth hid a neck.
 test "a design with a pocket beside a neck keeps the rules" {
-  _ = checked_plan(
-    random_design(3_274_033_989, Symmetry { repeats: 4, is_mirrored: true }, 3, :free)
-  )
+  sketch = Sketch { symmetry: Symmetry { repeats: 4, is_mirrored: true }, polygons: 3, hand: :free }
+  _ = checked_plan(sketch.draw(3_274_033_989))
 }
+
+type FewRepeats = Int where 2 <= it <= 9
+type FewPolygons = Int where 1 <= it <= 4
 
 test "any design keeps the rules" (
   seed: u32,
@@ -104,5 +78,48 @@ test "any design keeps the rules" (
   hand: Hand,
 ) {
   set_time_limit(120s)
-  _ = checked_plan(random_design(seed, Symmetry { repeats, is_mirrored }, polygons, hand))
+  sketch = Sketch { symmetry: Symmetry { repeats, is_mirrored }, polygons, hand }
+  _ = checked_plan(sketch.draw(seed))
+}
+
+fn expect_rules_for(kind: Kind, seed: u32) {
+  sketch = kind.sketch(seed)
+  _ = checked_plan(sketch.draw(seed), designs.cutter(seed, sketch.radius))
+}
+
+test "any design with arcs keeps the rules for any cutter" (seed: u32) {
+  set_time_limit(120s)
+  expect_rules_for(:usual, seed)
+}
+
+test "any design of the smallest radius keeps the rules for any cutter" (seed: u32) {
+  set_time_limit(120s)
+  expect_rules_for(:smallest, seed)
+}
+
+// The next three have fixed seeds, because some designs of their kinds take minutes.
+test "designs of the largest radius keep the rules" {
+  set_time_limit(120s)
+  expect_rules_for(:largest, u32(each(10..29)))
+}
+
+test "designs with dozens of repeats keep the rules" {
+  set_time_limit(120s)
+  expect_rules_for(:dozens, u32(each(0..27)))
+}
+
+test "designs with hundreds of repeats keep the rules" {
+  set_time_limit(120s)
+  expect_rules_for(:hundreds, each(0, 1, 2, 3, 4, 6, 9, 12, 15, 16, 18, 21, 25, 29, 31, 32))
+}
+
+// The seeds that are quick seldom have any cuts at so many repeats.
+test "a window of 360 barbed rays is cut 360 ways" {
+  set_time_limit(120s)
+  plan = checked_plan("""
+    radius 3000 repeat 360 {each("", "mirrored")} background ivory
+    polygon gold 0,0 3100@0 3100@0.2 2620@0.2 2600@0.35 2580@0.2
+    """)
+
+  expect plan.added_lines().size >= 360 and plan.flag_count() == 0
 }

@@ -103,6 +103,7 @@ pub fn has_room(sides: [Segment], width: F64) -> Bool {
 
 // Some of the places where a circle this wide fits, found by rolling it along each side.
 pub fn wide_spots(sides: [Segment], width: F64) -> List<Point> {
+  var taken = Set<(Int, Int)>()
   sides
     .flat_map(side => {
       along = side.end - side.start
@@ -110,7 +111,10 @@ pub fn wide_spots(sides: [Segment], width: F64) -> List<Point> {
       stops = (4.0 * along.length() / width).ceil().to_int_clamped(1, 12)
       List.filled_by(stops, stop => side.start + along * ((F64(stop) + 0.5) / F64(stops)) + inward)
     })
-    .filter(at => clearance(sides, at) >= width / 2.0)
+    .filter(at => {
+      cell = square(at * (8.0 / width))
+      not taken.has(cell) and clearance(sides, at) >= width / 2.0 and taken.add(cell)
+    })
 }
 
 // Some lines, which can be looked up by their ends. Each is filed under its middle.

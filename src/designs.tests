@@ -1,0 +1,91 @@
+// Random designs and cutters for other tests.
+import random { Rng }
+import ./flaws { Limits }
+import ./geometry { Point, point }
+import ./symmetry { Symmetry }
+
+// Corners on a grid often meet each other, the seams and the rim. Rough ones just miss them.
+pub type Hand = free | on_grid | rough
+
+// What to draw. `arcs` is the chance that a side is an arc.
+pub data Sketch {
+  radius: F64 = 60.0,
+  symmetry: Symmetry,
+  polygons: Int,
+  most_corners: Int = 5,
+  hand: Hand,
+  arcs: F64 = 0.0,
+}
+
+pub fn Sketch.draw(self, seed: u32) -> Text {
+  var rng = random.new(seed)
+  var text = "radius {@radius} background ivory repeat {@symmetry.repeats}"
+  if @symmetry.is_mirrored { text.add(" mirrored") }
+  for _ in 0..@polygons {
+    text.add("\npolygon {["red", "blue", "ivory"][rng.below(3)]}")
+    corners = List.filled_by(3 + rng.below(@most_corners - 2), _ => @corner(edit rng))
+    for side in geometry.sides(corners) {
+      text.add(" {side.start.x},{side.start.y}")
+      if @arcs == 0.0 or not rng.chance(@arcs) or side.length() < 1.0 { continue }
+
+      // It bulges either way, from a shallow arc to over half a circle.
+      bulge = (0.15 + 0.6 * rng.float()) * if rng.chance(0.5) { 1.0 } else { -1.0 }
+      through = side.at(0.5) + side.direction().perpendicular() * bulge
+      if through == in_range(through) { text.add(" via {through.x},{through.y}") }
+    }
+  }
+
+  text
+}
+
+// It may be a little outside the wedge or the rim.
+fn Sketch.corner(self, edit rng: Rng) -> Point {
+  var sixths = 7.0 * rng.float(), quarters = 6.0 * rng.float() - 1.0
+  if @hand != :free {
+    sixths = sixths.round()
+    quarters = quarters.round()
+  }
+
+  slip = if @hand == :rough { 0.15 } else { 0.0 }
+  at = geometry.polar(@radius / 6.0 * sixths, @symmetry.wedge_angle() * quarters / 4.0)
+  in_range(at + point(rng.float() - 0.5, rng.float() - 0.5) * slip)
+}
+
+fn in_range(at: Point) -> Point {
+  point(at.x.clamp(-10_000.0, 10_000.0), at.y.clamp(-10_000.0, 10_000.0))
+}
+
+// Each limit is often the default, and otherwise anywhere up to the ends of its range.
+pub fn cutter(seed: u32, radius: F64) -> Limits {
+  var rng = random.stream(seed, 1)
+  corners = [30.0, 30.0, 0.0, 170.0, 15.0 * rng.float(), 170.0 * rng.float()]
+  necks = [5.0, 5.0, 0.5, 1000.0, radius / 20.0, (radius / 5.0 * rng.float()).clamp(0.5, 1000.0)]
+  longest = [radius, radius, radius, 0.0, F64.infinity(), radius * rng.float()]
+  Limits {
+    corner: corners[rng.below(6)],
+    neck: necks[rng.below(6)],
+    longest: longest[rng.below(6)],
+  }
+}
+
+// Each kind of window has as many polygons, corners and arcs as a test has time for.
+pub table Kind | low: F64 | high: F64 | fewest: Int | most: Int | polygons: Int | corners: Int
+    | arcs: F64 {
+  smallest | 10.0     | 10.0     | 2   | 12  | 3 | 5 | 0.3
+  usual    | 20.0     | 400.0    | 2   | 16  | 2 | 5 | 0.4
+  largest  | 10_000.0 | 10_000.0 | 2   | 9   | 1 | 5 | 0.2
+  dozens   | 30.0     | 2000.0   | 17  | 60  | 1 | 4 | 0.1
+  hundreds | 25.0     | 1000.0   | 340 | 360 | 1 | 3 | 0.0
+}
+
+pub fn Kind.sketch(self, seed: u32) -> Sketch {
+  var rng = random.stream(seed, 2)
+  Sketch {
+    radius: @low * (@high / @low).pow(rng.float()),
+    symmetry: Symmetry { repeats: rng.between(@fewest, @most), is_mirrored: rng.chance(0.5) },
+    polygons: 1 + rng.below(@polygons),
+    most_corners: @corners,
+    hand: Hand.all[rng.below(3)],
+    arcs: @arcs,
+  }
+}
