@@ -64,8 +64,10 @@ fn narrows_at(shape: Shape, sides: [Vertex], vertex: Vertex, limit: F64) -> List
 // Whether the outline gets no nearer to a point on either side of this vertex.
 fn is_nearest(shape: Shape, vertex: Vertex, to: Point) -> Bool {
   toward = to - shape.point(vertex)
-  toward.dot(shape.side_to(vertex).direction()) >= -rounding_error
-    and toward.dot(shape.side_from(vertex).direction()) <= rounding_error
+  [-shape.side_to(vertex).direction(), shape.side_from(vertex).direction()].all(along => {
+    // The error in the product grows with the lengths that are multiplied.
+    toward.dot(along) <= rounding_error * max(1.0, along.length() + toward.length())
+  })
 }
 
 fn Neck.widens_on_both_sides(self, shape: Shape, limit: F64) -> Bool {

@@ -113,6 +113,10 @@ test "designs with hundreds of repeats keep the rules" {
   expect_rules_for(:hundreds, each(0, 1, 2, 3, 4, 6, 9, 12, 15, 16, 18, 21, 25, 29, 31, 32))
 }
 
+// A cut that was tried and removed leaves a node straight across from a hole's corner. Its rounding
+// error, times the length of a long side, used to hide the neck between them.
+test "a neck is found where it ends at a node on a long side" { expect_rules_for(:largest, 1103) }
+
 // The seeds that are quick seldom have any cuts at so many repeats.
 test "a window of 360 barbed rays is cut 360 ways" {
   set_time_limit(120s)
