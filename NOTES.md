@@ -38,7 +38,8 @@
 - A piece with no room for a circle as wide as `--neck`, give or take 3%, is flagged as "too thin",
   and is never cut. No added line makes such a piece, or a point sharper than 15°.
 - Added lines are straight. They're chosen one at a time, so they aren't always the fewest, and a
-  flag doesn't mean that no set of lines could mend it.
+  flag doesn't mean that no set of lines could mend it. But a corner or a neck isn't left flagged if
+  one line straight across from it would plainly do.
 - An added line that another one ends on is counted as two.
 - Pieces share a template if their outlines agree within 0.15 mm. Numbers run outward from the center,
   by where each piece's middle is.

@@ -1,4 +1,5 @@
 // Random designs and cutters for other tests.
+import math { tau }
 import random { Rng }
 import ./flaws { Limits }
 import ./geometry { Point, point }
@@ -87,5 +88,59 @@ pub fn Kind.sketch(self, seed: u32) -> Sketch {
     most_corners: @corners,
     hand: Hand.all[rng.below(3)],
     arcs: @arcs,
+  }
+}
+
+// Each of these has one kind of flaw that matters, and plenty of room to mend it.
+pub table Ornament | flaw: flaws.Kind {
+  star             | :corner
+  dumbbell         | :neck
+  horseshoe        | :bay
+  disk             | :hole
+}
+
+// A window with one ornament of some size and slant, in the middle of its wedge.
+pub fn Ornament.draw(self, seed: u32, symmetry: Symmetry) -> Text {
+  var rng = random.new(seed)
+  angle = symmetry.wedge_angle()
+  middle = geometry.polar(150.0 / min(angle, 1.5), angle / 2.0)
+  (slant, size) = (geometry.polar(1.0, 7.0 * rng.float()), 1.0 + 0.25 * rng.float())
+  words = @outline(edit rng).map(((x, y, is_via)) => {
+    at = middle + point(x, y).rotate(slant) * size
+    "{if is_via { "via " } else { "" }}{at.x},{at.y}"
+  })
+
+  """
+    radius {middle.length() + 80.0} background ivory
+    repeat {symmetry.repeats} {if symmetry.is_mirrored { "mirrored" } else { "" }}
+    polygon red {words.join(" ")}
+    """
+}
+
+// Each corner's x and y, and whether it's the middle of an arc.
+fn Ornament.outline(self, edit rng: Rng) -> List<(F64, F64, Bool)> {
+  match self {
+    :star => {
+      count = 2 * rng.between(3, 6)
+      List.filled_by(count, corner => {
+        reach = if corner % 2 == 0 { 36.0 + 4.0 * rng.float() } else { 11.0 + 3.0 * rng.float() }
+        at = geometry.polar(reach, tau * F64(corner) / F64(count))
+        (at.x, at.y, false)
+      })
+    }
+    :dumbbell => {
+      waist = 0.3 + 1.5 * rng.float()
+      half = [(0.0, waist, false), (38.0, 9.0, false), (38.0, -9.0, false)]
+      half + half.map(((x, y, is_via)) => (-x, -y, is_via))
+    }
+    :horseshoe => [
+      (20.0, 34.0, false),
+      (0.0, -40.0, true),
+      (-20.0, 34.0, false),
+      (-12.0, 19.0, false),
+      (0.0, -22.0, true),
+      (12.0, 19.0, false),
+    ]
+    :disk => [(30.0, 0.0, false), (0.0, 30.0, true), (-30.0, 0.0, false), (0.0, -30.0, true)]
   }
 }

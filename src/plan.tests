@@ -1,5 +1,5 @@
 import ./design
-import ./designs { Hand, Kind, Sketch }
+import ./designs { Hand, Kind, Ornament, Sketch }
 import ./model
 
 const blossom: Str = embed "../examples/blossom.glass"
@@ -126,4 +126,19 @@ test "a window of 360 barbed rays is cut 360 ways" {
     """)
 
   expect plan.added_lines().size >= 360 and plan.flag_count() == 0
+}
+
+test "any roomy ornament is mended, with no flag left" (
+  seed: u32,
+  repeats: FewRepeats,
+  is_mirrored: Bool,
+  ornament: Ornament,
+) {
+  set_time_limit(120s)
+  text = ornament.draw(seed, Symmetry { repeats, is_mirrored })
+  corner = [20.0, 30.0, 45.0][seed % 3]
+
+  uncut = Plan.new(design.parse(text), Limits { corner, longest: 0.0 })
+  expect uncut.pieces.any(placed => placed.piece.flags().any(flag => flag.kind == ornament.flaw))
+  expect checked_plan(text, Limits { corner }).flag_count() == 0
 }
