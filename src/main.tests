@@ -1,5 +1,6 @@
 // These tests run the real main on a simulated machine.
 import server/scenarios { CommandResult, read_file, run_command }
+import ./model_output
 
 const star = """
   radius 100 repeat 5 mirrored background ivory
@@ -72,6 +73,21 @@ test "what's too hard to cut is flagged if no line may be added" with scenarios 
         .count("<title>sharp inward corner</title>")
       == 0
     expect run_command("star --longest 0 --neck 30").stdout.count("<title>thin neck</title>") == 5
+  })
+}
+
+test "the options reach the picture and the cut list" with scenarios {
+  (options, limits, lead) = each(
+    ("", Limits { corner: 30.0, neck: 5.0, longest: 100.0 }, 3.0),
+    ("--corner 120 --lead 0.5", Limits { corner: 120.0, neck: 5.0, longest: 100.0 }, 0.5),
+    ("--neck 30 --longest 25", Limits { corner: 30.0, neck: 30.0, longest: 25.0 }, 3.0),
+  )
+
+  with_tool(() => {
+    result = run_command("star {options}")
+    plan = Plan.new(design.parse(star), limits)
+    model_output.expect_output(plan, lead, result.stdout, result.stderr)
+    expect result.stdout.contains("corners up to {limits.corner}°, necks down to {limits.neck} mm")
   })
 }
 

@@ -1,6 +1,9 @@
 import ./design
 import ./designs { Hand, Kind, Ornament, Sketch }
 import ./model
+import ./model_output
+import ./picture
+import ./report
 
 const blossom: Str = embed "../examples/blossom.glass"
 const pinwheel: Str = embed "../examples/pinwheel.glass"
@@ -10,6 +13,7 @@ fn checked_plan(text: Str, limits: Limits = Limits {}) -> Plan {
   drawing = design.parse(text)
   plan = Plan.new(drawing, limits)
   model.expect_rules(drawing, plan)
+  model_output.expect_output(plan, 3.0, picture.draw(plan, 3.0), report.cut_list(plan))
   plan
 }
 
