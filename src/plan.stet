@@ -6,7 +6,7 @@ import ./geometry { Segment }
 import ./pieces { Flag, Piece }
 import ./regions { Region }
 import ./shape { Shape, Spot }
-import ./symmetry { Edge, Symmetry }
+import ./symmetry { Edge, Move, Symmetry }
 import ./templates { Drawer, Match }
 import ./tiling
 import ./window { Window }
@@ -52,6 +52,20 @@ pub fn Plan.new(design: Design, limits: Limits) -> Plan {
   var window = Window.new(design)
   cutter.add_lines(edit window, limits)
 
+  plan = Plan.of(window, design, limits)
+  if tiling.find_misfit(design.radius, plan.shapes()) is some(misfit) { fail misfit }
+  plan
+}
+
+// Counts and places the pieces of a window that's been cut.
+fn Plan.of(window: Window, design: Design, limits: Limits) -> Plan {
+  claim result.symmetry == window.symmetry and identical(result.limits, limits)
+
+  // No added line is left out.
+  claim every edge: Edge {
+    if window.is_added(edge) { result.added.has(edge) }
+  }
+
   var plan = Plan {
     radius: design.radius,
     symmetry: window.symmetry,
@@ -72,7 +86,6 @@ pub fn Plan.new(design: Design, limits: Limits) -> Plan {
     plan.place_copies(original, found, drawer.reflected(found))
   }
 
-  if tiling.find_misfit(design.radius, plan.shapes()) is some(misfit) { fail misfit }
   plan
 }
 
@@ -103,8 +116,26 @@ fn Plan.place(edit self, take placed: Placed) {
   @pieces.push(placed)
 }
 
+// The lines that the picture draws and the cut list counts.
 pub fn Plan.added_lines(self) -> List<Segment> {
-  @added.filter(edge => edge == edge.undirected()).map(edge => @symmetry.segment(edge))
+  // It has every copy of every added line, and nothing else.
+  claim every edge in @added {
+    every move: Move {
+      if @symmetry.has_move(move) {
+        any line in result { @runs_along(line, @symmetry.moved_edge(edge, move)) }
+      }
+    }
+  }
+
+  claim every line in result {
+    any edge in @added { @runs_along(line, edge) }
+  }
+
+  Set.of(@added.map(edge => edge.undirected())).map(edge => @symmetry.segment(edge))
+}
+
+spec fn Plan.runs_along(self, line: Segment, edge: Edge) -> Bool {
+  identical(line, @symmetry.segment(edge)) or identical(line, @symmetry.segment(edge.reversed()))
 }
 
 // How many of a template's pieces are cut with it face down.

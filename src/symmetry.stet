@@ -184,6 +184,42 @@ pub spec fn Symmetry.keeps(self, edges: Set<Edge>) -> Bool {
   }
 }
 
+// Whether some move of the window takes `of` to `edge`.
+pub spec fn Symmetry.is_copy(self, edge: Edge, of: Edge) -> Bool {
+  any move: Move { @has_move(move) and edge == @moved_edge(of, move) }
+}
+
+// The move that undoes this one. A reflection undoes itself.
+spec fn Symmetry.undoing(self, move: Move) -> Move {
+  Move {
+    ..move,
+    turns: if move.is_flipped { move.turns } else { (-move.turns).floor_mod(@repeats) },
+  }
+}
+
+// Storing only an edge's original loses nothing, since the edge is one of its copies.
+pub proof fn Symmetry.is_copy_of_original(self, edge: Edge) {
+  require @has_edge(edge)
+  claim @is_copy(edge, @original(edge))
+
+  flip = Move { turns: 0, is_flipped: true }
+  flipped = @moved_edge(edge, flip)
+  back = Move {
+    turns: @turns_back(if edge.from == center { edge.to.sector } else { edge.from.sector }),
+    is_flipped: false,
+  }
+
+  flipped_back = Move {
+    turns: @turns_back(
+      if flipped.from == center { flipped.to.sector } else { flipped.from.sector }
+    ),
+    is_flipped: true,
+  }
+
+  prove @moved_edge(@turned_back(edge), @undoing(back)) == edge
+  prove @moved_edge(@turned_back(flipped), flipped_back) == edge
+}
+
 // The one move that does the same as `first` followed by `second`.
 spec fn Symmetry.combined(self, first: Move, second: Move) -> Move {
   turns = second.turns + if second.is_flipped { -first.turns } else { first.turns }
@@ -201,6 +237,7 @@ pub fn Symmetry.copies(self, edge: Edge) -> Set<Edge> {
   require edge.from.sector < @repeats and edge.to.sector < @repeats
   claim result.has(edge)
   claim @keeps(result)
+  claim every other in result { @is_copy(other, edge) }
 
   moves = @moves()
   copies = Set.of(moves.map(move => @moved_edge(edge, move)))
@@ -224,10 +261,16 @@ pub fn Symmetry.copies(self, edge: Edge) -> Set<Edge> {
 pub fn Symmetry.repeat(self, edges: [Edge]) -> Set<Edge> {
   claim every edge in edges { result.has(edge) }
   claim @keeps(result)
+  claim every other in result {
+    any edge in edges { @is_copy(other, edge) }
+  }
 
   var all = Set<Edge>()
   for at, edge in edges {
     invariant every done in edges[..at] { all.has(done) }
+    invariant every other in all {
+      any done in edges { @is_copy(other, done) }
+    }
 
     all.add_all(@copies(edge))
   }

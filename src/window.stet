@@ -76,25 +76,61 @@ pub fn Window.has_piece(self, piece: Region) -> Bool {
   piece.edges().all(edge => @sides.has(@symmetry.original(edge)))
 }
 
+// Whether an edge, anywhere in the window, is a side of an added line.
+pub spec fn Window.is_added(self, edge: Edge) -> Bool {
+  @symmetry.has_edge(edge) and @sides.get(@symmetry.original(edge)) is some(side) and side.is_added
+}
+
 // Both sides of each line that was added, all round the window.
 pub fn Window.added_lines(self) -> Set<Edge> {
   claim @symmetry.keeps(result)
+  claim every edge: Edge {
+    if @is_added(edge) { result.has(edge) }
+  }
 
-  @symmetry.repeat(@sides.filter((_, side) => side.is_added).keys())
+  claim every edge in result {
+    any original, side in @sides { side.is_added and @symmetry.is_copy(edge, original) }
+  }
+
+  originals = @sides.filter((_, side) => side.is_added).keys()
+  lines = @symmetry.repeat(originals)
+  prove every edge: Edge {
+    if @is_added(edge) { lines.has(edge) }
+  } by {
+    @symmetry.is_copy_of_original(edge)
+    prove lines.has(@symmetry.original(edge))
+  }
+
+  lines
 }
 
 pub fn Window.add_line(edit self, cut: Cut, glass: GlassId) {
+  claim if @symmetry.has_edge(cut.line) { @is_added(cut.line) and @is_added(cut.line.reversed()) }
+
+  // Every other new side is part of the line that the cut ends on, and is added if that one was.
+  claim every edge, side in @sides {
+    side.is_added
+      or (old @sides).get(edge) == side
+      or (cut.lands_on is some(landing)
+        and ((old @sides).get(@symmetry.original(landing)) == side
+          or (old @sides).get(@symmetry.original(landing.reversed())) == side))
+  }
+
   if cut.lands_on is some(edge) {
     @split(edge, cut.line.to)
     @split(edge.reversed(), cut.line.to)
   }
 
-  for edge in [cut.line, cut.line.reversed()] {
-    @sides[@symmetry.original(edge)] = Side { glass, is_added: true }
-  }
+  added = Side { glass, is_added: true }
+  @sides[@symmetry.original(cut.line)] = added
+  @sides[@symmetry.original(cut.line.reversed())] = added
 }
 
 fn Window.split(edit self, edge: Edge, at: Node) {
+  claim every part, side in @sides {
+    (old @sides).get(part) == side or (old @sides).get(@symmetry.original(edge)) == side
+  }
+
   // There's nothing to split outside the rim, or if this is a copy of the side that was just split.
   side = @sides.swap_remove(@symmetry.original(edge)) else return
 
