@@ -16,8 +16,7 @@ pub fn height(plan: Plan) -> F64 {
 }
 
 pub fn draw(plan: Plan) -> Html {
-  flag_count = plan.pieces.sum(placed => placed.piece.flags().size)
-  flags = if flag_count == 0 {
+  flags = if plan.flags().is_empty() {
     "Nothing is flagged."
   } else {
     "Red rings mark what's still too hard to cut."

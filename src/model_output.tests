@@ -141,6 +141,7 @@ fn Picture.expect_added_leads(self, plan: Plan) {
 fn Picture.expect_rings(self, plan: Plan) {
   (groups, flags) = (@of_class("flag"), plan.pieces.flat_map(placed => placed.piece.flags()))
   expect groups.size == flags.size
+  expect @elements.any(element => element.text.ends_with("Nothing is flagged.")) == flags.is_empty()
   for index, at in groups {
     group = @elements[at]
     center = position(group.get("transform").trim_prefix("translate(").trim_suffix(")"))

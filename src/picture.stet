@@ -18,14 +18,13 @@ pub fn draw(plan: Plan, lead_width: F64) -> Text {
     high: point(reach, reach),
   }
 
-  flags = plan.pieces.flat_map(placed => placed.piece.flags())
   svg.document("Stained glass window", bounds, """
     <g stroke="{svg.ink}" stroke-width="{svg.number(lead_width)}" stroke-linejoin="round">
     {plan.pieces.map(placed => draw_piece(plan, placed))}</g>
     <g stroke="{added_color}" stroke-width="{svg.number(lead_width / 4.0)}" stroke-linecap="round">
     {plan.added_lines().map(draw_added_line)}</g>
     <circle r="{svg.number(plan.radius + lead_width / 2.0)}" fill="none" stroke="{svg.ink}" stroke-width="{svg.number(2.0 * lead_width)}"/>
-    {flags.map(flag => draw_flag(flag, 2.0 * unit))}<g text-anchor="middle" font-weight="bold">
+    {plan.flags().map(flag => draw_flag(flag, 2.0 * unit))}<g text-anchor="middle" font-weight="bold">
     {plan.pieces.map(placed => draw_number(plan, placed, lead_width, unit))}</g>
     <g fill="{svg.ink}" transform="translate(0,{svg.number(reach)}) scale({svg.number(unit)})">
     {legend.draw(plan)}</g>

@@ -26,6 +26,11 @@ pub fn Piece.new(
   corner_limit: CornerLimit,
   take other_flags: List<Flag>,
 ) -> Piece {
+  claim identical(result.shape, shape) and identical(result.other_flags, other_flags)
+
+  // Flagging every corner would keep the rule too, so only inward ones may be flagged.
+  claim every vertex in result.flagged_corners { shape.inward_turn(vertex) > 0.0 }
+
   flagged_corners = shape.vertices().filter(vertex => corners.is_sharp(shape, vertex, corner_limit))
   Piece { shape, corner_limit, flagged_corners, other_flags }
 }
@@ -35,6 +40,10 @@ pub fn Piece.flags(self) -> List<Flag> {
     any flag in result {
       flag.kind == :corner and identical(flag.at, @shape.point(vertex))
     }
+  }
+
+  claim every other in @other_flags {
+    any flag in result { identical(flag, other) }
   }
 
   @flagged_corners.map(vertex => Flag { kind: :corner, at: @shape.point(vertex) }) + @other_flags

@@ -5,7 +5,7 @@ import ./flaws { Limits }
 import ./geometry { Segment }
 import ./pieces { Flag, Piece }
 import ./regions { Region }
-import ./shape { Shape, Spot }
+import ./shape { Shape, Spot, Vertex }
 import ./symmetry { Edge, Move, Symmetry }
 import ./templates { Drawer, Match }
 import ./tiling
@@ -114,6 +114,23 @@ fn Plan.place(edit self, take placed: Placed) {
 
   @templates[placed.template].quantity += 1
   @pieces.push(placed)
+}
+
+// The flags that the picture draws rings for.
+pub fn Plan.flags(self) -> List<Flag> {
+  // No piece has an inward corner beyond the cutter's limit, unless there's a flag at that point.
+  claim every placed in @pieces {
+    every vertex: Vertex {
+      if placed.piece.shape.has_vertex(vertex)
+          and placed.piece.shape.inward_turn(vertex) > @limits.corner + 0.01 {
+        any flag in result {
+          flag.kind == :corner and identical(flag.at, placed.piece.shape.point(vertex))
+        }
+      }
+    }
+  }
+
+  @pieces.flat_map(placed => placed.piece.flags())
 }
 
 // The lines that the picture draws and the cut list counts.
