@@ -30,10 +30,11 @@ fn rounded_turn(shape: Shape, vertex: Vertex) -> F64 {
   -geometry.turn(at - within_reach(shape, vertex, -1), within_reach(shape, vertex, 1) - at)
 }
 
-// The point that's wheel_reach along the outline, forward for 1 and backward for -1.
+// The point that's wheel_reach along the outline, forward for 1 and backward for -1. It stops short
+// of halfway round, so that the two are never the same point.
 fn within_reach(shape: Shape, vertex: Vertex, direction: Int) -> Point {
   var at = shape.point(vertex), left = wheel_reach
-  for steps in 1..=shape.outlines[vertex.outline].size / 2 {
+  for steps in 1..=(shape.outlines[vertex.outline].size - 1) / 2 {
     next = shape.point(shape.step(vertex, direction * steps))
     length = geometry.distance(at, next)
     if length >= left { return at.mix(next, left / length) }

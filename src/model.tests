@@ -98,12 +98,14 @@ fn Subject.expect_symmetrical_lines(self) {
 // Each piece's flags are on it, and its copy in the next sector has as many.
 fn Subject.expect_flags_copied(self) {
   for piece, placed in @plan.pieces {
-    flags = placed.piece.other_flags
-    expect flags.all(flag => ruler.clearance(@piece_sides[piece], flag.at) > -0.001)
+    flags = placed.piece.flags()
+    expect placed.piece.other_flags.all(
+      flag => ruler.clearance(@piece_sides[piece], flag.at) > -0.001
+    )
     if flags.is_empty() { continue }
 
     copies = @pieces_at(turned(placed.label.at, @sector()))
-    expect copies.map(other => @plan.pieces[other].piece.other_flags.size) == [flags.size]
+    expect copies.map(other => @plan.pieces[other].piece.flags().size) == [flags.size]
   }
 }
 

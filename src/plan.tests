@@ -121,6 +121,10 @@ test "designs with hundreds of repeats keep the rules" {
 // error, times the length of a long side, used to hide the neck between them.
 test "a neck is found where it ends at a node on a long side" { expect_rules_for(:largest, 1103) }
 
+// Both ways round a tiny hole used to reach the same corner. Rounding then decided whether that was
+// a turn of 180° inward or outward, and did so differently for each copy.
+test "the copies of a tiny hole get the same flags" { expect_rules_for(:smallest, 11_253) }
+
 // The seeds that are quick seldom have any cuts at so many repeats.
 test "a window of 360 barbed rays is cut 360 ways" {
   set_time_limit(120s)
