@@ -99,7 +99,12 @@ pub fn unflagged_neck(outlines: Outlines, flags: [Point], limit: F64) -> Segment
         or (other.to.outline, other.from.outline) == ends
     })
 
-    if not is_flagged { return chord.line }
+    if is_flagged { continue }
+
+    // If the narrowest way between the two is blocked by another hole, the necks are beside that.
+    narrowest =
+      min(gap(outlines[ends.0], outlines[ends.1]), gap(outlines[ends.1], outlines[ends.0]))
+    if ruler.length(chord.line) < narrowest + 0.000_1 { return chord.line }
   }
 
   dividing = chords.filter(chord => chord.from.outline == chord.to.outline)
@@ -120,6 +125,12 @@ pub fn unflagged_neck(outlines: Outlines, flags: [Point], limit: F64) -> Segment
   }
 
   none
+}
+
+// How near one outline's corners come to another outline.
+fn gap(corners: [Point], outline: List<Point>) -> F64 {
+  sides = ruler.sides([outline])
+  corners.map(at => ruler.distance(sides, at)).min() else panic("it has corners")
 }
 
 // The sides of the glass that's on one side of a chord.

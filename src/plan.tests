@@ -125,6 +125,8 @@ test "a neck is found where it ends at a node on a long side" { expect_rules_for
 // a turn of 180° inward or outward, and did so differently for each copy.
 test "the copies of a tiny hole get the same flags" { expect_rules_for(:smallest, 11_253) }
 
+test "a ring of crowded holes has its necks between neighbors" { expect_rules_for(:dozens, 3039) }
+
 // The seeds that are quick seldom have any cuts at so many repeats.
 test "a window of 360 barbed rays is cut 360 ways" {
   set_time_limit(120s)
