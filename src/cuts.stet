@@ -94,9 +94,13 @@ fn Bench.shortlist(self, flaw: Flaw) -> List<Candidate> {
   var ranked = List<(Int, Candidate)>()
   for start in starts {
     walls = @walls(start)
+    bisector = fan(@piece.shape, start)[0]
     var rank = 0
     for candidate in @candidates(start).sorted_by(each => each.estimate) {
-      if rank * starts.size >= most_trials { break }
+      // A long arc has so many corners that the shortest lines may all be alike, so the line that
+      // halves the angle is always tried.
+      is_full = rank * starts.size >= most_trials
+      if is_full and bisector.distance_to(candidate.segment.end) > min_stub { continue }
       if not candidate.clears(walls) or not @clears_own_copies(candidate) { continue }
       ranked.push((rank, candidate))
       rank += 1
@@ -148,7 +152,8 @@ fn Bench.candidates(self, start: Vertex) -> List<Candidate> {
   found
 }
 
-// Long rays that share out the angle at a vertex evenly, or carry straight on from its sides.
+// Long rays that share out the angle at a vertex evenly, or carry straight on from its sides. The
+// first one halves it.
 fn fan(shape: Shape, vertex: Vertex) -> List<Segment> {
   ahead = shape.side_from(vertex)
   inside = shape.inside_angle(vertex)

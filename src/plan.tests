@@ -127,6 +127,12 @@ test "the copies of a tiny hole get the same flags" { expect_rules_for(:smallest
 
 test "a ring of crowded holes has its necks between neighbors" { expect_rules_for(:dozens, 3039) }
 
+// All the lines that were tried used to go to one stretch of the rim, and leave too thin a piece.
+test "a corner is halved if no shorter line will do" {
+  set_time_limit(120s)
+  expect_rules_for(:largest, each(5479, 5716, 5843))
+}
+
 // The seeds that are quick seldom have any cuts at so many repeats.
 test "a window of 360 barbed rays is cut 360 ways" {
   set_time_limit(120s)
