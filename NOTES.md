@@ -7,6 +7,9 @@
   they don't, so that a hobbyist can draw a lead line between two pieces of the same glass.
 - **What shares a template?** Pieces of the same shape and the same glass do, even if one of them
   has to be cut with the template turned over.
+- **Should detail near the center survive hundreds of repeats?** It doesn't now. Points are moved to
+  the center wherever the wedge is under 0.2 mm wide, which is 23 mm out at 360 mirrored repeats, so
+  a small center disk is lost, with the warning that it doesn't show.
 
 ## Rules that must always hold
 1. No piece has an inward corner beyond my cutter's limit, unless it's flagged.
@@ -42,6 +45,7 @@
   one line straight across from it would plainly do.
 - An added line that another one ends on is counted as two.
 - Pieces share a template if their outlines agree within 0.15 mm. Numbers run outward from the center,
-  by where each piece's middle is.
+  by where each piece's middle is. A template that's within 0.15 mm of its own mirror image is never
+  turned over, so a reflected piece can be up to 0.3 mm from it.
 - Outlines and sizes are measured along the middle of the lead, with nothing taken off for its heart.
 - `--out` can't be the design file.

@@ -25,7 +25,7 @@ The first prints this cut list. Without `-o`, the SVG is printed, and the list g
     Nothing is flagged.
 
 In the picture, an added lead has a pale core. `4r` is template 4 turned face down, and the quantity
-includes those. A red ring flags a place that no line could mend, and the list says what's there.
+includes those. A red ring flags a place that it found no line to mend, and the list says what's there.
 
 | Option | Default | |
 |-|-|-|
@@ -49,24 +49,45 @@ that can't be read, and 3 if it couldn't write its output.
 - A point is `X,Y`, with y upward from the center, or `DISTANCE@DEGREES`, clockwise from 12 o'clock.
 - The wedge runs clockwise from 12 o'clock for 360° / repeats, or half of that if it's mirrored.
   Anything outside the wedge or the rim is trimmed off.
+- Near the center, where the wedge is under 0.2 mm wide, points are moved to the center. With 360
+  repeats that reaches 11 mm, or 23 if it's mirrored, and a window that's no larger than that is refused.
 - A later polygon covers an earlier one, and a polygon can go on over several lines.
 - `A via B C` is an arc from A through B to C. At the end of a polygon, `via B` arcs back to its start.
 
 ## What's proved, and what's only tested
 
 Proved, for every run that finishes:
-- A corner that turns inward by more than the limit, plus 0.01°, is among its piece's flags.
-  Measuring the angle is only tested.
-- Each turn or reflection of the window takes every added line to an added line. That's proved in
-  whole-number polar coordinates. That those moves match real turns and reflections is only tested.
+- A corner that turns inward by more than the limit, plus 0.01°, is in the list of flags that the
+  picture draws. Measuring the angle, and drawing the ring, are only tested.
+- A cut is recorded as an added line when it's made. Each line that's still recorded at the end is in
+  the list that the picture draws, with its copy under each turn or reflection of the window, and
+  that list has nothing else. That's proved in whole-number polar coordinates. That those moves match
+  real turns and reflections, and that a later cut loses no part of an earlier one, are only tested.
 - The template quantities add up to the number of pieces, and each is the number of pieces that have
-  that template.
+  that template. Printing them is only tested.
 
-The rest is only tested, mostly against a plain model on the examples and on random designs:
-- Necks, holes and deep curves are found, and cuts mend the examples with no flag left.
-- The pieces fill the window in the right colors, merge across seams and fit their templates.
-- The added lines are real borders between pieces, and there are no other new borders.
-- The SVG and the cut list say what was worked out.
+Checked on every run, before anything is written:
+- The pieces fill the window, with no gap or overlap. It's proved that no plan skips this check, and
+  that it passes only if there are pieces, no side is there twice, and each side has another running
+  back along it or is within 0.25 mm of the rim. It also checks the total area, that no two sides of
+  a piece cross, and that each hole is in its piece's glass. Those parts are only tested, and so is
+  that good designs pass. It doesn't look at colors.
+
+The rest is only tested, mostly against a plain model that has its own geometry:
+- Each neck, hole, deep curve and too-thin piece that's left is flagged. The model asks for a neck's
+  flag only if there's room for 1.1 times `--neck` on both sides, or a hole beside it.
+- No corner or neck is left flagged if one line straight across would plainly mend it, in a piece
+  with no hole. The examples, and roomy stars, dumbbells, horseshoes and disks, end with no flag.
+- The pieces have the right colors, merge across seams and fit their templates within 0.35 mm. Colors
+  and seams aren't compared within 0.5 mm of a drawn side, or where the wedge is under 1 mm wide.
+- Every lead is symmetrical. The added lines are real borders between pieces, and there are no other
+  new borders.
+- The SVG and the cut list are read back. Each piece, added lead, ring and number is in its place,
+  and the quantities match the numbers in the picture.
+
+The model runs on the examples and on random designs, with arcs and with cutters from the whole range
+of the options. Up to a radius of 400 and 16 repeats, the seeds are generated. For a radius of 10000,
+or up to 360 repeats, they're a fixed few that are quick.
 
 The examples take under a tenth of a second, and a window of 5,000 pieces about seven seconds. Hundreds
 of repeats of an intricate wedge can take minutes.
