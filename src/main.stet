@@ -37,12 +37,18 @@ Options is cli.Cli {
 type Failure = bad_design(Text) | cannot_start(Text) | write_failed(Text)
 
 fn read_design(options: Options) -> Text {
-  if options.design.path() is some(input) and options.out is some(out) {
-    if io.is_same_file(input, out.path()) { fail Failure.cannot_start("--out is the design file") }
+  if options.out is some(out) and is_design(out.path(), options.design) {
+    fail Failure.cannot_start("--out is the design file")
   }
 
   bytes = io.reader_or_stdin(options.design.path()).read_all()
   bytes.into_text() else fail Failure.bad_design("the design isn't UTF-8 text")
+}
+
+// Standard input is a file too, after `< FILE`.
+fn is_design(path: Path, source: cli.FileOrDash) -> Bool {
+  if source.path() is some(named) { return io.is_same_file(named, path) }
+  Stdin.stat_file() is :ok(input) and io.stat(path) is some(file) and file.is_same_file(input)
 }
 
 fn make_plan(text: Str, options: Options) -> Plan {
