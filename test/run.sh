@@ -29,3 +29,18 @@ done
 # Any other file is replaced.
 "$PROGRAM" - -o kept.glass < star.glass
 cmp kept.glass star.svg
+
+# The cut list is never lost without a word, and never lands inside the picture.
+"$PROGRAM" star.glass -o star.svg > list
+for out in '' --out=/dev/stdout --out=/dev/fd/1; do
+  "$PROGRAM" - $out < star.glass 2> printed_list | cmp - star.svg
+  cmp printed_list list
+done
+
+if [ -e /dev/full ]; then
+  for redirects in '> /dev/full' '2> /dev/full' '-o star.svg > /dev/full'; do
+    code=0
+    eval '"$PROGRAM" star.glass > printed 2> errors' "$redirects" || code=$?
+    [ "$code" = 3 ]
+  done
+fi
