@@ -72,16 +72,16 @@ fn run(options: Options) {
     io.print_error("glass: line {line}: this polygon is covered or outside the wedge")
   }
 
-  write(plan, options) catch e { fail Failure.write_failed("{e}") }
+  write(plan, options) catch io.Error(e) { fail Failure.write_failed("{e}") }
 }
 
 // The cut list goes to standard output only if the picture doesn't.
 fn write(plan: Plan, options: Options) {
   io.save_or_print(options.out?.path(), add => add(picture.draw(plan, options.lead)))
-  if options.out is none {
-    io.print_error(report.cut_list(plan).trim_end())
-  } else {
+  if options.out is some(out) and out.text() is not "/dev/stdout" | "/dev/fd/1" {
     io.write_stdout(report.cut_list(plan))
+  } else if Stderr.write(report.cut_list(plan)) is :failed(_) {
+    fail Failure.write_failed("the cut list couldn't be written to standard error")
   }
 }
 
