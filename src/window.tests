@@ -60,6 +60,11 @@ test "what's outside the wedge or the rim is trimmed" {
   expect pieces("repeat 2 polygon red -500,-500 500,-500 500,500 -500,500") == ["red 31404"]
 }
 
+// The long side enters the wedge 50 mm out, so the red is a ring from there to 80 mm.
+test "a corner that's outside the wedge isn't moved to the center" {
+  expect pieces("repeat 120 mirrored polygon red -5,0 3,80 -5,80").size == 3
+}
+
 test "a polygon that doesn't show is noticed" {
   window = Window.new(design.parse("""
     radius 100 repeat 4 background ivory
