@@ -6,7 +6,8 @@ import ./geometry { Point, point }
 import ./symmetry { Symmetry }
 
 // Corners on a grid often meet each other, the seams and the rim. Rough ones just miss them.
-pub type Hand = free | on_grid | rough
+// A hand that goes astray is free, but puts some corners near the center, in any direction.
+pub type Hand = free | on_grid | rough | astray
 
 // What to draw. `arcs` is the chance that a side is an arc.
 pub data Sketch {
@@ -39,10 +40,14 @@ pub fn Sketch.draw(self, seed: u32) -> Text {
   text
 }
 
-// It may be a little outside the wedge or the rim.
+// It may be outside the wedge or the rim.
 fn Sketch.corner(self, edit rng: Rng) -> Point {
+  if @hand == :astray and rng.chance(0.3) {
+    return geometry.polar(@radius / 30.0 * rng.float(), tau * rng.float())
+  }
+
   var sixths = 7.0 * rng.float(), quarters = 6.0 * rng.float() - 1.0
-  if @hand != :free {
+  if @hand is :on_grid | :rough {
     sixths = sixths.round()
     quarters = quarters.round()
   }
@@ -86,7 +91,7 @@ pub fn Kind.sketch(self, seed: u32) -> Sketch {
     symmetry: Symmetry { repeats: rng.between(@fewest, @most), is_mirrored: rng.chance(0.5) },
     polygons: 1 + rng.below(@polygons),
     most_corners: @corners,
-    hand: Hand.all[rng.below(3)],
+    hand: [Hand.free, :on_grid, :rough][rng.below(3)],
     arcs: @arcs,
   }
 }

@@ -86,6 +86,19 @@ test "any design keeps the rules" (
   _ = checked_plan(sketch.draw(seed))
 }
 
+type ManyRepeats = Int where 20 <= it <= 120
+
+test "a narrow wedge has the colors that were drawn, wherever the corners are" (
+  seed: u32,
+  repeats: ManyRepeats,
+  is_mirrored: Bool,
+) {
+  set_time_limit(120s)
+  symmetry = Symmetry { repeats, is_mirrored }
+  sketch = Sketch { radius: 150.0, symmetry, polygons: 3, hand: :astray }
+  _ = checked_plan(sketch.draw(seed), Limits { longest: 0.0 })
+}
+
 fn expect_rules_for(kind: Kind, seed: u32) {
   sketch = kind.sketch(seed)
   _ = checked_plan(sketch.draw(seed), designs.cutter(seed, sketch.radius))
