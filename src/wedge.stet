@@ -43,7 +43,11 @@ pub fn paint(design: Design) -> Map<Edge, Layer> {
 fn snapped(design: Design, corner: Point) -> Point {
   is_on_rim = (corner.length() - design.radius).abs() < weld_distance
   at = if is_on_rim { corner * (design.radius / corner.length()) } else { corner }
-  design.symmetry.point(design.symmetry.node(at, weld_distance))
+  moved = design.symmetry.point(design.symmetry.node(at, weld_distance))
+
+  // In a narrow wedge, the center draws in points from far away. That would swing a corner's sides
+  // round, so it's left until they've been clipped.
+  if geometry.distance(moved, corner) < 2.0 * weld_distance { moved } else { corner }
 }
 
 // The two seams and the rim.
