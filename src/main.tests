@@ -101,6 +101,22 @@ test "a polygon that doesn't show gets a warning" with scenarios {
   })
 }
 
+// The picture and the warnings for a red ring, which is drawn on line 2.
+fn draw_ring(repeats: Int, is_mirrored: Bool, inner: F64) -> CommandResult {
+  wedge = 360.0 / F64(repeats) / if is_mirrored { 2.0 } else { 1.0 }
+  run_command("- --longest 0 -o ring.svg", input: """
+    radius 60 background ivory repeat {repeats} {if is_mirrored { "mirrored" } else { "" }}
+    polygon red {inner}@0 via {inner}@{wedge / 2.0} {inner}@{wedge} 50@{wedge} via 50@{wedge / 2.0} 50@0
+    """)
+}
+
+test "a ring whose middle is lost gets a warning" with scenarios {
+  with_tool(() => {
+    expect draw_ring(360, true, 15.0).stderr
+      == "glass: line 2: this polygon loses its detail within 22.9 mm of the center\n"
+  })
+}
+
 test "each kind of failure has its exit code" with scenarios {
   with_tool(() => {
     expect run_command("-", input: "radius 5")
