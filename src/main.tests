@@ -117,6 +117,22 @@ test "a ring whose middle is lost gets a warning" with scenarios {
   })
 }
 
+type RingRepeats = Int where 3 <= it <= 360
+type InnerTenths = Int where 11 <= it <= 300
+
+test "a ring keeps its middle, or else there's a warning" (
+  repeats: RingRepeats,
+  is_mirrored: Bool,
+  tenths: InnerTenths,
+) with scenarios {
+  set_time_limit(120s)
+  with_tool(() => {
+    result = draw_ring(repeats, is_mirrored, F64(tenths) / 10.0)
+    expect result.exit_code == 0
+    expect result.stdout.starts_with("3 pieces") != result.stderr.contains("line 2")
+  })
+}
+
 test "each kind of failure has its exit code" with scenarios {
   with_tool(() => {
     expect run_command("-", input: "radius 5")
