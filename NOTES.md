@@ -9,7 +9,8 @@
   has to be cut with the template turned over.
 - **Should detail near the center survive hundreds of repeats?** It doesn't now. Points are moved to
   the center wherever the wedge is under 0.2 mm wide, which is 23 mm out at 360 mirrored repeats, so
-  a small center disk is lost, with the warning that it doesn't show.
+  a small center disk is lost, and a small ring is filled in. Each such polygon gets a warning. Keeping
+  them would take finer tolerances near the center.
 
 ## Rules that must always hold
 1. No piece has an inward corner beyond my cutter's limit, unless it's flagged.

@@ -51,6 +51,7 @@ that can't be read, and 3 if it couldn't write its output.
   Anything outside the wedge or the rim is trimmed off.
 - Near the center, where the wedge is under 0.2 mm wide, points are moved to the center. With 360
   repeats that reaches 11 mm, or 23 if it's mirrored, and a window that's no larger than that is refused.
+  You get a warning for each polygon that has a point moved by more than 1 mm.
 - A later polygon covers an earlier one, and a polygon can go on over several lines.
 - `A via B C` is an arc from A through B to C. At the end of a polygon, `via B` arcs back to its start.
 

@@ -68,9 +68,7 @@ fn make_plan(text: Str, options: Options) -> Plan {
 fn run(options: Options) {
   text = read_design(options) catch io.Error(e) { fail Failure.cannot_start("{e}") }
   plan = make_plan(text, options)
-  for line in plan.unseen_lines {
-    io.print_error("glass: line {line}: this polygon is covered or outside the wedge")
-  }
+  for warning in plan.warnings { io.print_error("glass: {warning.describe()}") }
 
   write(plan, options) catch io.Error(e) { fail Failure.write_failed("{e}") }
 }

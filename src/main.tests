@@ -96,7 +96,7 @@ test "a polygon that doesn't show gets a warning" with scenarios {
     result = run_command("-", input: "{star}\npolygon red -9,9 -20,9 -20,20")
     expect result.exit_code == 0
     expect result.stderr.starts_with(
-      "glass: line 3: this polygon is covered or outside the wedge\n"
+      "glass: line 3: this polygon is covered, too thin or outside the wedge\n"
     )
   })
 }

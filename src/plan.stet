@@ -1,6 +1,6 @@
 // The finished window, with every piece in its place and counted under its template.
 import ./cutter
-import ./design { Design, Glass }
+import ./design { Design, Glass, Mistake }
 import ./flaws { Limits }
 import ./geometry { Segment }
 import ./pieces { Flag, Piece }
@@ -9,6 +9,7 @@ import ./shape { Shape, Spot, Vertex }
 import ./symmetry { Edge, Move, Symmetry }
 import ./templates { Drawer, Match }
 import ./tiling
+import ./wedge
 import ./window { Window }
 
 // `shape` is face up, and `quantity` includes the pieces that are cut with it face down.
@@ -21,7 +22,7 @@ pub type Plan {
   pub readonly radius: F64,
   pub readonly symmetry: Symmetry,
   pub readonly limits: Limits,
-  pub readonly unseen_lines: List<Int>,  // The design's lines whose polygons don't show.
+  pub readonly warnings: List<Mistake>,  // For the polygons that don't show as they were drawn.
   pub readonly templates: List<Template> = [],
   pub readonly pieces: List<Placed> = [],
   added: Set<Edge>,  // Both sides of each added line.
@@ -70,7 +71,7 @@ fn Plan.of(window: Window, design: Design, limits: Limits) -> Plan {
     radius: design.radius,
     symmetry: window.symmetry,
     limits,
-    unseen_lines: window.unseen_polygons.map(at => design.polygons[at].line),
+    warnings: warnings(window, design),
     added: window.added_lines(),
   }
 
@@ -87,6 +88,23 @@ fn Plan.of(window: Window, design: Design, limits: Limits) -> Plan {
   }
 
   plan
+}
+
+fn warnings(window: Window, design: Design) -> List<Mistake> {
+  var found = List<Mistake>()
+  for at, polygon in design.polygons {
+    problem = if wedge.loses_detail(design, polygon) {
+      "loses its detail within {wedge.center_reach(design).round_to(1)} mm of the center"
+    } else if window.unseen_polygons.has(at) {
+      "is covered, too thin or outside the wedge"
+    } else {
+      continue
+    }
+
+    found.push(Mistake { line: polygon.line, message: "this polygon {problem}" })
+  }
+
+  found
 }
 
 fn Plan.shapes(self) -> List<Shape> { @pieces.map(placed => placed.piece.shape) }

@@ -8,6 +8,9 @@ import ./symmetry { Edge }
 // How far the straight lines of the rim may stray from a circle.
 const rim_error = 0.03
 
+// A point that's this near the center can be moved to it without a warning.
+const unnoticed_move = 1.0
+
 // What shows in some part of the wedge.
 pub type Layer = background | polygon(Size)
 
@@ -20,12 +23,8 @@ pub fn Layer.glass(self, design: Design) -> GlassId {
 
 // The layer on the left of each edge. An edge on the rim or a seam only faces into the wedge.
 pub fn paint(design: Design) -> Map<Edge, Layer> {
-  outlines = design.polygons.map(polygon => polygon.corners.map(corner => snapped(design, corner)))
-  var segments = border(design)
-  for outline in outlines {
-    segments.append(geometry.sides(outline).filter_map(side => clipped(design, side)))
-  }
-
+  outlines = design.polygons.map(polygon => snapped_outline(design, polygon))
+  segments = border(design) + outlines.flat_map(outline => clipped_sides(design, outline))
   edges = network.untangle(design.symmetry, segments).flat_map(line => [line, line.reversed()])
   var layers = Map<Edge, Layer>()
   for cell in regions.trace(design.symmetry, edges) {
@@ -37,6 +36,22 @@ pub fn paint(design: Design) -> Map<Edge, Layer> {
   }
 
   layers
+}
+
+// Whatever is nearer to the center than this is moved to it, since the wedge has no room there.
+pub fn center_reach(design: Design) -> F64 {
+  2.0 * weld_distance / design.symmetry.wedge_width(1.0)
+}
+
+// Whether that moves a corner of the polygon, or a point where it crosses a seam, by enough to see.
+pub fn loses_detail(design: Design, polygon: Polygon) -> Bool {
+  clipped_sides(design, snapped_outline(design, polygon)).any(side => {
+    [side.start, side.end].any(at => unnoticed_move < at.length() < center_reach(design))
+  })
+}
+
+fn snapped_outline(design: Design, polygon: Polygon) -> List<Point> {
+  polygon.corners.map(corner => snapped(design, corner))
 }
 
 // A corner that nearly lies on a seam or the rim was meant to.
@@ -56,6 +71,10 @@ fn border(design: Design) -> List<Segment> {
   steps = geometry.arc_steps(design.radius, angle, rim_error)
   rim = List.filled_by(steps + 1, step => polar(design.radius, angle * F64(step) / F64(steps)))
   geometry.sides([point(0.0, 0.0)] + rim)
+}
+
+fn clipped_sides(design: Design, outline: [Point]) -> List<Segment> {
+  geometry.sides(outline).filter_map(side => clipped(design, side))
 }
 
 // The part of a segment that's in the wedge.
