@@ -39,3 +39,12 @@ test "a ring that's too thin is left whole" {
   expect outcome("repeat 6 polygon red 0,0 97@0 via 97@30 97@60")
     == "2 pieces, 0 added, flaws: sliver bay hole"
 }
+
+test "glass that's exactly as wide as the limit is cut like any other" {
+  expect outcome(
+    each(
+      "repeat 6 mirrored polygon red 0,0 95@0 via 95@15 95@30",
+      "repeat 4 polygon red 20,20 80,20 80,25 25,25 25,80 20,80",
+    )
+  ).ends_with("flaws: ")
+}
