@@ -171,3 +171,32 @@ test "any roomy ornament is mended, with no flag left" (
   expect uncut.pieces.any(placed => placed.piece.flags().any(flag => flag.kind == ornament.flaw))
   expect checked_plan(text, Limits { corner }).flag_count() == 0
 }
+
+type StripWidth = Int where 3 <= it <= 8
+
+test "any border or bent strip that's as wide as the limit is mended" (
+  width: StripWidth,
+  repeats: FewRepeats,
+  is_mirrored: Bool,
+  slant: u8,
+  is_border: Bool,
+) {
+  set_time_limit(120s)
+  (neck, angle) = (F64(width), Symmetry { repeats, is_mirrored }.wedge_angle())
+  (inner, degrees) = (130.0 - neck, angle.to_degrees())
+  strip = [(0.0, 0.0), (20.0, 0.0), (20.0, neck), (neck, neck), (neck, 20.0), (0.0, 20.0)]
+    .map(((x, y)) => geometry.point(x - 10.0, y - 10.0).rotate(geometry.polar(1.0, F64(slant))))
+    .map(at => at + geometry.polar(100.0, angle / 2.0))
+  outline = if is_border {
+    "{inner}@0 via {inner}@{degrees / 2.0} {inner}@{degrees} 900@{degrees} 900@{degrees / 2.0} 900@0"
+  } else {
+    strip.map(at => "{at.x},{at.y}").join(" ")
+  }
+
+  header =
+    "radius 130 background ivory repeat {repeats} {if is_mirrored { "mirrored" } else { "" }}"
+  plan = checked_plan("{header} polygon red {outline}", Limits { neck })
+  expect plan.pieces.all(placed => {
+    plan.templates[placed.template].glass.name == "ivory" or placed.piece.flags().is_empty()
+  })
+}
