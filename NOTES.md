@@ -40,7 +40,8 @@
   `--neck` if that's less, and at least 1.1 times the neck. Necks within `--neck` of each other share
   a flag.
 - A piece with no room for a circle as wide as `--neck`, give or take 3%, is flagged as "too thin",
-  and is never cut. No added line makes such a piece, or a point sharper than 15°.
+  and is never cut. No added line makes such a piece, or a point sharper than 15°. Glass that's exactly
+  as wide as `--neck` is cut like any other, so an added line can make a piece that's 1.5% narrower.
 - Added lines are straight. They're chosen one at a time, so they aren't always the fewest, and a
   flag doesn't mean that no set of lines could mend it. But a corner or a neck isn't left flagged if
   one line straight across from it would plainly do.

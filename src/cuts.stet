@@ -4,7 +4,7 @@ import ./corners
 import ./flaws { Flaw, Limits }
 import ./geometry { Point, Segment, rounding_error }
 import ./regions { Region }
-import ./shape { Shape, Vertex, room_slack }
+import ./shape { Shape, Vertex }
 import ./symmetry { Edge, Move, Node, Symmetry, center }
 
 // Angles are in degrees. A cut never makes a point that's sharper than the first, and would rather
@@ -284,8 +284,7 @@ fn Bench.divide(self, cut: Cut, lines: Set<Edge>) -> List<Region> {
 
 // The lead that's spent for each flaw mended. It's none if the parts are no better than the piece.
 fn Bench.price(self, parts: [Region], length: F64) -> F64? {
-  // The margin keeps every copy of a part from being flagged as too thin.
-  if not parts.all(part => part.shape.has_room(@limits.neck / room_slack)) { return none }
+  if not parts.all(part => part.shape.has_room(@limits.neck)) { return none }
 
   mended = severity(@flaws) - severity(parts.flat_map(part => flaws.find(part.shape, @limits)))
   if mended < 0.05 { return none }

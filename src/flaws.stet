@@ -2,7 +2,7 @@
 import ./corners { CornerLimit }
 import ./geometry { Point, rounding_error }
 import ./necks { NeckLimit }
-import ./shape { Shape, Vertex }
+import ./shape { Shape, Vertex, room_slack }
 
 // What the cutter can manage, and the longest line that may be added.
 pub data Limits { corner: CornerLimit = 30.0, neck: NeckLimit = 5.0, longest: F64 = F64.infinity() }
@@ -22,7 +22,9 @@ pub data Flaw { kind: Kind, at: Point, severity: F64, starts: List<Vertex> }
 
 pub fn find(shape: Shape, limits: Limits) -> List<Flaw> {
   var flaws = List<Flaw>()
-  if not shape.has_room(limits.neck) {
+
+  // The margin keeps this flag off every copy of a part that a cut was allowed to make.
+  if not shape.has_room(room_slack * limits.neck) {
     flaws.push(Flaw { kind: :sliver, at: shape.deepest_spot().at, severity: 1.0, starts: [] })
   } else {
     for neck in necks.find(shape, limits.neck) {

@@ -12,7 +12,7 @@ pub data Spot { at: Point, depth: F64 }
 data Cell { middle: Spot, half_side: F64 }
 
 // `has_room` may accept a shape that's this much too narrow, which is what lets its search end.
-pub const room_slack = 0.97
+pub const room_slack = 0.985
 
 pub fn Shape.area(self) -> F64 {
   var area = 0.0
