@@ -59,6 +59,14 @@ pub fn Bench.new(
   Bench { symmetry, limits, own_moves, junctions, flaws: flaws.find(piece.shape, limits), piece }
 }
 
+// Each part needs this much room, so no cut is worth trying if the whole piece hasn't got it.
+pub fn Bench.has_room(self) -> Bool { @piece.shape.has_room(@limits.neck) }
+
+// The nodes that a flaw's cuts would start from. It's the same for each copy of the flaw.
+pub fn Bench.site(self, flaw: Flaw) -> List<Node> {
+  flaw.starts.map(start => @symmetry.original_node(@piece.node(start))).sorted()
+}
+
 // The cut that mends the most for the least lead.
 pub fn Bench.best_division(self, flaw: Flaw) -> Division? {
   var best: Division? = none, best_price = F64.infinity()

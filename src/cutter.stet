@@ -1,8 +1,7 @@
 // Adds lines to a window until no flaw is left that a line can mend.
 import ./cuts { Bench, Division }
 import ./flaws { Limits }
-import ./geometry { Point }
-import ./symmetry { Edge }
+import ./symmetry { Edge, Node }
 import ./window { Window }
 
 // This ends, because each cut either ties a hole to the rest of its piece, or divides the piece
@@ -16,7 +15,7 @@ pub fn add_lines(edit window: Window, limits: Limits) {
 
 // Returns whether it made any cut.
 fn cut_each_piece(edit window: Window, limits: Limits) -> Bool {
-  var waiting = window.original_pieces().reversed(), stuck = List<Point>(), has_cut = false
+  var waiting = window.original_pieces().reversed(), stuck = Set<List<Node>>(), has_cut = false
   var junctions = window.junctions()
   while waiting.pop() is some(piece) {
     // If a neighbor's cut has ended on this piece, it has a new node, and waits for the next round.
@@ -35,14 +34,16 @@ fn cut_each_piece(edit window: Window, limits: Limits) -> Bool {
   has_cut
 }
 
-// `stuck` has the places where no cut helped earlier in this round.
-fn first_division(bench: Bench, edit stuck: List<Point>) -> Division? {
-  if bench.flaws.any(flaw => flaw.kind == :sliver) { return none }
+// `stuck` has the sites where no cut helped earlier in this round. A cut is tried along with its
+// copies, so it wouldn't help at a copy of such a flaw either.
+fn first_division(bench: Bench, edit stuck: Set<List<Node>>) -> Division? {
+  if bench.flaws.is_empty() or not bench.has_room() { return none }
 
   for flaw in bench.flaws.sorted_by(each => (Int(each.kind), -each.severity)) {
-    if stuck.has(flaw.at) { continue }
+    site = bench.site(flaw)
+    if stuck.has(site) { continue }
     if bench.best_division(flaw) is some(division) { return division }
-    stuck.push(flaw.at)
+    stuck.add(site)
   }
 
   none

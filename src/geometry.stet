@@ -42,6 +42,11 @@ pub fn Segment.distance_to(self, to: Point) -> F64 { distance(@nearest(to), to) 
 // How far a point is to the left of this segment's line. It's negative on the right.
 pub fn Segment.offset(self, of: Point) -> F64 { @direction().cross(of - @start) / @length() }
 
+// Whether a ray to the right from the point crosses this segment. Its upper end doesn't count.
+pub fn Segment.passes_right_of(self, at: Point) -> Bool {
+  (@start.y > at.y) != (@end.y > at.y) and @at((at.y - @start.y) / @direction().y).x > at.x
+}
+
 fn Segment.separates_ends(self, other: Segment) -> Bool {
   (a, b) = (@offset(other.start), @offset(other.end))
   min(a, b) < -rounding_error and max(a, b) > rounding_error
@@ -84,6 +89,12 @@ pub fn Bounds.grown(self, margin: F64) -> Bounds {
   Bounds { low: @low - point(margin, margin), high: @high + point(margin, margin) }
 }
 
+pub fn Bounds.joined(self, other: Bounds) -> Bounds {
+  Bounds { low: @low.min(other.low), high: @high.max(other.high) }
+}
+
+pub fn Bounds.distance_to(self, at: Point) -> F64 { distance(at.max(@low).min(@high), at) }
+
 pub fn Bounds.has(self, at: Point) -> Bool {
   @low.x <= at.x <= @high.x and @low.y <= at.y <= @high.y
 }
@@ -120,9 +131,7 @@ pub fn signed_area(polygon: [Point]) -> F64 {
 pub fn encloses(polygon: [Point], at: Point) -> Bool {
   var is_inside = false
   for corner in 0..polygon.size {
-    edge = side(polygon, corner)
-    if (edge.start.y > at.y) == (edge.end.y > at.y) { continue }
-    if edge.at((at.y - edge.start.y) / edge.direction().y).x > at.x { is_inside = not is_inside }
+    if side(polygon, corner).passes_right_of(at) { is_inside = not is_inside }
   }
 
   is_inside

@@ -24,8 +24,13 @@ pub fn find(shape: Shape, limit: NeckLimit) -> List<Neck> {
     .flat_map(vertex => narrows_at(shape, sides.near(shape.point(vertex)), vertex, limit))
     .sorted_by(neck => neck.across.length())
 
+  // An even strip has a narrow place at every corner. The rest of these can't widen, since the
+  // piece has no room for that anywhere, and it would be slow to search each side of each one.
+  may_widen = narrows.partition_point(neck => shape.has_room(neck.room_needed(limit)))
+
   var necks = List<Neck>()
-  for neck in narrows {
+  for rank, neck in narrows {
+    if rank >= may_widen and not neck.is_beside_hole() { continue }
     if necks.any(known => distance(known.middle(), neck.middle()) < limit) { continue }
     nearby = sides.near(neck.across.start)
     if nearby.any(side => shape.side_from(side).crossing(neck.across) is not none) { continue }
@@ -70,12 +75,19 @@ fn is_nearest(shape: Shape, vertex: Vertex, to: Point) -> Bool {
   })
 }
 
-fn Neck.widens_on_both_sides(self, shape: Shape, limit: F64) -> Bool {
-  // Beside a hole, both sides are the same glass.
-  if @vertex.outline != @far_side.outline { return true }
+// Both sides of such a neck are the same glass.
+fn Neck.is_beside_hole(self) -> Bool { @vertex.outline != @far_side.outline }
 
+// The width of the circle that has to fit on each side. A wider neck never needs less.
+fn Neck.room_needed(self, limit: F64) -> F64 {
   width = @across.length()
-  wider = max(1.1 * width, min(1.5 * width, limit))
+  max(1.1 * width, min(1.5 * width, limit))
+}
+
+fn Neck.widens_on_both_sides(self, shape: Shape, limit: F64) -> Bool {
+  if @is_beside_hole() { return true }
+
+  wider = @room_needed(limit)
   @part(shape, @vertex, @far_side).has_room(wider)
     and @part(shape, shape.step(@far_side, 1), @vertex).has_room(wider)
 }

@@ -1,4 +1,5 @@
 // The shape of a piece of glass, which may have holes.
+import ./gauge { Gauge }
 import ./geometry { Bounds, Point, Segment, point }
 
 // The first outline runs counterclockwise round the outside, and the others clockwise round holes.
@@ -51,6 +52,9 @@ pub fn Shape.depth(self, at: Point) -> F64 {
   if @has(at) { nearest } else { -nearest }
 }
 
+// For finding the depths of many points.
+pub fn Shape.gauge(self) -> Gauge { Gauge.new(@sides()) }
+
 // Whether a circle of this width fits in the shape.
 pub fn Shape.has_room(self, width: F64) -> Bool {
   enough = room_slack * width / 2.0
@@ -68,17 +72,17 @@ pub fn Shape.deepest_spot(self) -> Spot {
 // Divides the most promising square again and again. `is_done` is given the greatest depth that has
 // been found, and the greatest that's still possible.
 fn Shape.search(self, is_done: fn(F64, F64) -> Bool) -> Spot {
-  bounds = @bounds()
-  var best = @spot(@centroid()), cells = Heap<Cell>()
+  (bounds, ruler) = (@bounds(), @gauge())
+  var best = spot(ruler, @centroid()), cells = Heap<Cell>()
   var cell = Cell {
-    middle: @spot(bounds.center()),
+    middle: spot(ruler, bounds.center()),
     half_side: (bounds.high - bounds.low).max_abs_component() / 2.0,
   }
 
   while not is_done(best.depth, cell.potential()) {
     half_side = cell.half_side / 2.0
     for (x, y) in [(-1.0, -1.0), (-1.0, 1.0), (1.0, -1.0), (1.0, 1.0)] {
-      middle = @spot(cell.middle.at + point(x, y) * half_side)
+      middle = spot(ruler, cell.middle.at + point(x, y) * half_side)
       if middle.depth > best.depth { best = middle }
       cells.push(Cell { middle, half_side }, is_more_promising)
     }
@@ -89,7 +93,7 @@ fn Shape.search(self, is_done: fn(F64, F64) -> Bool) -> Spot {
   best
 }
 
-fn Shape.spot(self, at: Point) -> Spot { Spot { at, depth: @depth(at) } }
+fn spot(ruler: Gauge, at: Point) -> Spot { Spot { at, depth: ruler.depth(at) } }
 
 // No point in the cell is deeper than this.
 fn Cell.potential(self) -> F64 { @middle.depth + @half_side * F64(2).sqrt() }
@@ -152,16 +156,16 @@ pub fn Shape.mapped(self, move: fn(Point) -> Point) -> Shape {
 
 // A spot that's nearly as deep as any, and as near to the middle of the shape as that allows.
 pub fn Shape.label_spot(self) -> Spot {
-  (deepest, centroid) = (@deepest_spot(), @centroid())
+  (deepest, centroid, ruler) = (@deepest_spot(), @centroid(), @gauge())
   inward = @sides().map(side => {
     normal = point(-side.direction().y, side.direction().x) / side.length()
     side.nearest(centroid) + normal * deepest.depth
   })
 
   ([centroid, deepest.at] + inward)
-      .map(at => @spot(at))
-      .filter(spot => spot.depth >= deepest.depth - 0.07 * deepest.depth.abs())
-      .min_by(spot => geometry.distance(spot.at, centroid))
+      .map(at => spot(ruler, at))
+      .filter(each => each.depth >= deepest.depth - 0.07 * deepest.depth.abs())
+      .min_by(each => geometry.distance(each.at, centroid))
     else panic("the deepest spot is one")
 }
 

@@ -158,6 +158,12 @@ pub fn Symmetry.original(self, edge: Edge) -> Edge {
   if plain < flipped { plain } else { flipped }
 }
 
+pub fn Symmetry.original_node(self, node: Node) -> Node {
+  plain = Node { ..node, sector: 0 }
+  flipped = Node { ..@flipped(plain), sector: 0 }
+  if @is_mirrored and flipped < plain { flipped } else { plain }
+}
+
 // The copy of an edge that starts in the first sector, or ends there if it starts at the center.
 fn Symmetry.turned_back(self, edge: Edge) -> Edge {
   anchor = if edge.from == center { edge.to } else { edge.from }

@@ -26,6 +26,13 @@ test "the copies of an edge have one original among them" (symmetry: Symmetry, a
   expect copies.all(other => symmetry.original(other) == symmetry.original(edge))
 }
 
+test "the copies of a node have one original among them" (symmetry: Symmetry, spot: Spot) {
+  node = symmetry.node(spot.point(), rounding_error)
+  copies = symmetry.moves().map(move => symmetry.moved_node(node, move))
+  expect copies.has(symmetry.original_node(node))
+  expect copies.all(other => symmetry.original_node(other) == symmetry.original_node(node))
+}
+
 test "an edge on a mirror or across one has fewer copies" {
   symmetry = Symmetry { repeats: 5, is_mirrored: true }
   expect symmetry.repeat([symmetry.edge(Spot { x: 1, y: 9 }, Spot { x: 2, y: 20 })]).size == 10

@@ -1,4 +1,5 @@
 // Decides which pieces can be cut from one template.
+import ./gauge { Gauge }
 import ./geometry { Point, point }
 import ./shape { Shape }
 
@@ -9,7 +10,7 @@ const fit_tolerance = 0.15
 // A shape that's been moved so that its centroid is at the origin. `probes` has its corners and the
 // middles of its sides. The innermost come first, since a wrong turn shows soonest at a hole or
 // notch.
-type Pattern { shape: Shape, probes: List<Point>, area: F64, perimeter: F64 }
+type Pattern { shape: Shape, gauge: Gauge, probes: List<Point>, area: F64, perimeter: F64 }
 
 fn Pattern.new(shape: Shape) -> Pattern {
   centroid = shape.centroid()
@@ -17,7 +18,7 @@ fn Pattern.new(shape: Shape) -> Pattern {
   probes =
     centered.sides().flat_map(side => [side.start, side.at(0.5)]).sorted_by(at => at.length())
   perimeter = shape.sides().sum(side => side.length())
-  Pattern { probes, shape: centered, area: shape.area(), perimeter }
+  Pattern { probes, gauge: centered.gauge(), shape: centered, area: shape.area(), perimeter }
 }
 
 fn Pattern.farthest(self) -> Point { @probes[@probes.size - 1] }
@@ -45,7 +46,7 @@ fn Pattern.fits(self, other: Pattern) -> Bool {
 
 // Whether this pattern lies on the other's outline, after a turn with this cosine and sine.
 fn Pattern.follows(self, other: Pattern, turn: Point) -> Bool {
-  @probes.all(probe => other.shape.depth(probe.rotate(turn)).abs() <= fit_tolerance)
+  @probes.all(probe => other.gauge.depth(probe.rotate(turn)).abs() <= fit_tolerance)
 }
 
 // Which template a piece is cut from, and whether that has to be face down.

@@ -1,0 +1,49 @@
+// Measures how deep many points are in one shape, without looking at every side for each.
+import ./geometry { Bounds, Point, Segment }
+
+const most_sides = 8
+
+// A run of sides. A short one holds them itself, and a long one has two halves.
+pub type Gauge { bounds: Bounds, sides: List<Segment> = [], halves: List<Gauge> = [] }
+
+// It's quickest if the sides are in the order that they're joined in.
+pub fn Gauge.new(sides: [Segment]) -> Gauge {
+  require sides.size > 0
+
+  if sides.size <= most_sides {
+    return Gauge {
+      bounds: Bounds.of(sides.flat_map(side => [side.start, side.end])),
+      sides: copy sides,
+    }
+  }
+
+  (first, second) = (Gauge.new(sides[..sides.size / 2]), Gauge.new(sides[sides.size / 2..]))
+  Gauge { bounds: first.bounds.joined(second.bounds), halves: [first, second] }
+}
+
+// The distance to the nearest side. It's negative outside the shape.
+pub fn Gauge.depth(self, at: Point) -> F64 {
+  distance = @distance(at, F64.infinity())
+  if @sides_right_of(at) % 2 == 1 { distance } else { -distance }
+}
+
+// The distance to the nearest side, or `known` if that's less.
+fn Gauge.distance(self, at: Point, known: F64) -> F64 {
+  if @bounds.distance_to(at) >= known { return known }
+  if @halves is [first, second] {
+    return if first.bounds.distance_to(at) <= second.bounds.distance_to(at) {
+      second.distance(at, first.distance(at, known))
+    } else {
+      first.distance(at, second.distance(at, known))
+    }
+  }
+
+  var nearest = known
+  for side in @sides { nearest = min(nearest, side.distance_to(at)) }
+  nearest
+}
+
+fn Gauge.sides_right_of(self, at: Point) -> Int {
+  if not (@bounds.low.y <= at.y <= @bounds.high.y) { return 0 }
+  @sides.count(side => side.passes_right_of(at)) + @halves.sum(half => half.sides_right_of(at))
+}
