@@ -96,7 +96,9 @@ test "a narrow wedge has the colors that were drawn, wherever the corners are" (
   set_time_limit(120s)
   symmetry = Symmetry { repeats, is_mirrored }
   sketch = Sketch { radius: 150.0, symmetry, polygons: 3, hand: :astray }
-  _ = checked_plan(sketch.draw(seed), Limits { longest: 0.0 })
+
+  // For this cutter every piece is too thin, which spares the model its slow search for necks.
+  _ = checked_plan(sketch.draw(seed), Limits { neck: 1000.0 })
 }
 
 fn expect_rules_for(kind: Kind, seed: u32) {
