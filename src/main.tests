@@ -37,6 +37,13 @@ test "each piece is numbered, and the legend has each template's quantity" with 
   })
 }
 
+test "the legend gives a tile's size as it was drawn" with scenarios {
+  with_tool(() => {
+    tile = "radius 200 repeat 4 background ivory polygon red 20,20 60,20 60,50 20,50"
+    expect run_command("-", input: tile).stdout.contains(">red, 40 × 30 mm<")
+  })
+}
+
 test "the cut list has each template, and each flag that's left" with scenarios {
   with_tool(() => {
     expect run_command("star -o star.svg").stdout == """
