@@ -202,3 +202,19 @@ test "any border or bent strip that's as wide as the limit is mended" (
     plan.templates[placed.template].glass.name == "ivory" or placed.piece.flags().is_empty()
   })
 }
+
+type TileSide = Int where 1 <= it <= 300
+
+test "the legend gives the size of any rectangle, at any slant" (
+  a: TileSide,
+  b: TileSide,
+  slant: u8,
+) {
+  (long, short) = (F64(max(a, b)), F64(min(a, b)))
+  corners = [(0.0, 0.0), (long, 0.0), (long, short), (0.0, short)]
+    .map(((x, y)) => geometry.point(x, y).rotate(geometry.polar(1.0, F64(slant))))
+    .map(at => "{at.x + 500.0},{at.y}")
+  tile = design.parse("radius 1000 repeat 2 background ivory polygon red {corners.join(" ")}")
+  plan = Plan.new(tile, Limits { longest: 0.0 })
+  expect picture.draw(plan, 3.0).contains(">red, {long} × {short} mm<")
+}
