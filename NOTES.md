@@ -50,4 +50,5 @@
   by where each piece's middle is. A template that's within 0.15 mm of its own mirror image is never
   turned over, so a reflected piece can be up to 0.3 mm from it.
 - Outlines and sizes are measured along the middle of the lead, with nothing taken off for its heart.
+  A size in the legend is the smallest rectangle that holds the template, rounded up to millimeters.
 - `--out` can't be the design file.

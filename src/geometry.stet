@@ -137,6 +137,24 @@ pub fn encloses(polygon: [Point], at: Point) -> Bool {
   is_inside
 }
 
+// The smallest convex polygon that holds these points, counterclockwise.
+pub fn hull(points: [Point]) -> List<Point> {
+  sorted = points.sorted_by(at => (at.x, at.y))
+  half_hull(sorted) + half_hull(sorted.reversed())
+}
+
+// The path from the first point to the last that only turns left, without its end.
+fn half_hull(points: [Point]) -> List<Point> {
+  var path = List<Point>()
+  for next in points {
+    while path is [.., a, b] and (b - a).cross(next - b) <= 0.0 { _ = path.pop() }
+    path.push(next)
+  }
+
+  _ = path.pop()
+  path
+}
+
 // How many equal chords keep within `error` of an arc. The angle is in radians.
 pub fn arc_steps(radius: F64, angle: F64, error: F64) -> Int {
   steps = angle * (radius / (8.0 * error)).sqrt()

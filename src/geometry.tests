@@ -2,6 +2,13 @@ fn segment(x1: F64, y1: F64, x2: F64, y2: F64) -> Segment {
   Segment { start: point(x1, y1), end: point(x2, y2) }
 }
 
+test "a hull is convex, and is made of the points that it holds" (corners: List<(i8, i8)>) {
+  points = ([(0, 0), (1, 0), (0, 1)] + corners).map(((x, y)) => point(F64(x), F64(y)))
+  outline = hull(points)
+  expect outline.size >= 3 and outline.all(at => points.has(at))
+  expect sides(outline).all(edge => points.all(at => edge.offset(at) >= 0.0))
+}
+
 test "angles run clockwise from 12 o'clock" {
   expect distance(polar(2.0, 0.0), point(0.0, 2.0)) < rounding_error
   expect distance(polar(2.0, F64(90).to_radians()), point(2.0, 0.0)) < rounding_error

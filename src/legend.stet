@@ -49,8 +49,11 @@ fn draw_entry(plan: Plan, at: Int) -> Html {
     <g class="template" transform="translate({svg.number(x)},{svg.number(y)})">
     <path fill="{template.glass.color.text()}" stroke="{svg.ink}" stroke-width="0.35" stroke-linejoin="round" d="{svg.path(thumbnail)}"/>
     <text x="7.5" y="-0.6" font-size="3.1"><tspan font-weight="bold">{at + 1}:</tspan> cut {template.quantity}{reversed}</text>
-    <text x="7.5" y="3.4" font-size="2.6">{template.glass.name}, {size.x.ceil()} × {size.y.ceil()} mm</text>
+    <text x="7.5" y="3.4" font-size="2.6">{template.glass.name}, {rounded_up(size.x)} × {rounded_up(size.y)} mm</text>
     </g>
 
     """
 }
+
+// To whole millimeters. A hair over one is only rounding error.
+fn rounded_up(length: F64) -> F64 { (length - 0.001).ceil() }

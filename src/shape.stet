@@ -169,17 +169,19 @@ pub fn Shape.label_spot(self) -> Spot {
     else panic("the deepest spot is one")
 }
 
-// The shape turned to fit the smallest rectangle, with its long way across the page.
+// The shape turned to fit the smallest rectangle, with its long way across the page. That rectangle
+// always lies along a side of the hull.
 pub fn Shape.laid_flat(self) -> Shape {
-  var best = copy self, best_area = F64.infinity()
-  for degrees in 0..180 {
-    cos_sin = geometry.polar(1.0, F64(degrees).to_radians())
-    turned = @mapped(at => at.rotate(cos_sin))
-    size = turned.bounds().high - turned.bounds().low
-    if size.x < size.y or size.x * size.y >= best_area { continue }
+  hull = geometry.hull(@outlines[0])
+  var best_turn = point(1.0, 0.0), best_area = F64.infinity()
+  for side in geometry.sides(hull) {
+    turn = point(side.direction().x, -side.direction().y) / side.length()
+    bounds = Bounds.of(hull.map(at => at.rotate(turn)))
+    size = bounds.high - bounds.low
+    if size.x * size.y >= best_area { continue }
     best_area = size.x * size.y
-    best = turned
+    best_turn = if size.x < size.y { turn.perpendicular() } else { turn }
   }
 
-  best
+  @mapped(at => at.rotate(best_turn))
 }
