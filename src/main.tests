@@ -44,6 +44,15 @@ test "the legend gives a tile's size as it was drawn" with scenarios {
   })
 }
 
+// The lead round the rim is 6 mm wide, and reaches 19.5 mm from the center.
+test "a small window's rim is all on the page" with scenarios {
+  with_tool(() => {
+    picture = run_command("-", input: "radius 15 repeat 4 background ivory").stdout
+    (_, some(rest)) = picture.cut_text(`viewBox="-`) else panic("it has a view box")
+    expect rest.cut(' ').0.to_float() is some(reach) and reach > 19.5
+  })
+}
+
 test "the cut list has each template, and each flag that's left" with scenarios {
   with_tool(() => {
     expect run_command("star -o star.svg").stdout == """
