@@ -96,6 +96,7 @@ test "the options reach the picture and the cut list" with scenarios {
   (options, limits, lead) = each(
     ("", Limits { corner: 30.0, neck: 5.0, longest: 100.0 }, 3.0),
     ("--corner 120 --lead 0.5", Limits { corner: 120.0, neck: 5.0, longest: 100.0 }, 0.5),
+    ("--lead 100", Limits { corner: 30.0, neck: 5.0, longest: 100.0 }, 100.0),
     ("--neck 30 --longest 25", Limits { corner: 30.0, neck: 30.0, longest: 25.0 }, 3.0),
   )
 

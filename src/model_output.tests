@@ -87,7 +87,7 @@ fn Picture.inherited(self, at: Int, attribute: Str) -> Text {
 
 pub fn expect_output(plan: Plan, lead: F64, svg: Str, cut_list: Str) {
   picture = Picture.read(svg)
-  picture.expect_true_size(plan.radius)
+  picture.expect_true_size(plan.radius, lead)
   picture.expect_pieces(plan, lead)
   picture.expect_added_leads(plan)
   picture.expect_rings(plan)
@@ -96,12 +96,20 @@ pub fn expect_output(plan: Plan, lead: F64, svg: Str, cut_list: Str) {
   expect_flags_listed(plan, cut_list)
 }
 
-fn Picture.expect_true_size(self, radius: F64) {
+fn Picture.expect_true_size(self, radius: F64, lead: F64) {
   page = @elements[0]
   [left, top, width, height] = page.get("viewBox").words().list() else panic("it has four numbers")
   expect page.get("width") == "{width}mm" and page.get("height") == "{height}mm"
-  expect max(number(left), number(top)) < -radius
-  expect min(number(left) + number(width), number(top) + number(height)) > radius
+
+  // The window and its leads are on the page, and the legend starts below them.
+  rim = @elements.first_where(element => element.name == "circle") else panic("it has a rim")
+  reach = rim.number("r") + rim.number("stroke-width") / 2.0
+  expect reach >= radius + lead / 2.0
+  expect max(number(left), number(top)) < -reach
+  expect min(number(left) + number(width), number(top) + number(height)) > reach
+
+  legend = @elements[@elements[@of_class("template")[0]].parent else panic("it's in the legend")]
+  expect position(legend.get("transform").trim_prefix("translate(").cut(')').0).y < -reach
 }
 
 fn Picture.expect_pieces(self, plan: Plan, lead: F64) {
