@@ -12,7 +12,8 @@ const flag_color = "#e0101a"
 pub fn draw(plan: Plan, lead_width: F64) -> Text {
   // Flags and writing grow with the window, so that they can be read when all of it is in view.
   unit = plan.radius / 100.0
-  reach = 106.0 * unit + lead_width
+  rim = plan.radius + lead_width / 2.0  // The middle of the rim's lead, which is twice as wide.
+  reach = rim + lead_width + 6.0 * unit
   bounds = Bounds {
     low: point(-reach, -reach - legend.height(plan) * unit),
     high: point(reach, reach),
@@ -23,7 +24,7 @@ pub fn draw(plan: Plan, lead_width: F64) -> Text {
     {plan.pieces.map(placed => draw_piece(plan, placed))}</g>
     <g stroke="{added_color}" stroke-width="{svg.number(lead_width / 4.0)}" stroke-linecap="round">
     {plan.added_lines().map(draw_added_line)}</g>
-    <circle r="{svg.number(plan.radius + lead_width / 2.0)}" fill="none" stroke="{svg.ink}" stroke-width="{svg.number(2.0 * lead_width)}"/>
+    <circle r="{svg.number(rim)}" fill="none" stroke="{svg.ink}" stroke-width="{svg.number(2.0 * lead_width)}"/>
     {plan.flags().map(flag => draw_flag(flag, 2.0 * unit))}<g text-anchor="middle" font-weight="bold">
     {plan.pieces.map(placed => draw_number(plan, placed, lead_width, unit))}</g>
     <g fill="{svg.ink}" transform="translate(0,{svg.number(reach)}) scale({svg.number(unit)})">
