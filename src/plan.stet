@@ -67,6 +67,9 @@ fn Plan.of(window: Window, design: Design, limits: Limits) -> Plan {
     if window.is_added(edge) { result.added.has(edge) }
   }
 
+  // Nor is any other line put in.
+  claim every edge in result.added { window.added_lines().has(edge) }
+
   var plan = Plan {
     radius: design.radius,
     symmetry: window.symmetry,
