@@ -65,6 +65,12 @@ test "a corner that's outside the wedge isn't moved to the center" {
   expect pieces("repeat 120 mirrored polygon red -5,0 3,80 -5,80").size == 3
 }
 
+// The center reaches 22.9 mm here.
+test "a disk that's lost at the center doesn't color the glass round it" {
+  disks = "polygon blue 0,0 25@0 25@0.5 polygon red 0,0 22@0 22@0.5"
+  expect pieces("repeat 360 mirrored {disks}") == ["blue 1963", "ivory"]
+}
+
 test "a polygon that doesn't show is noticed" {
   window = Window.new(design.parse("""
     radius 100 repeat 4 background ivory
