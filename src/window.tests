@@ -71,6 +71,27 @@ test "a disk that's lost at the center doesn't color the glass round it" {
   expect pieces("repeat 360 mirrored {disks}") == ["blue 1963", "ivory"]
 }
 
+type ManyRepeats = Int where 100 <= it <= 360
+type Percent = Int where 1 <= it <= 99
+
+test "any disk that's clear of the center's reach shows, whatever is lost inside it" (
+  repeats: ManyRepeats,
+  is_mirrored: Bool,
+  clearance: Percent,
+  lost: Percent,
+) {
+  angle = Symmetry { repeats, is_mirrored }.wedge_angle()
+  (reach, degrees) = (0.2 / angle.sin(), angle.to_degrees())
+  (outer, inner) = (reach * (1.0 + F64(clearance) / 100.0), reach * F64(lost) / 100.0)
+  found = pieces("""
+    repeat {repeats} {if is_mirrored { "mirrored" } else { "" }}
+    polygon blue 0,0 {outer}@0 {outer}@{degrees}
+    polygon red -50,0 50,0 50,{inner} -50,{inner}
+    """)
+
+  expect found.size == 2 and found[0].starts_with("blue")
+}
+
 test "a polygon that doesn't show is noticed" {
   window = Window.new(design.parse("""
     radius 100 repeat 4 background ivory
