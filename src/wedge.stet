@@ -28,7 +28,9 @@ pub fn paint(design: Design) -> Map<Edge, Layer> {
   edges = network.untangle(design.symmetry, segments).flat_map(line => [line, line.reversed()])
   var layers = Map<Edge, Layer>()
   for cell in regions.trace(design.symmetry, edges) {
-    inside = cell.shape.deepest_spot().at
+    // What was drawn within the center's reach is gone, so it mustn't choose the cell's layer.
+    spot = cell.shape.deepest_spot().at
+    inside = spot * max(center_reach(design) / spot.length(), 1.0)
     top = outlines.find_last_where(outline => geometry.encloses(outline, inside))
     for edge in cell.edges() {
       layers[edge] = if top is some(at) { :polygon(at) } else { :background }

@@ -82,7 +82,8 @@ test "any disk that's clear of the center's reach shows, whatever is lost inside
 ) {
   angle = Symmetry { repeats, is_mirrored }.wedge_angle()
   (reach, degrees) = (0.2 / angle.sin(), angle.to_degrees())
-  (outer, inner) = (reach * (1.0 + F64(clearance) / 100.0), reach * F64(lost) / 100.0)
+  outer = reach * (1.0 + F64(clearance) / 100.0)
+  inner = (reach - 0.1) * F64(lost) / 100.0  // It's still lost if a corner snaps to a seam.
   found = pieces("""
     repeat {repeats} {if is_mirrored { "mirrored" } else { "" }}
     polygon blue 0,0 {outer}@0 {outer}@{degrees}
