@@ -72,17 +72,17 @@ pub fn Shape.deepest_spot(self) -> Spot {
 // Divides the most promising square again and again. `is_done` is given the greatest depth that has
 // been found, and the greatest that's still possible.
 fn Shape.search(self, is_done: fn(F64, F64) -> Bool) -> Spot {
-  (bounds, ruler) = (@bounds(), @gauge())
-  var best = spot(ruler, @centroid()), cells = Heap<Cell>()
+  (bounds, measure) = (@bounds(), @gauge())
+  var best = spot(measure, @centroid()), cells = Heap<Cell>()
   var cell = Cell {
-    middle: spot(ruler, bounds.center()),
+    middle: spot(measure, bounds.center()),
     half_side: (bounds.high - bounds.low).max_abs_component() / 2.0,
   }
 
   while not is_done(best.depth, cell.potential()) {
     half_side = cell.half_side / 2.0
     for (x, y) in [(-1.0, -1.0), (-1.0, 1.0), (1.0, -1.0), (1.0, 1.0)] {
-      middle = spot(ruler, cell.middle.at + point(x, y) * half_side)
+      middle = spot(measure, cell.middle.at + point(x, y) * half_side)
       if middle.depth > best.depth { best = middle }
       cells.push(Cell { middle, half_side }, is_more_promising)
     }
@@ -93,7 +93,7 @@ fn Shape.search(self, is_done: fn(F64, F64) -> Bool) -> Spot {
   best
 }
 
-fn spot(ruler: Gauge, at: Point) -> Spot { Spot { at, depth: ruler.depth(at) } }
+fn spot(measure: Gauge, at: Point) -> Spot { Spot { at, depth: measure.depth(at) } }
 
 // No point in the cell is deeper than this.
 fn Cell.potential(self) -> F64 { @middle.depth + @half_side * F64(2).sqrt() }
@@ -156,14 +156,14 @@ pub fn Shape.mapped(self, move: fn(Point) -> Point) -> Shape {
 
 // A spot that's nearly as deep as any, and as near to the middle of the shape as that allows.
 pub fn Shape.label_spot(self) -> Spot {
-  (deepest, centroid, ruler) = (@deepest_spot(), @centroid(), @gauge())
+  (deepest, centroid, measure) = (@deepest_spot(), @centroid(), @gauge())
   inward = @sides().map(side => {
     normal = point(-side.direction().y, side.direction().x) / side.length()
     side.nearest(centroid) + normal * deepest.depth
   })
 
   ([centroid, deepest.at] + inward)
-      .map(at => spot(ruler, at))
+      .map(at => spot(measure, at))
       .filter(each => each.depth >= deepest.depth - 0.07 * deepest.depth.abs())
       .min_by(each => geometry.distance(each.at, centroid))
     else panic("the deepest spot is one")
