@@ -1,6 +1,10 @@
 # Notes
 
 ## Open questions about the spec
+- **Should a long, thin tail be flagged?** It isn't now, since a neck has to widen on both sides, and a
+  petal's point is thin too. So a bar that's 1 mm by 100 mm, and flares gently at both ends, is cut across
+  at one end and left as a tail, with "Nothing is flagged". The alternative is to flag glass that stays
+  under `--neck` for more than some length, which would also flag the horns between touching arcs.
 - **What is "the cutter's limit"?** It's taken to be how far an outline may turn inward at one
   corner, where a straight edge turns by 0°. The user sets it, and the default is 30°.
 - **Do matching polygons merge inside the wedge too?** The spec only says "across the seams". Here
@@ -9,8 +13,8 @@
   has to be cut with the template turned over.
 - **Should detail near the center survive hundreds of repeats?** It doesn't now. Points are moved to
   the center wherever the wedge is under 0.2 mm wide, which is 23 mm out at 360 mirrored repeats, so
-  a small center disk is lost, and a small ring is filled in. Each such polygon gets a warning. Keeping
-  them would take finer tolerances near the center.
+  a small center disk is lost, and a small ring is filled in. Colors can be wrong out to twice that
+  distance. Each such polygon gets a warning. Keeping them would take finer tolerances near the center.
 
 ## Rules that must always hold
 1. No piece has an inward corner beyond my cutter's limit, unless it's flagged.
@@ -51,4 +55,5 @@
   turned over, so a reflected piece can be up to 0.3 mm from it.
 - Outlines and sizes are measured along the middle of the lead, with nothing taken off for its heart.
   A size in the legend is the smallest rectangle that holds the template, rounded up to millimeters.
-- `--out` can't be the design file.
+- `--out` can't be the design file, even if that's redirected to standard input.
+- With `--out /dev/stdout`, the cut list goes to standard error, as it does with no `--out`.

@@ -70,25 +70,27 @@ Proved, for every run that finishes:
 Checked on every run, before anything is written:
 - The pieces fill the window, with no gap or overlap. It's proved that no plan skips this check, and
   that it passes only if there are pieces, no side is there twice, and each side has another running
-  back along it or is within 0.25 mm of the rim. It also checks the total area, that no two sides of
-  a piece cross, and that each hole is in its piece's glass. Those parts are only tested, and so is
-  that good designs pass. It doesn't look at colors.
+  back along it or is measured to be within 0.25 mm of the rim. It also checks the total area, that no
+  two sides of a piece cross, and that each hole is in its piece's glass. That measuring and those
+  parts are only tested, and so is that good designs pass. It doesn't look at colors.
 
 The rest is only tested, mostly against a plain model that has its own geometry:
 - Each neck, hole, deep curve and too-thin piece that's left is flagged. The model asks for a neck's
-  flag only if there's room for 1.1 times `--neck` on both sides, or a hole beside it.
+  flag only if there's room for 1.1 times `--neck` on both sides, or a hole beside it. A thin tail
+  isn't a neck, and isn't flagged however long it is.
 - No corner or neck is left flagged if one line straight across would plainly mend it, in a piece
-  with no hole. The examples, and roomy stars, dumbbells, horseshoes and disks, end with no flag.
+  with no hole. The examples, and roomy stars, dumbbells, horseshoes and disks, end with no flag. So do
+  borders and bent strips that are exactly as wide as `--neck`.
 - The pieces have the right colors, merge across seams and fit their templates within 0.35 mm. Colors
   and seams aren't compared within 0.5 mm of a drawn side, or where the wedge is under 1 mm wide.
 - Every lead is symmetrical. The added lines are real borders between pieces, and there are no other
   new borders.
 - The SVG and the cut list are read back. Each piece, added lead, ring and number is in its place,
-  and the quantities match the numbers in the picture.
+  and the quantities match the numbers in the picture. The legend's sizes are checked for rectangles.
 
 The model runs on the examples and on random designs, with arcs and with cutters from the whole range
 of the options. Up to a radius of 400 and 16 repeats, the seeds are generated. For a radius of 10000,
 or up to 360 repeats, they're a fixed few that are quick.
 
-The examples take under a tenth of a second, and a window of 5,000 pieces about seven seconds. Hundreds
-of repeats of an intricate wedge can take minutes.
+The examples take under a tenth of a second, and a window of 5,000 pieces about seven seconds. With
+hundreds of repeats, a few polygons usually take under a second, but can take twenty.
