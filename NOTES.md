@@ -5,16 +5,6 @@
   petal's point is thin too. So a bar that's 1 mm by 100 mm, and flares gently at both ends, is cut across
   at one end and left as a tail, with "Nothing is flagged". The alternative is to flag glass that stays
   under `--neck` for more than some length, which would also flag the horns between touching arcs.
-- **What is "the cutter's limit"?** It's taken to be how far an outline may turn inward at one
-  corner, where a straight edge turns by 0°. The user sets it, and the default is 30°.
-- **Do matching polygons merge inside the wedge too?** The spec only says "across the seams". Here
-  they don't, so that a hobbyist can draw a lead line between two pieces of the same glass.
-- **What shares a template?** Pieces of the same shape and the same glass do, even if one of them
-  has to be cut with the template turned over.
-- **Should detail near the center survive hundreds of repeats?** It doesn't now. Points are moved to
-  the center wherever the wedge is under 0.2 mm wide, which is 23 mm out at 360 mirrored repeats, so
-  a small center disk is lost, and a small ring is filled in. Colors can be wrong out to twice that
-  distance. Each such polygon gets a warning. Keeping them would take finer tolerances near the center.
 
 ## Rules that must always hold
 1. No piece has an inward corner beyond my cutter's limit, unless it's flagged.
@@ -25,6 +15,11 @@
 6. No lead is left on a seam where the glass matches on both sides, unless it was added as a cut.
 
 ## Other rules that a user would notice
+- The cutter's limit is how many degrees an outline may turn inward at one corner, and is 30 by default.
+- Matching glass merges only across seams, so a lead can be drawn between two pieces of the same glass.
+- A template is one shape in one glass, and may be used face down.
+- Detail near the center may be lost where the wedge is under 0.2 mm wide, and colors can be wrong out
+  to twice that distance. Each such polygon gets a warning.
 - Points within 0.1 mm of each other, a seam or the rim are joined. So is whatever is so near the
   center that the wedge is under 0.2 mm wide. If that never settles, the design is refused, and the
   message says where.
