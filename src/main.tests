@@ -92,6 +92,163 @@ test "what's too hard to cut is flagged if no line may be added" with scenarios 
   })
 }
 
+fn list_for(text: Str, options: Str = "") -> Text {
+  result = run_command("- -o a.svg {options}", input: text)
+  expect result.exit_code == 0
+  result.stdout
+}
+
+const leaf = """
+  radius 150 repeat 4 mirrored background ivory
+  polygon green 0,30 1,33 1,90 via 14,110 0,135
+  """
+
+test "a long, thin stem is flagged" with scenarios {
+  with_tool(() => {
+    expect list_for(leaf) == """
+      16 pieces from 3 templates, with 16 added lines.
+
+      template  quantity  reversed  glass
+             1         4         0  ivory
+             2         4         0  green
+             3         8         0  green
+
+      Flagged as too hard to cut:
+        template 2: thin tail at 0,30 and 3 more
+
+      """
+  })
+}
+
+test "a stem that's as wide as the limit isn't flagged" with scenarios {
+  with_tool(() => {
+    expect list_for(leaf, "--neck 2") == """
+      12 pieces from 3 templates, with 12 added lines.
+
+      template  quantity  reversed  glass
+             1         4         0  green
+             2         4         0  ivory
+             3         4         0  green
+
+      Nothing is flagged.
+
+      """
+  })
+}
+
+test "a stem of 15 mm isn't a tail" with scenarios {
+  short_stem = """
+    radius 150 repeat 4 mirrored background ivory
+    polygon green 0,75 1,78 1,90 via 14,110 0,135
+    """
+
+  with_tool(() => {
+    expect list_for(short_stem, "--longest 0") == """
+      5 pieces from 2 templates, with 0 added lines.
+
+      template  quantity  reversed  glass
+             1         1         0  ivory
+             2         4         0  green
+
+      Flagged as too hard to cut:
+        template 1: sharp inward corner at 135,0 and 7 more
+        template 1: hole at 133.8,2.1 and 3 more
+        template 2: sharp inward corner at 1,90 and 7 more
+
+      """
+  })
+}
+
+test "a stem of 24 mm is a tail, which is listed last" with scenarios {
+  longer_stem = """
+    radius 150 repeat 4 mirrored background ivory
+    polygon green 0,66 1,69 1,90 via 14,110 0,135
+    """
+
+  with_tool(() => {
+    expect list_for(longer_stem, "--longest 0") == """
+      5 pieces from 2 templates, with 0 added lines.
+
+      template  quantity  reversed  glass
+             1         1         0  ivory
+             2         4         0  green
+
+      Flagged as too hard to cut:
+        template 1: sharp inward corner at 135,0 and 7 more
+        template 1: hole at 133.8,2.1 and 3 more
+        template 2: sharp inward corner at 1,90 and 7 more
+        template 2: thin tail at 0,66 and 3 more
+
+      """
+  })
+}
+
+test "a point of 10° is a tail" with scenarios {
+  rays = """
+    radius 100 repeat 12 background ivory
+    polygon gold 0,0 120@0 120@10
+    """
+
+  with_tool(() => {
+    expect list_for(rays) == """
+      24 pieces from 2 templates, with 0 added lines.
+
+      template  quantity  reversed  glass
+             1        12         0  ivory
+             2        12         0  gold
+
+      Flagged as too hard to cut:
+        template 2: thin tail at 0,0 and 11 more
+
+      """
+  })
+}
+
+test "a tail that hooks back beside the body is flagged" with scenarios {
+  hook = """
+    radius 150 repeat 2 background ivory
+    polygon teal 20,0 50,0 50,58 58,58 58,3 59,0 60,3 60,60 20,60
+    """
+
+  with_tool(() => {
+    expect list_for(hook, "--longest 0") == """
+      3 pieces from 2 templates, with 0 added lines.
+
+      template  quantity  reversed  glass
+             1         1         0  ivory
+             2         2         0  teal
+
+      Flagged as too hard to cut:
+        template 1: sharp inward corner at 20,0 and 9 more
+        template 1: hole at 20,0 and 1 more
+        template 2: sharp inward corner at 50,58 and 3 more
+        template 2: thin tail at 59,0 and 1 more
+
+      """
+  })
+}
+
+test "a piece that's too thin isn't flagged as a tail too" with scenarios {
+  needles = """
+    radius 100 repeat 4 background ivory
+    polygon navy 0,0 120@0 120@2
+    """
+
+  with_tool(() => {
+    expect list_for(needles) == """
+      8 pieces from 2 templates, with 0 added lines.
+
+      template  quantity  reversed  glass
+             1         4         0  ivory
+             2         4         0  navy
+
+      Flagged as too hard to cut:
+        template 2: too thin at 1.6,94.4 and 3 more
+
+      """
+  })
+}
+
 test "the options reach the picture and the cut list" with scenarios {
   (options, limits, lead) = each(
     ("", Limits { corner: 30.0, neck: 5.0, longest: 100.0 }, 3.0),
