@@ -14,6 +14,7 @@ pub table Kind | label: Str {
   corner       | "sharp inward corner"
   bay          | "deep inward curve"
   hole         | "hole"
+  tail         | "thin tail"
 }
 
 // `severity` is at least 1, and falls when a cut mends part of the flaw. Such a cut would begin at

@@ -5,6 +5,7 @@ import ./design { Design }
 import ./geometry { Bounds, Point, Segment, point }
 import ./model_cuts
 import ./model_flaws
+import ./model_tails
 import ./plan { Plan }
 import ./ruler { Lines, Outlines, mirrored, turned }
 
@@ -33,6 +34,7 @@ pub fn expect_rules(design: Design, plan: Plan) {
     (outlines, flags) = (placed.piece.shape.outlines, placed.piece.flags())
     model_flaws.expect_deep_curves_flagged(outlines, flags)
     model_flaws.expect_thin_places_flagged(outlines, flags, plan.limits)
+    model_tails.expect_tails_flagged(outlines, flags, plan.limits)
     expect model_cuts.missed_cut(outlines, flags, plan.limits, design.symmetry) is none
   }
 

@@ -57,7 +57,7 @@ pub fn expect_deep_curves_flagged(outlines: Outlines, flags: [Flag]) {
 }
 
 // The longest runs of positions round a loop that pass a test.
-fn runs(size: Int, passes: fn(Int) -> Bool) -> List<List<Int>> {
+pub fn runs(size: Int, passes: fn(Int) -> Bool) -> List<List<Int>> {
   positions = List.filled_by(size, index => index)
   start = positions.find_where(index => not passes(index)) else 0
   round = positions[start..] + positions[..start]

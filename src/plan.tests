@@ -1,5 +1,6 @@
 import ./design
 import ./designs { Hand, Kind, Ornament, Sketch }
+import ./limbs { Limb }
 import ./model
 import ./model_output
 import ./picture
@@ -201,6 +202,21 @@ test "any border or bent strip that's as wide as the limit is mended" (
   expect plan.pieces.all(placed => {
     plan.templates[placed.template].glass.name == "ivory" or placed.piece.flags().is_empty()
   })
+}
+
+type LimbNeck = Int where 2 <= it <= 20
+
+test "any tail has one flag, at its tip, and no other limb has one" (
+  seed: u32,
+  limb: Limb,
+  neck: LimbNeck,
+) {
+  set_time_limit(120s)
+  figure = limb.draw(seed, F64(neck))
+  plan = checked_plan(figure.text, Limits { neck: F64(neck), longest: 0.0 })
+  flagged = plan.flags().filter(flag => flag.kind == :tail)
+  expect flagged.size == 2 * figure.tips.size
+  expect figure.tips.all(tip => flagged.any(flag => (flag.at - tip).length() < 0.001))
 }
 
 type TileSide = Int where 1 <= it <= 300
