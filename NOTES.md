@@ -1,10 +1,9 @@
 # Notes
 
 ## Open questions about the spec
-- **Should a long, thin tail be flagged?** It isn't now, since a neck has to widen on both sides, and a
-  petal's point is thin too. So a bar that's 1 mm by 100 mm, and flares gently at both ends, is cut across
-  at one end and left as a tail, with "Nothing is flagged". The alternative is to flag glass that stays
-  under `--neck` for more than some length, which would also flag the horns between touching arcs.
+- **How much glass does a long neck's flag stand for?** It's taken to be the way from one place with
+  room for the circle to another, and any bend or bump within twice `--neck` of that way. A longer spur
+  is a tail. So is a dead end, even if it's pinched or ends in a small bead, and so has a neck's flag too.
 
 ## Rules that must always hold
 1. No piece has an inward corner beyond my cutter's limit, unless it's flagged.
@@ -13,6 +12,7 @@
 4. The template quantities add up to exactly the number of pieces, and every piece fits its template.
 5. The pieces fill the window, with no gap or overlap, in the colors that I drew.
 6. No lead is left on a seam where the glass matches on both sides, unless it was added as a cut.
+7. No piece has a thin tail, unless it's flagged.
 
 ## Other rules that a user would notice
 - The cutter's limit is how many degrees an outline may turn inward at one corner, and is 30 by default.
@@ -41,6 +41,10 @@
 - A piece with no room for a circle as wide as `--neck`, give or take 3%, is flagged as "too thin",
   and is never cut. No added line makes such a piece, or a point sharper than 15°. Glass that's exactly
   as wide as `--neck` is cut like any other, so an added line can make a piece that's 1.5% narrower.
+- A tail that forks is one tail if the fork is itself in the tail, and otherwise two.
+- Long, thin glass between two places with room is flagged as a tail, at its middle, if it doesn't
+  widen enough to be a neck.
+- A template's tails are listed after its other flags.
 - Added lines are straight. They're chosen one at a time, so they aren't always the fewest, and a
   flag doesn't mean that no set of lines could mend it. But a corner or a neck isn't left flagged if
   one line straight across from it would plainly do.

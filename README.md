@@ -34,6 +34,12 @@ includes those. A red ring flags a place that it found no line to mend, and the 
 | `--longest MM` | the radius | The longest line to add. With 0, you just see what's wrong. |
 | `--lead MM` | 3 | How wide to draw the lead. |
 
+Glass is in a **thin tail** if it's more than four times `--neck`, or 20 mm by default, from the edge
+of the nearest circle as wide as `--neck` that fits in its piece. That's measured through the glass,
+give or take 10%. So a straight-sided point of 10° is a tail, and one of 15° isn't. Each tail is
+flagged at its farthest point, unless it's a long neck or a too-thin piece that's flagged as that.
+No line is added to mend a tail.
+
 It exits with 0 even if there are flags, 1 for a mistake in the design, 2 for a wrong option or a file
 that can't be read, and 3 if it couldn't write its output.
 
@@ -76,8 +82,11 @@ Checked on every run, before anything is written:
 
 The rest is only tested, mostly against a plain model that has its own geometry:
 - Each neck, hole, deep curve and too-thin piece that's left is flagged. The model asks for a neck's
-  flag only if there's room for 1.1 times `--neck` on both sides, or a hole beside it. A thin tail
-  isn't a neck, and isn't flagged however long it is.
+  flag only if there's room for 1.1 times `--neck` on both sides, or a hole beside it.
+- Each thin tail is flagged, and each such flag is in a tail. The model measures from every corner and
+  the middle of every side. Where thin glass isn't a dead end, it accepts any neck's or tail's flag on
+  the piece. That a tail has just one flag, at its tip, and a long neck has none, is tested on stems,
+  hooks, forks and spurs of any width, length and slant.
 - No corner or neck is left flagged if one line straight across would plainly mend it, in a piece
   with no hole. The examples, and roomy stars, dumbbells, horseshoes and disks, end with no flag. So do
   borders and bent strips that are exactly as wide as `--neck`.

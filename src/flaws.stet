@@ -3,6 +3,7 @@ import ./corners { CornerLimit }
 import ./geometry { Point, rounding_error }
 import ./necks { NeckLimit }
 import ./shape { Shape, Vertex, room_slack }
+import ./tails
 
 // What the cutter can manage, and the longest line that may be added.
 pub data Limits { corner: CornerLimit = 30.0, neck: NeckLimit = 5.0, longest: F64 = F64.infinity() }
@@ -21,6 +22,7 @@ pub table Kind | label: Str {
 // one of `starts`.
 pub data Flaw { kind: Kind, at: Point, severity: F64, starts: List<Vertex> }
 
+// All but the tails. No line is added to mend those, so they take no part in pricing a cut.
 pub fn find(shape: Shape, limits: Limits) -> List<Flaw> {
   var flaws = List<Flaw>()
 
@@ -53,6 +55,15 @@ pub fn find(shape: Shape, limits: Limits) -> List<Flaw> {
   }
 
   flaws
+}
+
+// `others` are the shape's other flaws.
+pub fn find_tails(shape: Shape, limits: Limits, others: [Flaw]) -> List<Flaw> {
+  if others.any(flaw => flaw.kind == :sliver) { return [] }
+
+  flagged_necks = others.filter(flaw => flaw.kind == :neck).map(flaw => flaw.at)
+  tails.find(shape, limits.neck, flagged_necks)
+    .map(at => Flaw { kind: :tail, at, severity: 1.0, starts: [] })
 }
 
 // The clockwise loops in a shape's outlines. A hole that touches the outside at one point, or is

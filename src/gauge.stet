@@ -3,28 +3,48 @@ import ./geometry { Bounds, Point, Segment }
 
 const most_sides = 8
 
-// A run of sides. A short one holds them itself, and a long one has two halves.
-pub type Gauge { bounds: Bounds, sides: List<Segment> = [], halves: List<Gauge> = [] }
+// A run of sides. A short one holds them itself, and a long one has two halves. `position` is
+// how many of the shape's sides come before it.
+pub type Gauge {
+  bounds: Bounds,
+  position: Int,
+  sides: List<Segment> = [],
+  halves: List<Gauge> = [],
+}
 
 // It's quickest if the sides are in the order that they're joined in.
-pub fn Gauge.new(sides: [Segment]) -> Gauge {
+pub fn Gauge.new(sides: [Segment], position: Int = 0) -> Gauge {
   require sides.size > 0
 
   if sides.size <= most_sides {
     return Gauge {
       bounds: Bounds.of(sides.flat_map(side => [side.start, side.end])),
+      position,
       sides: copy sides,
     }
   }
 
-  (first, second) = (Gauge.new(sides[..sides.size / 2]), Gauge.new(sides[sides.size / 2..]))
-  Gauge { bounds: first.bounds.joined(second.bounds), halves: [first, second] }
+  half = sides.size / 2
+  (first, second) = (Gauge.new(sides[..half], position), Gauge.new(sides[half..], position + half))
+  Gauge { bounds: first.bounds.joined(second.bounds), position, halves: [first, second] }
 }
 
 // The distance to the nearest side. It's negative outside the shape.
 pub fn Gauge.depth(self, at: Point) -> F64 {
   distance = @distance(at, F64.infinity())
-  if @sides_right_of(at) % 2 == 1 { distance } else { -distance }
+  if @has(at) { distance } else { -distance }
+}
+
+pub fn Gauge.has(self, at: Point) -> Bool { @sides_right_of(at) % 2 == 1 }
+
+// Visits each side that reaches into the bounds, and perhaps a few more, with its position.
+pub fn Gauge.each_near(self, bounds: Bounds, visit: fn(Int, Segment)) {
+  if not @bounds.overlaps(bounds) { return }
+  for at, side in @sides {
+    if side.bounds().overlaps(bounds) { visit(@position + at, side) }
+  }
+
+  for half in @halves { half.each_near(bounds, visit) }
 }
 
 // The distance to the nearest side, or `known` if that's less.

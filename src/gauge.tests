@@ -9,3 +9,15 @@ test "a gauge agrees with measuring every side" (corners: List<(i8, i8)>, x: i8,
   at = point(F64(x) / 4.0, F64(y) / 4.0)
   expect shape.gauge().depth(at).is_near(shape.depth(at), 0.000_000_001)
 }
+
+test "a gauge visits the sides that are near, with their positions" (x: i8, y: i8, reach: u8) {
+  sides = geometry.sides(shapes.arc(90.0, 0, 355, 5))
+  bounds = Bounds.of([point(F64(x), F64(y))]).grown(F64(reach))
+  var visited = List<Segment>()
+  Gauge.new(sides).each_near(bounds, (position, side) => {
+    expect sides[position] == side
+    visited.push(side)
+  })
+
+  expect visited == sides.filter(side => side.bounds().overlaps(bounds))
+}

@@ -29,6 +29,9 @@ pub fn Segment.direction(self) -> Point { @end - @start }
 
 pub fn Segment.length(self) -> F64 { @direction().length() }
 
+// The direction straight out to the left, with a length of 1.
+pub fn Segment.normal(self) -> Point { @direction().perpendicular() / @length() }
+
 pub fn Segment.at(self, fraction: F64) -> Point { @start + @direction() * fraction }
 
 pub fn Segment.nearest(self, to: Point) -> Point {

@@ -183,6 +183,21 @@ test "a stem of 24 mm is a tail, which is listed last" with scenarios {
   })
 }
 
+test "a tail is listed last though only a later piece of its template has a neck" with scenarios {
+  twins = """
+    radius 300 repeat 2 background ivory
+    polygon red 20,0 130,0 50,12 35,5.03 20,12
+    polygon red 150,0 260,0 180,12 165,4.97 150,12
+    """
+
+  with_tool(() => {
+    expect list_for(twins, "--longest 0").lines().last_items(2) == [
+      "  template 2: thin neck at 165,2.5 and 1 more",
+      "  template 2: thin tail at 130,0 and 3 more",
+    ]
+  })
+}
+
 test "a point of 10° is a tail" with scenarios {
   rays = """
     radius 100 repeat 12 background ivory

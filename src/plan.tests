@@ -157,7 +157,9 @@ test "a window of 360 barbed rays is cut 360 ways" {
     polygon gold 0,0 3100@0 3100@0.2 2620@0.2 2600@0.35 2580@0.2
     """)
 
-  expect plan.added_lines().size >= 360 and plan.flag_count() == 0
+  // Each ray, and each gap between two, tapers to the center. Nothing else is flagged.
+  expect plan.added_lines().size >= 360 and plan.flag_count() == 720
+  expect plan.flags().all(flag => flag.kind == :tail and flag.at.length() < 0.001)
 }
 
 test "any roomy ornament is mended, with no flag left" (

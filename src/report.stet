@@ -31,12 +31,25 @@ fn flag_list(plan: Plan) -> Text {
   if places.is_empty() { return "Nothing is flagged.\n" }
 
   var text = "Flagged as too hard to cut:\n"
-  for (template, kind), points in places {
+  for (template, kind) in tails_last(places.keys()) {
+    points = places[(template, kind)]
     others = if points.size > 1 { " and {points.size - 1} more" } else { "" }
     text.add("  template {template + 1}: {kind.label} at {coordinates(points[0])}{others}\n")
   }
 
   text
+}
+
+// Pieces that share a template differ a little, so a later one may have a new kind of flag.
+fn tails_last(lines: [(Size, Kind)]) -> List<(Size, Kind)> {
+  var ordered = lines.filter(((_, kind)) => kind != :tail)
+  for (template, kind) in lines {
+    if kind != :tail { continue }
+    last = ordered.find_last_where(((other, _)) => other <= template) else -1
+    ordered.insert(last + 1, (template, kind))
+  }
+
+  ordered
 }
 
 // As they're written in a design.
