@@ -264,6 +264,27 @@ test "a piece that's too thin isn't flagged as a tail too" with scenarios {
   })
 }
 
+test "a long neck stays whole and flagged" with scenarios {
+  bar = """
+    radius 200 repeat 3 mirrored background ivory
+    polygon red 0,0 6,20 0.5,50 0.5,150 12,210 0,210
+    """
+
+  with_tool(() => {
+    expect list_for(bar) == """
+      6 pieces from 2 templates, with 0 added lines.
+
+      template  quantity  reversed  glass
+             1         3         0  ivory
+             2         3         0  red
+
+      Flagged as too hard to cut:
+        template 2: thin neck at 0,150 and 5 more
+
+      """
+  })
+}
+
 test "the options reach the picture and the cut list" with scenarios {
   (options, limits, lead) = each(
     ("", Limits { corner: 30.0, neck: 5.0, longest: 100.0 }, 3.0),
