@@ -2,11 +2,12 @@
 // here knows about nodes, welding or how cuts are chosen, and it measures with its own ruler.
 import math { tau }
 import ./design { Design }
+import ./flaws { Limits }
 import ./geometry { Bounds, Point, Segment, point }
 import ./model_cuts
 import ./model_flaws
 import ./model_tails
-import ./plan { Plan }
+import ./plan { Placed, Plan }
 import ./ruler { Lines, Outlines, mirrored, turned }
 
 // Welding may move a drawn side by up to this many millimeters.
@@ -49,6 +50,7 @@ pub fn expect_rules(design: Design, plan: Plan) {
 
   subject.expect_symmetrical_lines()
   subject.expect_flags_copied()
+  subject.expect_no_new_tails()
   subject.expect_no_stray_leads()
   subject.expect_templates_fit()
   subject.expect_colors()
@@ -110,6 +112,20 @@ fn Subject.expect_flags_copied(self) {
     expect copies.map(other => @plan.pieces[other].piece.flags().size) == [flags.size]
   }
 }
+
+// Each piece that has a tail was cut from one that had a tail as it was drawn.
+fn Subject.expect_no_new_tails(self) {
+  tailed = @plan.pieces.filter(has_tail)
+  if tailed.is_empty() or @plan.added_lines().is_empty() { return }
+
+  for drawn in Plan.new(@design, Limits { ..@plan.limits, longest: 0.0 }).pieces {
+    if has_tail(drawn) { continue }
+    sides = ruler.sides(drawn.piece.shape.outlines)
+    expect not tailed.any(part => ruler.is_inside(sides, part.label.at))
+  }
+}
+
+fn has_tail(placed: Placed) -> Bool { placed.piece.flags().any(flag => flag.kind == :tail) }
 
 // Each side of a piece was drawn by the hobbyist, is on a seam or the rim, or is an added line.
 fn Subject.expect_no_stray_leads(self) {

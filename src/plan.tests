@@ -221,6 +221,13 @@ test "any tail has one flag, at its tip, and no other limb has one" (
   expect figure.tips.all(tip => flagged.any(flag => (flag.at - tip).length() < 0.001))
 }
 
+test "no limb is cut so as to give it a tail" (seed: u32, limb: Limb, neck: LimbNeck) {
+  set_time_limit(120s)
+  figure = limb.draw(seed, F64(neck))
+  plan = checked_plan(figure.text, Limits { neck: F64(neck), corner: [30.0, 170.0][seed % 2] })
+  if figure.tips.is_empty() { expect plan.flags().all(flag => flag.kind != :tail) }
+}
+
 type TileSide = Int where 1 <= it <= 300
 
 test "the legend gives the size of any rectangle, at any slant" (
