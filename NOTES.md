@@ -13,6 +13,7 @@
 5. The pieces fill the window, with no gap or overlap, in the colors that I drew.
 6. No lead is left on a seam where the glass matches on both sides, unless it was added as a cut.
 7. No piece has a thin tail, unless it's flagged.
+8. An added line never gives a tail to a piece that had none. A long neck counts as no tail.
 
 ## Other rules that a user would notice
 - The cutter's limit is how many degrees an outline may turn inward at one corner, and is 30 by default.
@@ -47,7 +48,8 @@
 - A template's tails are listed after its other flags.
 - Added lines are straight. They're chosen one at a time, so they aren't always the fewest, and a
   flag doesn't mean that no set of lines could mend it. But a corner or a neck isn't left flagged if
-  one line straight across from it would plainly do.
+  one line straight across from it would plainly do. A piece that has a tail may be cut so that its
+  parts have more.
 - An added line that another one ends on is counted as two.
 - Pieces share a template if their outlines agree within 0.15 mm. Numbers run outward from the center,
   by where each piece's middle is. A template that's within 0.15 mm of its own mirror image is never

@@ -38,7 +38,8 @@ Glass is in a **thin tail** if it's more than four times `--neck`, or 20 mm by d
 of the nearest circle as wide as `--neck` that fits in its piece. That's measured through the glass,
 give or take 10%. So a straight-sided point of 10° is a tail, and one of 15° isn't. Each tail is
 flagged at its farthest point, unless it's a long neck or a too-thin piece that's flagged as that.
-No line is added to mend a tail.
+No line is added to mend a tail, or if it would give one to a piece that had none. So a long neck
+stays whole, and flagged.
 
 It exits with 0 even if there are flags, 1 for a mistake in the design, 2 for a wrong option or a file
 that can't be read, and 3 if it couldn't write its output.
@@ -87,9 +88,11 @@ The rest is only tested, mostly against a plain model that has its own geometry:
   the middle of every side. Where thin glass isn't a dead end, it accepts any neck's or tail's flag on
   the piece. That a tail has just one flag, at its tip, and a long neck has none, is tested on stems,
   hooks, forks and spurs of any width, length and slant.
+- A piece that has a tail was cut from one that had a tail as it was drawn.
 - No corner or neck is left flagged if one line straight across would plainly mend it, in a piece
-  with no hole. The examples, and roomy stars, dumbbells, horseshoes and disks, end with no flag. So do
-  borders and bent strips that are exactly as wide as `--neck`.
+  with no hole. Unless the piece has a tail, that line has to leave no long, thin glass. The examples,
+  and roomy stars, dumbbells, horseshoes and disks, end with no flag. So do borders and bent strips
+  that are exactly as wide as `--neck`.
 - The pieces have the right colors, merge across seams and fit their templates within 0.35 mm. Colors
   and seams aren't compared within 0.5 mm of a drawn side, or where the wedge is under 1 mm wide.
 - Every lead is symmetrical. The added lines are real borders between pieces, and there are no other

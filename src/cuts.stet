@@ -6,6 +6,7 @@ import ./geometry { Point, Segment, rounding_error }
 import ./regions { Region }
 import ./shape { Shape, Vertex }
 import ./symmetry { Edge, Move, Node, Symmetry, center }
+import ./tails
 
 // Angles are in degrees. A cut never makes a point that's sharper than the first, and would rather
 // not make one that's sharper than the second.
@@ -78,12 +79,20 @@ pub fn Bench.best_division(self, flaw: Flaw) -> Division? {
     line = candidate.cut.line
     length = F64(lines.size) * candidate.segment.length()
     price = @price(parts, length * @untidiness(line.from) * @untidiness(line.to)) else continue
-    if price >= best_price { continue }
+
+    // Tails are slow to find, so that's left until a cut is the best so far.
+    if price >= best_price or @gains_tail(parts) { continue }
     best = Division { cut: candidate.cut, parts }
     best_price = price
   }
 
   best
+}
+
+// Whether a part has a thin tail, though the piece has none.
+fn Bench.gains_tail(self, parts: [Region]) -> Bool {
+  parts.any(part => tails.find(part.shape, @limits.neck).size > 0)
+    and tails.find(@piece.shape, @limits.neck).is_empty()
 }
 
 // How much dearer a line is for the way that it looks at this end.

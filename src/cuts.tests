@@ -43,6 +43,21 @@ test "no cut leaves a piece that's too thin" {
   expect first_cut("repeat 4 polygon red 20,20 27,20 27,26 23.5,25 20,26") == "none"
 }
 
+// Two squares, and a bar between them that's 2 mm wide.
+fn dumbbell(bar: Int, left_side: Str = "") -> Text {
+  (from, to) = (70 + bar, 90 + bar)
+  "repeat 4 polygon red 50,20 {to},20 {to},40 {from},40 {from},22 70,22 70,40 50,40 {left_side}"
+}
+
+test "a neck is cut across only if that leaves no tail" {
+  expect first_cut(dumbbell(15), Limits { longest: 2.1 }).ends_with("leaves 2")
+  expect first_cut(dumbbell(60), Limits { longest: 2.1 }) == "none"
+}
+
+test "a piece that has a tail may be cut so that it has another" {
+  expect first_cut(dumbbell(60, "50,24 5,20"), Limits { longest: 2.1 }).ends_with("leaves 2")
+}
+
 test "a cut in a symmetrical piece is tried with its copies" {
   expect first_cut("repeat 5 mirrored polygon red 0,0 30@0 80@36") == "0,0 to 0,30 leaves 5"
 }

@@ -6,7 +6,9 @@ fn outcome(text: Str, limits: Limits = Limits {}) -> Text {
   add_lines(edit window, limits)
 
   originals = window.original_pieces()
-  left = originals.flat_map(piece => flaws.find(piece.shape, limits)).map(flaw => flaw.kind.name)
+  left = originals
+    .flat_map(piece => flaws.find(piece.shape, limits) + flaws.find_tails(piece.shape, limits))
+    .map(flaw => flaw.kind.name)
   count = originals.sum(piece => piece.placements(window.symmetry).size)
   "{count} pieces, {window.added_lines().size / 2} added, flaws: {Set.of(left).keys().join(" ")}"
 }
@@ -28,6 +30,10 @@ test "a mirrored ring is cut on its mirrors, where that takes the fewest lines" 
 test "a thin neck is cut across even if its corners are gentle" {
   petal = "repeat 4 mirrored polygon red 0,0 0,100 12,100 1,60 14,14"
   expect outcome(petal, Limits { corner: 170.0, longest: 3.0 }).starts_with("9 pieces, 4 added")
+}
+
+test "no line is added to mend a tail" {
+  expect outcome("repeat 6 polygon red 0,0 200@0 200@8") == "12 pieces, 0 added, flaws: tail"
 }
 
 test "a hole that only one cut can reach keeps no loose line" {

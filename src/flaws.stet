@@ -25,9 +25,7 @@ pub data Flaw { kind: Kind, at: Point, severity: F64, starts: List<Vertex> }
 // All but the tails. No line is added to mend those, so they take no part in pricing a cut.
 pub fn find(shape: Shape, limits: Limits) -> List<Flaw> {
   var flaws = List<Flaw>()
-
-  // The margin keeps this flag off every copy of a part that a cut was allowed to make.
-  if not shape.has_room(room_slack * limits.neck) {
+  if is_too_thin(shape, limits) {
     flaws.push(Flaw { kind: :sliver, at: shape.deepest_spot().at, severity: 1.0, starts: [] })
   } else {
     for neck in necks.find(shape, limits.neck) {
@@ -57,13 +55,14 @@ pub fn find(shape: Shape, limits: Limits) -> List<Flaw> {
   flaws
 }
 
-// `others` are the shape's other flaws.
-pub fn find_tails(shape: Shape, limits: Limits, others: [Flaw]) -> List<Flaw> {
-  if others.any(flaw => flaw.kind == :sliver) { return [] }
+pub fn find_tails(shape: Shape, limits: Limits) -> List<Flaw> {
+  if is_too_thin(shape, limits) { return [] }
+  tails.find(shape, limits.neck).map(at => Flaw { kind: :tail, at, severity: 1.0, starts: [] })
+}
 
-  flagged_necks = others.filter(flaw => flaw.kind == :neck).map(flaw => flaw.at)
-  tails.find(shape, limits.neck, flagged_necks)
-    .map(at => Flaw { kind: :tail, at, severity: 1.0, starts: [] })
+// The margin keeps this flag off every copy of a part that a cut was allowed to make.
+fn is_too_thin(shape: Shape, limits: Limits) -> Bool {
+  not shape.has_room(room_slack * limits.neck)
 }
 
 // The clockwise loops in a shape's outlines. A hole that touches the outside at one point, or is

@@ -4,6 +4,7 @@ import math { tau }
 import ./flaws { Limits }
 import ./geometry { Point, Segment, point }
 import ./model_flaws { places }
+import ./model_tails
 import ./pieces { Flag }
 import ./ruler { Outlines, is_same, mirrored, turned }
 import ./shapes { points }
@@ -39,7 +40,8 @@ pub fn missed_cut(
     }
   }
 
-  lines.first_where(line => is_easy(outline, line, limits, symmetry))
+  has_tail = flags.any(flag => flag.kind == :tail)
+  lines.first_where(line => is_easy(outline, has_tail, line, limits, symmetry))
 }
 
 // The line that halves the glass at a corner, as far as the first side that it meets.
@@ -55,8 +57,15 @@ fn bisector(outline: [Point], index: Int) -> Segment? {
   Segment { start: at, end: at + (ray.end - at) * part }
 }
 
-// Whether a line and its copies are short enough, make no sharp point or new neck, and leave room.
-fn is_easy(outline: [Point], line: Segment, limits: Limits, symmetry: Symmetry) -> Bool {
+// Whether a line and its copies are short enough, make no sharp point, new neck or first tail, and
+// leave room.
+fn is_easy(
+  outline: [Point],
+  has_tail: Bool,
+  line: Segment,
+  limits: Limits,
+  symmetry: Symmetry,
+) -> Bool {
   if not (0.1 < ruler.length(line) < 0.99 * limits.longest) { return false }
 
   var parts: List<List<Point>> = [copy outline]
@@ -71,6 +80,7 @@ fn is_easy(outline: [Point], line: Segment, limits: Limits, symmetry: Symmetry) 
   }
 
   parts.all(part => ruler.has_room(ruler.sides([part]), 1.1 * limits.neck))
+    and (has_tail or not parts.any(part => model_tails.may_have_tail([part], limits)))
 }
 
 fn copies(line: Segment, symmetry: Symmetry) -> List<Segment> {

@@ -94,6 +94,11 @@ fn has_circle(sides: [Segment], from: [Stop], width: F64, reach: F64) -> Bool {
   false
 }
 
+pub fn may_have_tail(outlines: Outlines, limits: Limits) -> Bool {
+  glass = Glass.of(outlines, limits.neck)
+  glass.probes.any(round => round.any(probe => glass.may_be_tail(probe.at)))
+}
+
 pub fn expect_tails_flagged(outlines: Outlines, flags: [Flag], limits: Limits) {
   tails = places(flags, :tail)
   if places(flags, :sliver).size > 0 {

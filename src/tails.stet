@@ -2,7 +2,7 @@
 import graph { UnionFind }
 import ./geometry { Bounds, Point }
 import ./grid { Grid }
-import ./necks { NeckLimit }
+import ./necks { Neck, NeckLimit }
 import ./rolling { Stretch }
 import ./shape { Shape, room_slack }
 import ./survey { Survey }
@@ -21,8 +21,8 @@ const spur_length = 2.0
 // A neck's sides are within this of its flag, even if it shares that with another neck.
 const flag_reach = 1.5
 
-// The farthest point of each tail. The shape mustn't be too thin, and `necks` are its necks' flags.
-pub fn find(shape: Shape, limit: NeckLimit, necks: [Point]) -> List<Point> {
+// The farthest point of each tail. The shape mustn't be too thin.
+pub fn find(shape: Shape, limit: NeckLimit) -> List<Point> {
   // Any piece that isn't too thin has room for this circle.
   radius = room_slack * room_slack * limit / 2.0
   (measure, sides) = (shape.gauge(), shape.sides())
@@ -38,7 +38,7 @@ pub fn find(shape: Shape, limit: NeckLimit, necks: [Point]) -> List<Point> {
 
   thin = Survey.new(shape, measure, stretches, limit)
   lengths = thin.distances(thin.centers).map(way => (way - radius) / limit)
-  from_necks = thin.distances(neck_stations(thin, stretches, necks, limit))
+  from_necks = thin.distances(neck_stations(thin, stretches, necks.find(shape, limit), limit))
 
   // A speck of a hole may have no way to it. The sides that are round it stand for that glass.
   is_thin = List.filled_by(lengths.size, at => {
@@ -53,7 +53,7 @@ pub fn find(shape: Shape, limit: NeckLimit, necks: [Point]) -> List<Point> {
 
 // The stations on the sides of flagged necks. A dead end has the same stretch on both sides, while
 // glass that leads from one room to another is between two.
-fn neck_stations(thin: Survey, stretches: [Stretch], necks: [Point], limit: F64) -> List<Int> {
+fn neck_stations(thin: Survey, stretches: [Stretch], flagged: [Neck], limit: F64) -> List<Int> {
   var joined = UnionFind.new(), facing = List<Int>()
   for at, station in thin.stations {
     other = thin.stations[station.across else continue].stretch
@@ -64,7 +64,9 @@ fn neck_stations(thin: Survey, stretches: [Stretch], necks: [Point], limit: F64)
 
   reach = flag_reach * limit
   var flags = Grid.new<Point>(2.0 * reach)
-  for flag in necks { flags.add(flag, Bounds.of([flag]).grown(reach)) }
+  for neck in flagged {
+    flags.add(neck.middle(), Bounds.of([neck.middle()]).grown(reach))
+  }
 
   var found = List<Int>()
   for _, passage in facing.group_by(at => joined.find(thin.stations[at].stretch)) {

@@ -4,7 +4,7 @@ import ./report
 import ./shapes { arc, points, polygon }
 
 fn tips(shape: Shape) -> List<Text> {
-  found = flaws.find_tails(shape, Limits {}, flaws.find(shape, Limits {}))
+  found = flaws.find_tails(shape, Limits {})
   found.map(flaw => report.coordinates(flaw.at)).sorted()
 }
 
@@ -73,7 +73,7 @@ test "long, thin glass between two rooms is a tail if it isn't flagged as a neck
   top = [(120.0, 5.0), (111.0, 5.0), (110.0, 4.7), (10.0, 4.7), (9.0, 5.0), (0.0, 5.0)]
   strip = polygon([(0.0, 0.0), (120.0, 0.0)] + top)
   expect necks.find(strip, 5.0) == []
-  expect find(strip, 5.0, []).map(at => at.x.round()) == [60.0]
+  expect find(strip, 5.0).map(at => at.x.round()) == [60.0]
 }
 
 test "a hole that touches the outside leaves a horn on each side" {
