@@ -69,6 +69,9 @@ fn Survey.opposite(self, place: Place) -> Place? {
   ray = Segment { start, end: start + @walls[place.side].normal() * (1.5 * @width) }
   var found: Place? = none, nearest = F64.infinity()
   @measure.each_near(ray.bounds(), (side, segment) => {
+    // A line that ties a hole to the outside is two sides, of which only one faces this glass.
+    if segment.offset(start) < 0.0 { return }
+
     if meeting(ray, segment) is some((part, fraction)) and part < nearest {
       found = Place { side, fraction }
       nearest = part

@@ -80,3 +80,12 @@ test "a hole that touches the outside leaves a horn on each side" {
   corners = [(0.0, 0.0), (90.0, 0.0), (90.0, 60.0), (-90.0, 60.0), (-90.0, 0.0)]
   expect tips(polygon(corners + [(0.0, 0.0), (-70.0, 7.0), (70.0, 7.0)])) == ["0,0", "0,0"]
 }
+
+// A hole's first cut leaves a line that has the same piece on both sides.
+test "the way to a tail doesn't cross a line that ties a hole to the outside" {
+  foot = each(17.0, 18.3, 19.0, 19.4)
+  hole: List<(F64, F64)> = [(20.0, 2.0), (20.0, 40.0), (80.0, 40.0), (80.0, 2.0), (20.0, 2.0)]
+  tied = [(0.0, 0.0), (foot, 0.0)] + hole + [(foot, 0.0), (100.0, 0.0), (100.0, 60.0), (0.0, 60.0)]
+  start = each(0..tied.size)
+  expect tips(polygon(tied[start..] + tied[..start])) == ["{foot},0"]
+}
