@@ -37,13 +37,17 @@ pub data Division { cut: Cut, parts: List<Region> }
 
 data Candidate { cut: Cut, segment: Segment, estimate: F64 }
 
+// `flaws` has a list for each part, and `price` is the lead that's spent for each flaw mended.
+data Offer { division: Division, flaws: List<List<Flaw>>, price: F64 }
+
 // A piece that's being divided.
 pub type Bench {
   symmetry: Symmetry,
   limits: Limits,
   piece: Region,
-  own_moves: List<Move>,  // Those that move the piece onto itself.
-  junctions: Set<Node>,   // The piece's nodes where three or more lines meet.
+  own_moves: List<Move>,     // Those that move the piece onto itself.
+  junctions: Set<Node>,      // The piece's nodes where three or more lines meet.
+  known_tail: Bool? = none,  // Whether the piece has a tail, once that's been needed.
   pub readonly flaws: List<Flaw>,
 }
 
@@ -69,30 +73,66 @@ pub fn Bench.site(self, flaw: Flaw) -> List<Node> {
 }
 
 // The cut that mends the most for the least lead.
-pub fn Bench.best_division(self, flaw: Flaw) -> Division? {
-  var best: Division? = none, best_price = F64.infinity()
-  for trial, candidate in @shortlist(flaw) {
-    if trial >= usual_trials and best is not none { break }
-    lines =
-      Set.of(@own_moves.map(move => @symmetry.moved_edge(candidate.cut.line, move).undirected()))
-    parts = @divide(candidate.cut, lines)
-    line = candidate.cut.line
-    length = F64(lines.size) * candidate.segment.length()
-    price = @price(parts, length * @untidiness(line.from) * @untidiness(line.to)) else continue
+pub fn Bench.best_division(edit self, flaw: Flaw) -> Division? {
+  shortlist = @shortlist(flaw)
+  var offers = List<Offer>()
+  for trial, candidate in shortlist {
+    if @offer(candidate) is some(offer) { offers.push(offer) }
+    if trial + 1 < min(usual_trials, shortlist.size) { continue }
 
-    // Tails are slow to find, so that's left until a cut is the best so far.
-    if price >= best_price or @gains_tail(parts) { continue }
-    best = Division { cut: candidate.cut, parts }
-    best_price = price
+    // Tails are slow to find, so that's left until a cut would be chosen.
+    while offers.find_min_by(offer => offer.price) is some(cheapest) {
+      best = offers.remove(cheapest)
+      if not @gains_tail(best) { return best.division }
+    }
   }
 
-  best
+  none
+}
+
+// Tries a line with its copies. It's none if they don't help.
+fn Bench.offer(edit self, candidate: Candidate) -> Offer? {
+  line = candidate.cut.line
+  lines = Set.of(@own_moves.map(move => @symmetry.moved_edge(line, move).undirected()))
+  parts = @divide(candidate.cut, lines)
+  if @ends_new_tail(line, parts) { return none }
+  if not parts.all(part => part.shape.has_room(@limits.neck)) { return none }
+
+  left = parts.map(part => flaws.find(part.shape, @limits))
+  mended = severity(@flaws) - severity(left.flat_map(each => each))
+  if mended < 0.05 { return none }
+
+  length = F64(lines.size) * candidate.segment.length()
+  cost = @cost(parts, length * @untidiness(line.from) * @untidiness(line.to))
+  Offer { division: Division { cut: candidate.cut, parts }, flaws: left, price: cost / mended }
 }
 
 // Whether a part has a thin tail, though the piece has none.
-fn Bench.gains_tail(self, parts: [Region]) -> Bool {
-  parts.any(part => tails.find(part.shape, @limits.neck).size > 0)
-    and tails.find(@piece.shape, @limits.neck).is_empty()
+fn Bench.gains_tail(edit self, offer: Offer) -> Bool {
+  if @known_tail == true { return false }
+  for at, part in offer.division.parts {
+    if flaws.find_tails(part.shape, @limits, offer.flaws[at]).size > 0 { return not @has_tail() }
+  }
+
+  false
+}
+
+// A quick test for the usual way to gain one, which is by a line across a long neck.
+fn Bench.ends_new_tail(edit self, line: Edge, parts: [Region]) -> Bool {
+  ends_tail = parts.any(part => part.shape.vertices().any(vertex => {
+    [line.from, line.to].has(part.node(vertex))
+      and tails.is_plainly_in_tail(part.shape, vertex, @limits.neck)
+  }))
+
+  ends_tail and not @has_tail()
+}
+
+fn Bench.has_tail(edit self) -> Bool {
+  if @known_tail is none {
+    @known_tail = flaws.find_tails(@piece.shape, @limits, @flaws).size > 0
+  }
+
+  @known_tail == true
 }
 
 // How much dearer a line is for the way that it looks at this end.
@@ -299,15 +339,10 @@ fn Bench.divide(self, cut: Cut, lines: Set<Edge>) -> List<Region> {
   regions.trace(@symmetry, edges)
 }
 
-// The lead that's spent for each flaw mended. It's none if the parts are no better than the piece.
-fn Bench.price(self, parts: [Region], length: F64) -> F64? {
-  if not parts.all(part => part.shape.has_room(@limits.neck)) { return none }
-
-  mended = severity(@flaws) - severity(parts.flat_map(part => flaws.find(part.shape, @limits)))
-  if mended < 0.05 { return none }
-
+// A length of lead, made dearer by the sharp points that it adds.
+fn Bench.cost(self, parts: [Region], length: F64) -> F64 {
   new_points = parts.sum(part => total_pointiness(part.shape)) - total_pointiness(@piece.shape)
-  length * (1.0 + pointiness_weight * new_points / F64(@own_moves.size)) / mended
+  length * (1.0 + pointiness_weight * new_points / F64(@own_moves.size))
 }
 
 fn total_pointiness(shape: Shape) -> F64 {

@@ -5,7 +5,7 @@ import ./window { Window }
 // leaves.
 fn first_cut(text: Str, limits: Limits = Limits {}) -> Text {
   window = Window.new(design.parse("radius 200 background ivory {text}"))
-  bench = Bench.new(
+  var bench = Bench.new(
     window.symmetry,
     limits,
     window.original_pieces().first_where(piece => flaws.find(piece.shape, limits).size > 0)

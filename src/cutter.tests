@@ -6,9 +6,11 @@ fn outcome(text: Str, limits: Limits = Limits {}) -> Text {
   add_lines(edit window, limits)
 
   originals = window.original_pieces()
-  left = originals
-    .flat_map(piece => flaws.find(piece.shape, limits) + flaws.find_tails(piece.shape, limits))
-    .map(flaw => flaw.kind.name)
+  left = originals.flat_map(piece => {
+    others = flaws.find(piece.shape, limits)
+    (others + flaws.find_tails(piece.shape, limits, others)).map(flaw => flaw.kind.name)
+  })
+
   count = originals.sum(piece => piece.placements(window.symmetry).size)
   "{count} pieces, {window.added_lines().size / 2} added, flaws: {Set.of(left).keys().join(" ")}"
 }

@@ -25,7 +25,9 @@ pub data Flaw { kind: Kind, at: Point, severity: F64, starts: List<Vertex> }
 // All but the tails. No line is added to mend those, so they take no part in pricing a cut.
 pub fn find(shape: Shape, limits: Limits) -> List<Flaw> {
   var flaws = List<Flaw>()
-  if is_too_thin(shape, limits) {
+
+  // The margin keeps this flag off every copy of a part that a cut was allowed to make.
+  if not shape.has_room(room_slack * limits.neck) {
     flaws.push(Flaw { kind: :sliver, at: shape.deepest_spot().at, severity: 1.0, starts: [] })
   } else {
     for neck in necks.find(shape, limits.neck) {
@@ -55,14 +57,13 @@ pub fn find(shape: Shape, limits: Limits) -> List<Flaw> {
   flaws
 }
 
-pub fn find_tails(shape: Shape, limits: Limits) -> List<Flaw> {
-  if is_too_thin(shape, limits) { return [] }
-  tails.find(shape, limits.neck).map(at => Flaw { kind: :tail, at, severity: 1.0, starts: [] })
-}
+// `others` are what `find` gave for this shape, which can be slow to find again.
+pub fn find_tails(shape: Shape, limits: Limits, others: [Flaw]) -> List<Flaw> {
+  if others.any(flaw => flaw.kind == :sliver) { return [] }
 
-// The margin keeps this flag off every copy of a part that a cut was allowed to make.
-fn is_too_thin(shape: Shape, limits: Limits) -> Bool {
-  not shape.has_room(room_slack * limits.neck)
+  flagged_necks = others.filter(flaw => flaw.kind == :neck).map(flaw => flaw.at)
+  tails.find(shape, limits.neck, flagged_necks)
+    .map(at => Flaw { kind: :tail, at, severity: 1.0, starts: [] })
 }
 
 // The clockwise loops in a shape's outlines. A hole that touches the outside at one point, or is

@@ -62,6 +62,19 @@ pub fn Segment.crossing(self, other: Segment) -> Point? {
   @at(a / (a - b))
 }
 
+// How far along each of two segments they meet, as fractions. Unlike `crossing`, this allows
+// nothing for rounding error, so a line can't slip out of a polygon through a corner.
+pub fn Segment.meeting(self, other: Segment) -> (F64, F64)? {
+  (try @passing(other), try other.passing(self))
+}
+
+// How far along this segment it passes from one side of a line to the other.
+fn Segment.passing(self, line: Segment) -> F64? {
+  from = line.direction().cross(@start - line.start)
+  to = line.direction().cross(@end - line.start)
+  if (from > 0.0) == (to > 0.0) { none } else { from / (from - to) }
+}
+
 // The shortest distance between two segments.
 pub fn Segment.gap(self, other: Segment) -> F64 {
   if @crossing(other) is not none { return 0.0 }

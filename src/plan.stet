@@ -115,8 +115,9 @@ fn Plan.shapes(self) -> List<Shape> { @pieces.map(placed => placed.piece.shape) 
 // `reflected` is the match for the copies that are mirror images.
 fn Plan.place_copies(edit self, original: Region, found: Match, reflected: Match) {
   spot = original.shape.label_spot()
-  other_flaws = flaws.find(original.shape, @limits).filter(flaw => flaw.kind != :corner)
-    + flaws.find_tails(original.shape, @limits)
+  unmended = flaws.find(original.shape, @limits)
+  other_flaws = unmended.filter(flaw => flaw.kind != :corner)
+    + flaws.find_tails(original.shape, @limits, unmended)
   for move in original.placements(@symmetry) {
     flags =
       other_flaws.map(flaw => Flag { kind: flaw.kind, at: @symmetry.moved_point(flaw.at, move) })

@@ -10,7 +10,7 @@ const pivot_step = 5.0
 const squeeze = 0.999
 
 // Part of a segment, as fractions of its length.
-data Interval { from: F64, to: F64 }
+pub data Interval { from: F64, to: F64 }
 
 // Part of a side, which is given by its position in `Shape.sides`.
 pub data Span { side: Int, from: F64, to: F64 }
@@ -56,27 +56,29 @@ pub fn missed_stretches(shape: Shape, measure: Gauge, radius: F64) -> List<Stret
   stretches
 }
 
-// Each straight move that the circle has room for, in order round the outline.
+// Each move that the circle has room for, in order round the outline.
 fn rolls(outline: [Point], measure: Gauge, radius: F64) -> List<Roll> {
   var found = List<Roll>(), before = geometry.side(outline, outline.size - 1)
   for side, wall in geometry.sides(outline) {
-    turn = -geometry.turn(before.direction(), wall.direction())
-    var arm = before.normal() * radius, turned = 0.0
-    while turned < turn - corners.angle_error {
-      step = min(pivot_step, turn - turned).to_radians()
-      next = arm.rotate(geometry.point(step.cos(), -step.sin()))
-      track = Segment { start: wall.start + arm, end: wall.start + next }
-      for free in free_parts(track, measure, radius) {
+    var others = List<Segment>()
+    measure.each_near(wall.bounds().grown(2.0 * radius), (_, other) => {
+      if other != wall { others.push(other) }
+    })
+
+    near_corner =
+      others.filter(other => other != before and other.distance_to(wall.start) < 2.0 * radius)
+
+    // With nothing near, the circle leaves one side at this corner and starts the next there.
+    steps = if near_corner.is_empty() { [] } else { pivot(before, wall, radius) }
+    for track in steps {
+      for free in free_parts(track, Segment { ..wall, end: wall.start }, near_corner, radius) {
         found.push(free.roll(part => Contact { side, fraction: 0.0, center: track.at(part) }))
       }
-
-      arm = next
-      turned += pivot_step
     }
 
     lift = wall.normal() * radius
     track = Segment { start: wall.start + lift, end: wall.end + lift }
-    for free in free_parts(track, measure, radius) {
+    for free in free_parts(track, wall, others, radius) {
       found.push(free.roll(fraction => Contact { side, fraction, center: track.at(fraction) }))
     }
 
@@ -86,34 +88,63 @@ fn rolls(outline: [Point], measure: Gauge, radius: F64) -> List<Roll> {
   found
 }
 
+// The steps that the circle's center takes round a corner. An outward corner has none.
+fn pivot(before: Segment, after: Segment, radius: F64) -> List<Segment> {
+  turn = -geometry.turn(before.direction(), after.direction())
+  if turn < corners.angle_error { return [] }
+
+  steps = (turn / pivot_step).ceil().to_int() else panic("the turn is finite")
+  angle = (turn / F64(steps)).to_radians()
+  clockwise = geometry.point(angle.cos(), -angle.sin())
+  var arm = before.normal() * radius
+  List.filled_by(steps, _ => {
+    start = after.start + arm
+    arm = arm.rotate(clockwise)
+    Segment { start, end: after.start + arm }
+  })
+}
+
 fn Interval.roll(self, contact: fn(F64) -> Contact) -> Roll {
   Roll { start: contact(@from), end: contact(@to) }
 }
 
-// The parts of a track where a circle that's centered on it is in the glass.
-fn free_parts(track: Segment, measure: Gauge, radius: F64) -> List<Interval> {
-  var blocked = List<Interval>()
-  measure.each_near(track.bounds().grown(radius), (_, side) => {
-    if near_point(track, side.start, squeeze * radius) is some(part) { blocked.push(part) }
-    if beside(track, side, squeeze * radius) is some(part) { blocked.push(part) }
-  })
-
-  blocked.sort_by(part => part.from)
-  var free = List<Interval>(), from = 0.0
-  for part in blocked {
-    if from < part.from { free.push(Interval { from, to: part.from }) }
-    from = max(from, part.to)
+// The parts of its center's track where the circle rolls on a wall, clear of the other sides.
+fn free_parts(track: Segment, wall: Segment, others: [Segment], radius: F64) -> List<Interval> {
+  var free: List<Interval> = [whole]
+  for side in others {
+    blocked = near_side(track, side, squeeze * radius) else continue
+    free = free.flat_map(part => part.without(blocked))
+    if free.is_empty() { break }
   }
 
-  if from < 1.0 { free.push(Interval { from, to: 1.0 }) }
+  // At the tip of a needle, the other side fits between the wall and the squeezed circle.
+  free.retain(part => {
+    middle = (part.from + part.to) / 2.0
+    spoke = Segment { start: wall.at(middle).mix(track.at(middle), 1.0e-9), end: track.at(middle) }
+    others.all(side => side.meeting(spoke) is none)
+  })
 
-  // At the tip of a needle, the squeezed circle clears the other side, and is outside the glass.
-  free.retain(part => measure.has(track.at((part.from + part.to) / 2.0)))
   free
 }
 
+// The part of a track that's within reach of a side.
+fn near_side(track: Segment, side: Segment, reach: F64) -> Interval? {
+  var from = 1.0, to = 0.0
+  for found in [
+    near_point(track, side.start, reach),
+    near_point(track, side.end, reach),
+    beside(track, side, reach),
+  ] {
+    part = found else continue
+    from = min(from, part.from)
+    to = max(to, part.to)
+  }
+
+  whole.overlap(Interval { from, to })
+}
+
 // The part of a track that's within reach of a point.
-fn near_point(track: Segment, at: Point, reach: F64) -> Interval? {
+pub fn near_point(track: Segment, at: Point, reach: F64) -> Interval? {
   (along, toward) = (track.direction(), at - track.start)
   square = reach * reach * along.length_squared() - along.cross(toward).powi(2)
   if square <= 0.0 { return none }
@@ -145,4 +176,10 @@ const whole = Interval { from: 0.0, to: 1.0 }
 fn Interval.overlap(self, other: Interval) -> Interval? {
   (from, to) = (max(@from, other.from), min(@to, other.to))
   if from < to { Interval { from, to } } else { none }
+}
+
+fn Interval.without(self, gap: Interval) -> List<Interval> {
+  [Interval { from: 0.0, to: gap.from }, Interval { from: gap.to, to: 1.0 }].filter_map(
+    rest => @overlap(rest)
+  )
 }

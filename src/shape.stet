@@ -55,6 +55,19 @@ pub fn Shape.depth(self, at: Point) -> F64 {
 // For finding the depths of many points.
 pub fn Shape.gauge(self) -> Gauge { Gauge.new(@sides()) }
 
+// The same shape with its holes in rings round the origin. A gauge is quicker if neighbors come
+// together.
+pub fn Shape.with_sorted_holes(self) -> Shape {
+  ring_width = 2.0 * (@bounds().high.x - @bounds().low.x) / F64(@outlines.size).sqrt()
+  var sorted = self
+  sorted.outlines[1..].sort_by(hole => {
+    middle = Bounds.of(hole).center()
+    ((middle.length() / ring_width).floor(), geometry.clock_angle(middle))
+  })
+
+  sorted
+}
+
 // Whether a circle of this width fits in the shape.
 pub fn Shape.has_room(self, width: F64) -> Bool {
   enough = room_slack * width / 2.0

@@ -72,7 +72,7 @@ fn Survey.opposite(self, place: Place) -> Place? {
     // A line that ties a hole to the outside is two sides, of which only one faces this glass.
     if segment.offset(start) < 0.0 { return }
 
-    if meeting(ray, segment) is some((part, fraction)) and part < nearest {
+    if ray.meeting(segment) is some((part, fraction)) and part < nearest {
       found = Place { side, fraction }
       nearest = part
     }
@@ -82,16 +82,6 @@ fn Survey.opposite(self, place: Place) -> Place? {
 }
 
 fn Survey.point(self, place: Place) -> Point { @walls[place.side].at(place.fraction) }
-
-// How far along each of two segments they cross. `Segment.crossing` allows for rounding error, and
-// so would let a line slip out of the glass through a corner.
-fn meeting(a: Segment, b: Segment) -> (F64, F64)? { (try passing(a, b), try passing(b, a)) }
-
-fn passing(segment: Segment, line: Segment) -> F64? {
-  start = line.direction().cross(segment.start - line.start)
-  end = line.direction().cross(segment.end - line.start)
-  if (start > 0.0) == (end > 0.0) { none } else { start / (start - end) }
-}
 
 // For each side, how far along it the corners on the other side of the glass are. The glass may
 // bend or branch at those places.
@@ -192,7 +182,7 @@ fn is_nearer(a: Visit, b: Visit) -> Bool { a.way < b.way }
 fn Survey.is_in_glass(self, line: Segment) -> Bool {
   var is_clear = true
   @measure.each_near(line.bounds(), (_, side) => {
-    if meeting(line, side) is not none { is_clear = false }
+    if line.meeting(side) is not none { is_clear = false }
   })
 
   is_clear

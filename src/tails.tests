@@ -4,7 +4,13 @@ import ./report
 import ./shapes { arc, points, polygon }
 
 fn tips(shape: Shape) -> List<Text> {
-  found = flaws.find_tails(shape, Limits {})
+  found = flaws.find_tails(shape, Limits {}, flaws.find(shape, Limits {}))
+
+  // The quick test may miss a tail, but mustn't see one that isn't there.
+  if found.is_empty() and shape.has_room(5.0) {
+    expect not shape.vertices().any(vertex => is_plainly_in_tail(shape, vertex, 5.0))
+  }
+
   found.map(flaw => report.coordinates(flaw.at)).sorted()
 }
 
@@ -41,6 +47,14 @@ test "a strip is a tail only if it would be too thin by itself" {
   expect tips(square_with([(0.0, 0.0), (900.0, 0.0), (900.0, width), (0.0, width)])).size == count
 }
 
+test "the quick test sees the end of a long stem, and not of a short one" {
+  length = F64(each(1..40))
+  stem = square_with([(0.0, 0.0), (length, 0.0), (length, 2.0), (0.0, 2.0)])
+  is_plain = is_plainly_in_tail(stem, Vertex { outline: 0, index: 5 }, 5.0)
+  if tips(stem).is_empty() { expect not is_plain }
+  if length > 26.0 { expect is_plain }
+}
+
 test "a piece that only just has room still has its tail" {
   width = each(4.86, 4.9, 5.0)
   key = polygon([(0.0, 0.0), (90.0, 0.0), (width, 1.0), (width, width), (0.0, width)])
@@ -73,7 +87,7 @@ test "long, thin glass between two rooms is a tail if it isn't flagged as a neck
   top = [(120.0, 5.0), (111.0, 5.0), (110.0, 4.7), (10.0, 4.7), (9.0, 5.0), (0.0, 5.0)]
   strip = polygon([(0.0, 0.0), (120.0, 0.0)] + top)
   expect necks.find(strip, 5.0) == []
-  expect find(strip, 5.0).map(at => at.x.round()) == [60.0]
+  expect find(strip, 5.0, []).map(at => at.x.round()) == [60.0]
 }
 
 test "a hole that touches the outside leaves a horn on each side" {

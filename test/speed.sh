@@ -16,6 +16,9 @@ finishes 'radius 1000 repeat 2 polygon blue 0,0 995@0 via 995@90 995@180'
 # Hundreds of copies of flaws that no line can mend.
 finishes 'radius 150 repeat 360 polygon red 60@0 79@0.75 77@0.5 129@0.5 17@0'
 
+# Hundreds of long necks, where every line that would help makes a tail.
+finishes 'radius 250 repeat 329 polygon red 0.28,43.1 2.73,229.8 3.8,180.8 3.79,197.9 -0.14,116.2'
+
 # Borders on each side of the limit.
 for inner in 395.4 395.2 395.12 395.06 395 394.9 394.5; do
   finishes "radius 400 repeat 2 polygon blue 0,0 $inner@0 via $inner@90 $inner@180"
