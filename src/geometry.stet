@@ -65,6 +65,8 @@ pub fn Segment.crossing(self, other: Segment) -> Point? {
 // How far along each of two segments they meet, as fractions. Unlike `crossing`, this allows
 // nothing for rounding error, so a line can't slip out of a polygon through a corner.
 pub fn Segment.meeting(self, other: Segment) -> (F64, F64)? {
+  // If they're in line, rounding alone decides which side of one the other's ends are on.
+  if not @bounds().overlaps(other.bounds()) { return none }
   (try @passing(other), try other.passing(self))
 }
 

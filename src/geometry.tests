@@ -43,3 +43,11 @@ test "a notch is outside its polygon" {
   expect encloses(notched, point(1.0, 2.0))
   expect not encloses(notched, point(2.0, 3.0))
 }
+
+test "segments that are in line, but apart, don't meet at any slant" {
+  for tenths in 0..3600 {
+    angle = (F64(tenths) / 10.0).to_radians()
+    near = Segment { start: polar(1.0, angle), end: polar(3.4, angle) }
+    expect near.meeting(Segment { start: polar(9.0, angle), end: polar(61.0, angle) }) is none
+  }
+}
