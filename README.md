@@ -85,9 +85,9 @@ The rest is only tested, mostly against a plain model that has its own geometry:
 - Each neck, hole, deep curve and too-thin piece that's left is flagged. The model asks for a neck's
   flag only if there's room for 1.1 times `--neck` on both sides, or a hole beside it.
 - Each thin tail is flagged, and each such flag is in a tail. The model measures from every corner and
-  the middle of every side. Where thin glass isn't a dead end, it accepts any neck's or tail's flag on
-  the piece. That a tail has just one flag, at its tip, and a long neck has none, is tested on stems,
-  hooks, forks and spurs of any width, length and slant.
+  the middle of every side. Unless that's in a dead end 2.5 times `--neck` deep, it accepts any neck's
+  or tail's flag on the piece. That a tail has just one flag, at its tip, and a long neck has none, is
+  tested on stems, hooks, forks and spurs of any width, length and slant.
 - A piece that has a tail was cut from one that had a tail as it was drawn.
 - No corner or neck is left flagged if one line straight across would plainly mend it, in a piece
   with no hole. Unless the piece has a tail, that line has to leave no long, thin glass. The examples,

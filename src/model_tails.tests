@@ -14,7 +14,12 @@ data Probe { at: Point, inward: Point, is_inward_corner: Bool }
 type Glass { sides: List<Segment>, probes: List<List<Probe>>, neck: F64 }
 
 fn Glass.of(outlines: Outlines, neck: F64) -> Glass {
-  Glass { sides: ruler.sides(outlines), probes: outlines.map(outline => probes(outline)), neck }
+  // The sides overlap a little, so that rounding can't let a line out through a corner.
+  sides = ruler.sides(outlines).map(side => {
+    Segment { start: side.start.mix(side.end, -1.0e-10), end: side.end.mix(side.start, -1.0e-10) }
+  })
+
+  Glass { sides, probes: outlines.map(outline => probes(outline)), neck }
 }
 
 fn probes(outline: [Point]) -> List<Probe> {
@@ -117,32 +122,41 @@ pub fn expect_tails_flagged(outlines: Outlines, flags: [Flag], limits: Limits) {
   expect glass.unflagged_tail(flags) is none
 }
 
-// A dead end needs a flag of its own. Glass that leads on elsewhere may be a long neck.
+// A dead end needs a flag of its own. Other thin glass may be in a long neck, or a branch of a
+// tail.
 fn Glass.unflagged_tail(self, flags: [Flag]) -> Point? {
+  has_flag = flags.any(flag => flag.kind is :neck | :tail)
   for round in @probes {
     for run in model_flaws.runs(round.size, index => @may_be_tail(round[index].at)) {
-      far = run.map(index => round[index]).filter(probe => @must_be_tail(probe.at))
-      if far.is_empty() { continue }
-
       walls = run.flat_map(index => [round.size - 1, 1].map(step => {
         Segment { start: round[index].at, end: round[(index + step) % round.size].at }
       }))
 
       if places(flags, :tail).any(flag => ruler.distance(walls, flag) < 0.001) { continue }
-
-      leads_on =
-        far.any(probe => @opposite(probe) is some(at) and ruler.distance(walls, at) > 0.001)
-      if not (leads_on and flags.any(flag => flag.kind is :neck | :tail)) { return far[0].at }
+      for index in run {
+        if not @must_be_tail(round[index].at) { continue }
+        if not has_flag or @is_dead_end(round[index..] + round[..index]) { return round[index].at }
+      }
     }
   }
 
   none
 }
 
-// The point that's straight across thin glass from a probe.
-fn Glass.opposite(self, probe: Probe) -> Point? {
-  ray = Segment { start: probe.at, end: probe.at + probe.inward * (2.0 * @neck) }
-  ray.start.mix(ray.end, try @sides.filter_map(side => ruler.meeting(ray, side)).min())
+// Whether a line across the glass cuts off the first probe, with more than a bump on a neck.
+fn Glass.is_dead_end(self, round: [Probe]) -> Bool {
+  (path, depth) = (round.map(probe => probe.at), 2.5 * @neck)
+  ahead = path.find_where(at => (at - path[0]).length() > 1.1 * depth) else return false
+  back = path.find_last_where(at => (at - path[0]).length() > 1.1 * depth) else return false
+  corners = path[back..] + path[..ahead + 1]
+  end = ruler.sides([corners])
+  ruler.distance(end.last_items(1), path[0]) > depth
+    and is_in_view(@sides, path[ahead], path[back])
+    and ruler.area(end) > 0.0
+    and not ruler.has_room(end, 0.95 * @neck)
+    and @probes.all(
+      others => others.all(other => corners.has(other.at) or not ruler.is_inside(end, other.at))
+    )
 }
 
 test "the model measures a tail through the glass, and doesn't take a neck's flag for its own" {

@@ -149,6 +149,19 @@ test "a corner is halved if no shorter line will do" {
   expect_rules_for(:largest, each(5479, 5716, 5843))
 }
 
+// The model once took their necks for dead ends, or looked out of the glass through a corner.
+test "designs with bent necks, or tails on a diagonal, keep the rules" {
+  set_time_limit(120s)
+  (kind, seed) = each(
+    (Kind.usual, 5148),
+    (Kind.usual, 100_060),
+    (Kind.usual, 102_354),
+    (Kind.usual, 103_356),
+    (Kind.smallest, 101_204),
+  )
+  expect_rules_for(kind, u32(seed))
+}
+
 // The seeds that are quick seldom have any cuts at so many repeats.
 test "a window of 360 barbed rays is cut 360 ways" {
   set_time_limit(120s)
