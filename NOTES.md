@@ -48,8 +48,8 @@
 - A template's tails are listed after its other flags.
 - Added lines are straight. They're chosen one at a time, so they aren't always the fewest, and a
   flag doesn't mean that no set of lines could mend it. But a corner or a neck isn't left flagged if
-  one line straight across from it would plainly do. A piece that has a tail may be cut so that its
-  parts have more.
+  one line straight across from it would plainly do, and gives its piece no first tail. A piece that
+  has a tail may be cut so that its parts have more.
 - An added line that another one ends on is counted as two.
 - Pieces share a template if their outlines agree within 0.15 mm. Numbers run outward from the center,
   by where each piece's middle is. A template that's within 0.15 mm of its own mirror image is never

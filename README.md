@@ -39,7 +39,7 @@ of the nearest circle as wide as `--neck` that fits in its piece. That's measure
 give or take 10%. So a straight-sided point of 10° is a tail, and one of 15° isn't. Each tail is
 flagged at its farthest point, unless it's a long neck or a too-thin piece that's flagged as that.
 No line is added to mend a tail, or if it would give one to a piece that had none. So a long neck
-stays whole, and flagged.
+in such a piece stays whole, and flagged.
 
 It exits with 0 even if there are flags, 1 for a mistake in the design, 2 for a wrong option or a file
 that can't be read, and 3 if it couldn't write its output.
@@ -105,4 +105,5 @@ of the options. Up to a radius of 400 and 16 repeats, the seeds are generated. F
 or up to 360 repeats, they're a fixed few that are quick.
 
 The examples take under a tenth of a second, and a window of 5,000 pieces about seven seconds. With
-hundreds of repeats, a few polygons usually take under a second, but can take twenty.
+hundreds of repeats, a few polygons usually take under a second, but can take half a minute. Meters
+of glass that's just under `--neck` can take longer still.
