@@ -1,9 +1,8 @@
 # Notes
 
 ## Open questions about the spec
-- **How much glass does a long neck's flag stand for?** It's taken to be the way from one place with
-  room for the circle to another, and any bend or bump within twice `--neck` of that way. A longer spur
-  is a tail. So is a dead end, even if it's pinched or ends in a small bead, and so has a neck's flag too.
+- **May a pattern go back to an earlier page that has room?** "In number order" is taken to mean no.
+  A pattern shares the page of the one before it if room is found for it and its label.
 
 ## Rules that must always hold
 1. No piece has an inward corner beyond my cutter's limit, unless it's flagged.
@@ -14,6 +13,12 @@
 6. No lead is left on a seam where the glass matches on both sides, unless it was added as a cut.
 7. No piece has a thin tail, unless it's flagged.
 8. An added line never gives a tail to a piece that had none. A long neck counts as no tail.
+9. Every template has exactly one pattern, complete and true to size, on the pages that the list
+   gives, unless no glass is left.
+10. Glass cut to a pattern fits every place that has its number, face down for `r`, leaving half the
+    heart all round, within 0.4 mm.
+11. No two patterns overlap, and nothing is drawn in a margin.
+12. The heart changes no piece, added line, flag or picture.
 
 ## Other rules that a user would notice
 - The cutter's limit is how many degrees an outline may turn inward at one corner, and is 30 by default.
@@ -42,6 +47,9 @@
 - A piece with no room for a circle as wide as `--neck`, give or take 3%, is flagged as "too thin",
   and is never cut. No added line makes such a piece, or a point sharper than 15°. Glass that's exactly
   as wide as `--neck` is cut like any other, so an added line can make a piece that's 1.5% narrower.
+- A long neck's flag stands for the way from one place with room for the circle to another, and any
+  bend or bump within twice `--neck` of that way. A longer spur is a tail. So is a dead end, even if
+  it's pinched or ends in a small bead, and so has a neck's flag too.
 - A tail that forks is one tail if the fork is itself in the tail, and otherwise two.
 - Long, thin glass between two places with room is flagged as a tail, at its middle, if it doesn't
   widen enough to be a neck.
@@ -54,7 +62,13 @@
 - Pieces share a template if their outlines agree within 0.15 mm. Numbers run outward from the center,
   by where each piece's middle is. A template that's within 0.15 mm of its own mirror image is never
   turned over, so a reflected piece can be up to 0.3 mm from it.
-- Outlines and sizes are measured along the middle of the lead, with nothing taken off for its heart.
-  A size in the legend is the smallest rectangle that holds the template, rounded up to millimeters.
+- The picture and its legend are measured along the middle of the lead. Only the patterns have the
+  heart taken off. A size is the smallest rectangle that holds the shape, rounded up to millimeters.
+- Glass that's exactly as wide as the heart leaves nothing. Nor does a part of a pattern that would
+  be under 0.04 mm wide everywhere, unless the heart is 0.
+- A label names each kind of flag that any piece of its template has.
+- A pattern's grid has all of its pages, even one that no outline crosses.
+- If no template has any glass left, the patterns file has no pages.
+- `--heart` and `--paper` are checked even without `--patterns`, and then do nothing.
 - `--out` can't be the design file, even if that's redirected to standard input.
 - With `--out /dev/stdout`, the cut list goes to standard error, as it does with no `--out`.
