@@ -10,28 +10,28 @@ const fit_tolerance = 0.15
 // A shape that's been moved so that its centroid is at the origin. `probes` has its corners and the
 // middles of its sides. The innermost come first, since a wrong turn shows soonest at a hole or
 // notch.
-type Pattern { shape: Shape, gauge: Gauge, probes: List<Point>, area: F64, perimeter: F64 }
+type Tracing { shape: Shape, gauge: Gauge, probes: List<Point>, area: F64, perimeter: F64 }
 
-fn Pattern.new(shape: Shape) -> Pattern {
+fn Tracing.new(shape: Shape) -> Tracing {
   centroid = shape.centroid()
   centered = shape.mapped(at => at - centroid)
   probes =
     centered.sides().flat_map(side => [side.start, side.at(0.5)]).sorted_by(at => at.length())
   perimeter = shape.sides().sum(side => side.length())
-  Pattern { probes, gauge: centered.gauge(), shape: centered, area: shape.area(), perimeter }
+  Tracing { probes, gauge: centered.gauge(), shape: centered, area: shape.area(), perimeter }
 }
 
-fn Pattern.farthest(self) -> Point { @probes[@probes.size - 1] }
+fn Tracing.farthest(self) -> Point { @probes[@probes.size - 1] }
 
-// The pattern face down.
-fn Pattern.flipped(self) -> Pattern {
-  Pattern.new(Shape {
+// The tracing face down.
+fn Tracing.flipped(self) -> Tracing {
+  Tracing.new(Shape {
     outlines: @shape.mapped(at => point(-at.x, at.y)).outlines.map(outline => outline.reversed()),
   })
 }
 
-// Whether some turn lays this pattern on the other, without flipping it.
-fn Pattern.fits(self, other: Pattern) -> Bool {
+// Whether some turn lays this tracing on the other, without flipping it.
+fn Tracing.fits(self, other: Tracing) -> Bool {
   if (@area - other.area).abs() > fit_tolerance * @perimeter { return false }
 
   farthest = @farthest()
@@ -44,15 +44,15 @@ fn Pattern.fits(self, other: Pattern) -> Bool {
   })
 }
 
-// Whether this pattern lies on the other's outline, after a turn with this cosine and sine.
-fn Pattern.follows(self, other: Pattern, turn: Point) -> Bool {
+// Whether this tracing lies on the other's outline, after a turn with this cosine and sine.
+fn Tracing.follows(self, other: Tracing, turn: Point) -> Bool {
   @probes.all(probe => other.gauge.depth(probe.rotate(turn)).abs() <= fit_tolerance)
 }
 
 // Which template a piece is cut from, and whether that has to be face down.
 pub data Match { template: Size, is_flipped: Bool }
 
-data Entry { glass: Size, face_up: Pattern, face_down: Pattern? }  // It's none if it's symmetrical.
+data Entry { glass: Size, face_up: Tracing, face_down: Tracing? }  // It's none if it's symmetrical.
 
 // The templates so far, in the order that they were first needed.
 pub type Drawer { entries: List<Entry> = [] }
@@ -61,18 +61,18 @@ pub fn Drawer.new() -> Drawer { Drawer {} }
 
 // Finds the template for a shape in some glass, or else makes the shape the next template.
 pub fn Drawer.find_or_add(edit self, shape: Shape, glass: Size) -> Match {
-  pattern = Pattern.new(shape)
+  tracing = Tracing.new(shape)
   for template, entry in @entries {
     if entry.glass != glass { continue }
-    if entry.face_up.fits(pattern) { return Match { template, is_flipped: false } }
-    if entry.face_down is some(flipped) and flipped.fits(pattern) {
+    if entry.face_up.fits(tracing) { return Match { template, is_flipped: false } }
+    if entry.face_down is some(flipped) and flipped.fits(tracing) {
       return Match { template, is_flipped: true }
     }
   }
 
-  flipped = pattern.flipped()
-  face_down: Pattern? = if pattern.fits(flipped) { none } else { flipped }
-  @entries.push(Entry { glass, face_up: pattern, face_down })
+  flipped = tracing.flipped()
+  face_down: Tracing? = if tracing.fits(flipped) { none } else { flipped }
+  @entries.push(Entry { glass, face_up: tracing, face_down })
   Match { template: @entries.size - 1, is_flipped: false }
 }
 
