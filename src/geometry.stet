@@ -7,6 +7,11 @@ pub type Point = Vec2<F64>
 // Lengths below this are only rounding error.
 pub const rounding_error = 0.000_001
 
+// To whole millimeters. A hair over one is only rounding error.
+pub fn rounded_up(length: F64) -> Int {
+  (length - 0.001).ceil().to_int() else panic("the length is finite")
+}
+
 pub fn point(x: F64, y: F64) -> Point { Vec2 { x, y } }
 
 // The angle is in radians, clockwise from 12 o'clock.
@@ -103,6 +108,8 @@ pub fn Segment.bounds(self) -> Bounds { Bounds { low: @start.min(@end), high: @s
 
 pub fn Bounds.center(self) -> Point { (@low + @high) / 2.0 }
 
+pub fn Bounds.size(self) -> Point { @high - @low }
+
 pub fn Bounds.grown(self, margin: F64) -> Bounds {
   Bounds { low: @low - point(margin, margin), high: @high + point(margin, margin) }
 }
@@ -171,6 +178,22 @@ fn half_hull(points: [Point]) -> List<Point> {
 
   _ = path.pop()
   path
+}
+
+// The cosine and sine of the turn that fits these points in the smallest rectangle, with its long
+// way across the page. That rectangle always lies along a side of the hull.
+pub fn flat_turn(points: [Point]) -> Point {
+  corners = hull(points)
+  var best_turn = point(1.0, 0.0), best_area = F64.infinity()
+  for edge in sides(corners) {
+    rotation = point(edge.direction().x, -edge.direction().y) / edge.length()
+    size = Bounds.of(corners.map(at => at.rotate(rotation))).size()
+    if size.x * size.y >= best_area { continue }
+    best_area = size.x * size.y
+    best_turn = if size.x < size.y { rotation.perpendicular() } else { rotation }
+  }
+
+  best_turn
 }
 
 // How many equal chords keep within `error` of an arc. The angle is in radians.

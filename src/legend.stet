@@ -1,6 +1,7 @@
 // Draws the cut list that goes under the window. It's laid out for a window of radius 100, with its
 // top at y = 0.
 import markup
+import ./geometry { rounded_up }
 import ./plan { Plan }
 import ./report
 import ./svg
@@ -54,6 +55,3 @@ fn draw_entry(plan: Plan, at: Int) -> Html {
 
     """
 }
-
-// To whole millimeters. A hair over one is only rounding error.
-fn rounded_up(length: F64) -> F64 { (length - 0.001).ceil() }

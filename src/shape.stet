@@ -182,19 +182,8 @@ pub fn Shape.label_spot(self) -> Spot {
     else panic("the deepest spot is one")
 }
 
-// The shape turned to fit the smallest rectangle, with its long way across the page. That rectangle
-// always lies along a side of the hull.
+// The shape turned to fit the smallest rectangle, with its long way across the page.
 pub fn Shape.laid_flat(self) -> Shape {
-  hull = geometry.hull(@outlines[0])
-  var best_turn = point(1.0, 0.0), best_area = F64.infinity()
-  for side in geometry.sides(hull) {
-    turn = point(side.direction().x, -side.direction().y) / side.length()
-    bounds = Bounds.of(hull.map(at => at.rotate(turn)))
-    size = bounds.high - bounds.low
-    if size.x * size.y >= best_area { continue }
-    best_area = size.x * size.y
-    best_turn = if size.x < size.y { turn.perpendicular() } else { turn }
-  }
-
-  @mapped(at => at.rotate(best_turn))
+  turn = geometry.flat_turn(@outlines[0])
+  @mapped(at => at.rotate(turn))
 }
