@@ -66,7 +66,9 @@
   heart taken off. A size is the smallest rectangle that holds the shape, rounded up to millimeters.
 - Glass that's exactly as wide as the heart leaves nothing. Nor does a part of a pattern that would
   be under 0.04 mm wide everywhere, unless the heart is 0.
-- A label names each kind of flag that any piece of its template has.
+- A label names each kind of flag that any piece of its template has. It's in the pattern if there's
+  room, and otherwise below it, to its right, or at the top of a page that has no other pattern. A
+  glass whose name is over 40 letters long is given in hex.
 - A pattern's grid has all of its pages, even one that no outline crosses.
 - If no template has any glass left, the patterns file has no pages.
 - `--heart` and `--paper` are checked even without `--patterns`, and then do nothing.

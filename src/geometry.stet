@@ -131,6 +131,24 @@ pub fn Bounds.overlaps(self, other: Bounds) -> Bool {
     and other.low.y <= @high.y
 }
 
+// The part of this segment that's in the bounds. An end that's in them stays exactly as it was.
+pub fn Segment.clipped(self, bounds: Bounds) -> Segment? {
+  var part = self
+  for (outward, corner) in [
+    (point(-1.0, 0.0), bounds.low),
+    (point(0.0, -1.0), bounds.low),
+    (point(1.0, 0.0), bounds.high),
+    (point(0.0, 1.0), bounds.high),
+  ] {
+    (from, to) = ((part.start - corner).dot(outward), (part.end - corner).dot(outward))
+    if from > 0.0 and to > 0.0 { return none }
+    if from > 0.0 { part.start = part.at(from / (from - to)) }
+    if to > 0.0 { part.end = part.at(from / (from - to)) }
+  }
+
+  part
+}
+
 // The side of a polygon that starts at the given corner.
 pub fn side(polygon: [Point], corner: Int) -> Segment {
   next = if corner + 1 == polygon.size { 0 } else { corner + 1 }

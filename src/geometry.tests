@@ -51,3 +51,13 @@ test "segments that are in line, but apart, don't meet at any slant" {
     expect near.meeting(Segment { start: polar(9.0, angle), end: polar(61.0, angle) }) is none
   }
 }
+
+test "a segment is clipped to some bounds" {
+  bounds = Bounds { low: point(0.0, 0.0), high: point(4.0, 2.0) }
+  expect Segment { start: point(-4.0, -1.0), end: point(12.0, 3.0) }.clipped(bounds)
+    == Segment { start: point(0.0, 0.0), end: point(4.0, 1.0) }
+  expect Segment { start: point(3.0, 4.0), end: point(6.0, 1.0) }.clipped(bounds) is none
+
+  edge = Segment { start: point(0.1, 2.0), end: point(3.3, 2.0) }
+  expect edge.clipped(bounds) == edge
+}
