@@ -1,4 +1,5 @@
 // Lays rectangles out on a page, in order, for as long as it finds room.
+import ./geometry { Point, point }
 import ./paper { Extent }
 
 const gap = 5
@@ -8,6 +9,8 @@ const most_layouts = 16
 
 // In millimeters from the top left of the area.
 pub data Slot { left: Int, top: Int, right: Int, bottom: Int }
+
+pub fn Slot.top_left(self) -> Point { point(F64(@left), -F64(@top)) }
 
 // `choice` is a position among the item's sizes.
 pub data Placement { choice: Size, slot: Slot }
