@@ -182,3 +182,6 @@ spec fn Plan.runs_along(self, line: Segment, edge: Edge) -> Bool {
 pub fn Plan.flipped_quantity(self, template: Int) -> Int {
   @pieces.count(placed => placed.template == template and placed.is_flipped)
 }
+
+// The millimeters of lead between the pieces, with the added lines and without the rim.
+pub fn Plan.lead_length(self) -> F64 { tiling.border_length(@shapes()) }

@@ -1,4 +1,6 @@
 // The cut list, as text.
+import math { tau }
+import ./booklet { Booklet }
 import ./flaws { Kind }
 import ./geometry { Point }
 import ./plan { Plan }
@@ -50,6 +52,50 @@ fn tails_last(lines: [(Size, Kind)]) -> List<(Size, Kind)> {
   }
 
   ordered
+}
+
+// What follows the cut list if there are patterns.
+pub fn pattern_list(plan: Plan, book: Booklet) -> Text {
+  pages = book.pages.size.with_noun("{book.paper.title} page", "{book.paper.title} pages")
+  var text = "\nPatterns on {pages}, less a {heart(book)}:\n"
+  for template in 0..book.patterns.size {
+    text.add("  template {template + 1}: {pattern_entry(book, template)}\n")
+  }
+
+  text + "\n" + shopping_list(plan, book)
+}
+
+pub fn heart(book: Booklet) -> Text { "{book.heart + 0.0} mm heart" }
+
+fn pattern_entry(book: Booklet, template: Int) -> Text {
+  pattern = book.patterns[template] else return "no glass is left"
+  numbers = book.page_numbers(template)
+  (first, last) = (numbers[0], numbers[numbers.size - 1])
+  pages = if first == last { "page {first}" } else { "pages {first}-{last}" }
+  ending = if pattern.falls_apart() { ", falls apart" } else { "" }
+  "{pattern.size.width} × {pattern.size.height} mm, {pages}{ending}"
+}
+
+fn shopping_list(plan: Plan, book: Booklet) -> Text {
+  var areas = Map<Text, F64>()
+  for at, template in plan.templates {
+    each_piece = book.patterns[at]?.area() else 0.0
+    areas.get_or_insert(template.glass.name, 0.0) += each_piece * F64(template.quantity)
+  }
+
+  var text = "To buy, before waste:\n"
+  for name, area in areas { text.add("  {name}: {hundreds(area)} cm²\n") }
+  text + "  lead: {meters(plan.lead_length())}, and {meters(tau * plan.radius)} for the rim\n"
+}
+
+fn meters(millimeters: F64) -> Text {
+  tenths = hundreds(millimeters)
+  "{tenths / 10}.{tenths % 10} m"
+}
+
+// It's rounded up. A hair over is only rounding error.
+fn hundreds(amount: F64) -> Int {
+  (amount / 100.000_01).ceil().to_int() else panic("the amount is finite")
 }
 
 // As they're written in a design.

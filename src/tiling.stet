@@ -42,6 +42,13 @@ pub fn find_misfit(radius: F64, shapes: [Shape]) -> Misfit? {
   }
 }
 
+// The length of all the borders between the shapes, each counted once. The rim isn't one.
+pub fn border_length(shapes: [Shape]) -> F64 {
+  sides = all_sides(shapes)
+  known = Set.of(sides.map(side => key(side.start, side.end)))
+  sides.filter(side => known.has(key(side.end, side.start))).sum(side => side.length()) / 2.0
+}
+
 fn all_sides(shapes: [Shape]) -> List<Segment> { shapes.flat_map(shape => shape.sides()) }
 
 // No side is there twice, and each is on the rim or has another that runs back along it.
