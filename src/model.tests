@@ -158,7 +158,7 @@ fn Subject.expect_templates_fit(self) {
 }
 
 // Moves the outlines so that the glass would balance on the origin.
-fn centered(outlines: Outlines) -> Outlines {
+pub fn centered(outlines: Outlines) -> Outlines {
   near = outlines.map(outline => outline.map(at => at - outlines[0][0]))
   sides = ruler.sides(near)
   var moment = point(0.0, 0.0)

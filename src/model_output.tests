@@ -5,11 +5,11 @@ import ./plan { Plan }
 import ./ruler { Outlines }
 
 // `text` is what follows the tag, and `parent` is a position among the picture's elements.
-data Element { name: Text, attributes: Map<Text, Text>, text: Text, parent: Int? }
+pub data Element { name: Text, attributes: Map<Text, Text>, text: Text, parent: Int? }
 
-fn Element.get(self, attribute: Str) -> Text { @attributes.get(attribute) else "" }
+pub fn Element.get(self, attribute: Str) -> Text { @attributes.get(attribute) else "" }
 
-fn Element.number(self, attribute: Str) -> F64 { number(@get(attribute)) }
+pub fn Element.number(self, attribute: Str) -> F64 { number(@get(attribute)) }
 
 fn number(text: Str) -> F64 { text.to_float() else panic("`{text}` is a number") }
 
@@ -19,7 +19,7 @@ fn position(text: Str) -> Point {
   point(number(x), -number(y))
 }
 
-fn Element.outlines(self) -> Outlines {
+pub fn Element.outlines(self) -> Outlines {
   @get("d")
     .split('M')
     .filter(part => part != "")
@@ -33,9 +33,9 @@ fn is_along(drawn: [Point], corners: [Point]) -> Bool {
   drawn.size == corners.size and every at in 0..drawn.size { is_at(drawn[at], corners[at]) }
 }
 
-type Picture { elements: List<Element> }
+pub data Picture { elements: List<Element> }
 
-fn Picture.read(svg: Str) -> Picture {
+pub fn Picture.read(svg: Str) -> Picture {
   var elements = List<Element>(), open = List<Int>()
   for chunk in svg.split('<').list()[1..] {
     (tag, some(text)) = chunk.cut('>') else panic("a tag ends")
@@ -67,12 +67,12 @@ fn Picture.read(svg: Str) -> Picture {
 }
 
 // The positions of a class's elements, in the order that they're painted.
-fn Picture.of_class(self, class: Str) -> List<Int> {
+pub fn Picture.of_class(self, class: Str) -> List<Int> {
   List.filled_by(@elements.size, at => at).filter(at => @elements[at].get("class") == class)
 }
 
 // What's directly inside an element, which has nothing deeper.
-fn Picture.children(self, parent: Int) -> List<Element> {
+pub fn Picture.children(self, parent: Int) -> List<Element> {
   after = @elements[parent + 1..]
   after[..after.find_where(element => (element.parent else -1) < parent) else after.size].map(
     element => element
@@ -80,7 +80,7 @@ fn Picture.children(self, parent: Int) -> List<Element> {
 }
 
 // An attribute of an element, or of the nearest group round it that has one.
-fn Picture.inherited(self, at: Int, attribute: Str) -> Text {
+pub fn Picture.inherited(self, at: Int, attribute: Str) -> Text {
   if @elements[at].attributes.get(attribute) is some(value) { return value }
   if @elements[at].parent is some(parent) { @inherited(parent, attribute) } else { "" }
 }
@@ -203,7 +203,7 @@ fn Picture.expect_counts(self, plan: Plan, cut_list: Str) {
 }
 
 // Whether a thumbnail is a shape that's been moved, turned and scaled, and isn't face down.
-fn is_similar(thumbnail: Outlines, shape: Outlines) -> Bool {
+pub fn is_similar(thumbnail: Outlines, shape: Outlines) -> Bool {
   (drawn, corners) = (thumbnail.flat_map(outline => outline), shape.flat_map(outline => outline))
   far = corners.find_max_by(at => (at - corners[0]).length()) else return false
   (from, to) = (corners[far] - corners[0], drawn[far] - drawn[0])

@@ -28,8 +28,8 @@ pub fn x(at: Point) -> Text { number(at.x) }
 
 pub fn y(at: Point) -> Text { number(-at.y) }
 
-pub fn path(shape: Shape) -> Text {
-  shape.outlines.map(outline => "M{outline.map(at => "{x(at)},{y(at)}").join(" ")}Z").join(" ")
-}
+pub fn line(points: [Point]) -> Text { "M{points.map(at => "{x(at)},{y(at)}").join(" ")}" }
+
+pub fn path(shape: Shape) -> Text { shape.outlines.map(outline => line(outline) + "Z").join(" ") }
 
 expect number(-0.000_1) == "0" and number(12.345_6) == "12.346"
