@@ -2,13 +2,17 @@
 import cli
 import io
 import system
+import ./booklet { Booklet }
 import ./corners { CornerLimit }
 import ./design
 import ./flaws { Limits }
 import ./necks { NeckLimit }
 import ./network
+import ./paper { Paper }
+import ./patterns { Heart }
 import ./picture
 import ./plan { Plan }
+import ./printout
 import ./report
 import ./tiling
 
@@ -23,6 +27,9 @@ data Options {
   neck: NeckLimit = 5.0,       // the thinnest glass that you can cut
   longest: Longest?,           // the longest line to add, which is the radius unless you say
   lead: LeadWidth = 3.0,       // how wide to draw the lead
+  patterns: cli.File?,         // where to save true-size patterns, as HTML to print
+  heart: Heart = 1.5,          // how thick the lead's heart is, which the patterns leave room for
+  paper: Paper = :a4,          // what the patterns are printed on
 }
 
 Options is cli.Cli {
@@ -32,6 +39,9 @@ Options is cli.Cli {
   neck as "--neck MM"
   longest as "--longest MM"
   lead as "--lead MM"
+  patterns as "--patterns FILE"
+  heart as "--heart MM"
+  paper as "--paper"
 }
 
 type Failure = bad_design(Text) | cannot_start(Text) | write_failed(Text)
@@ -65,6 +75,14 @@ fn make_plan(text: Str, options: Options) -> Plan {
   }
 }
 
+fn make_booklet(plan: Plan, options: Options) -> Booklet {
+  Booklet.new(plan, options.heart, options.paper) catch e {
+    fail Failure.bad_design(
+      "the patterns can have at most {booklet.max_pages} pages, and these need {e.count}"
+    )
+  }
+}
+
 fn run(options: Options) {
   text = read_design(options) catch io.Error(e) { fail Failure.cannot_start("{e}") }
   plan = make_plan(text, options)
@@ -75,10 +93,17 @@ fn run(options: Options) {
 
 // The cut list goes to standard output only if the picture doesn't.
 fn write(plan: Plan, options: Options) {
+  var list = report.cut_list(plan)
+  if options.patterns is some(file) {
+    book = make_booklet(plan, options)
+    io.save_or_print(file.path(), add => add(printout.draw(book)))
+    list.add(report.pattern_list(plan, book))
+  }
+
   io.save_or_print(options.out?.path(), add => add(picture.draw(plan, options.lead)))
   if options.out is some(out) and out.text() is not "/dev/stdout" | "/dev/fd/1" {
-    io.write_stdout(report.cut_list(plan))
-  } else if Stderr.write(report.cut_list(plan)) is :failed(_) {
+    io.write_stdout(list)
+  } else if Stderr.write(list) is :failed(_) {
     fail Failure.write_failed("the cut list couldn't be written to standard error")
   }
 }
