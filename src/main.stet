@@ -1,5 +1,6 @@
 // The command. It's the only module that reads or writes anything.
 import cli
+import file_details
 import io
 import system
 import ./booklet { Booklet }
@@ -51,6 +52,10 @@ fn read_design(options: Options) -> Text {
     fail Failure.cannot_start("--out is the design file")
   }
 
+  if options.patterns is some(file) and is_design(file.path(), options.design) {
+    fail Failure.cannot_start("--patterns is the design file")
+  }
+
   bytes = io.reader_or_stdin(options.design.path()).read_all()
   bytes.into_text() else fail Failure.bad_design("the design isn't UTF-8 text")
 }
@@ -59,6 +64,36 @@ fn read_design(options: Options) -> Text {
 fn is_design(path: Path, source: cli.FileOrDash) -> Bool {
   if source.path() is some(named) { return io.is_same_file(named, path) }
   Stdin.stat_file() is :ok(input) and io.stat(path) is some(file) and file.is_same_file(input)
+}
+
+fn check_patterns_apart(options: Options) {
+  patterns = options.patterns else return
+  picture: Path = options.out?.path() else "/dev/stdout"
+  if is_same_place(patterns.path(), picture) {
+    fail Failure.cannot_start("--patterns is where the picture goes")
+  }
+
+  list: Path = if options.prints_picture() { "/dev/stderr" } else { "/dev/stdout" }
+  if is_same_place(patterns.path(), list) {
+    fail Failure.cannot_start("--patterns is where the list goes")
+  }
+}
+
+// Neither has to exist yet, and either may be a link to a file that doesn't.
+fn is_same_place(first: Path, second: Path) -> Bool {
+  match (io.stat(first), io.stat(second)) {
+    (some(a), some(b)) => a.is_same_file(b)
+    (none, none) => {
+      (a, b) = (file_details.resolve_link(first), file_details.resolve_link(second))
+      io.is_within(a, b) and io.is_within(b, a)
+    }
+    else => false
+  }
+}
+
+fn Options.prints_picture(self) -> Bool {
+  out = @out else return true
+  out.text() is "/dev/stdout" | "/dev/fd/1"
 }
 
 fn make_plan(text: Str, options: Options) -> Plan {
@@ -84,6 +119,7 @@ fn make_booklet(plan: Plan, options: Options) -> Booklet {
 }
 
 fn run(options: Options) {
+  check_patterns_apart(options) catch io.Error(e) { fail Failure.write_failed("{e}") }
   text = read_design(options) catch io.Error(e) { fail Failure.cannot_start("{e}") }
   plan = make_plan(text, options)
   for warning in plan.warnings { io.print_error("glass: {warning.describe()}") }
@@ -101,7 +137,7 @@ fn write(plan: Plan, options: Options) {
   }
 
   io.save_or_print(options.out?.path(), add => add(picture.draw(plan, options.lead)))
-  if options.out is some(out) and out.text() is not "/dev/stdout" | "/dev/fd/1" {
+  if not options.prints_picture() {
     io.write_stdout(list)
   } else if Stderr.write(list) is :failed(_) {
     fail Failure.write_failed("the cut list couldn't be written to standard error")

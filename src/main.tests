@@ -618,3 +618,10 @@ test "a bad heart or paper is refused" with scenarios {
 test "it exits with 3 if the patterns can't be written" with scenarios {
   with_tool(() => expect_refusal("star -o a.svg --patterns lost/a.html", "", 3, "lost"))
 }
+
+test "the patterns can't go where the design or the picture is" with scenarios {
+  with_tool(() => {
+    expect_refusal("star -o a.svg --patterns ./a.svg", "", 2, "is where the picture goes")
+    expect_refusal("star -o a.svg --patterns ./star", "", 2, "is the design file")
+  })
+}
