@@ -35,8 +35,23 @@ test "a pattern that fits A4 may need two pages of Letter" {
   expect booklet(strip, :letter).page_numbers(0).size == 2
 }
 
-// A plain disk takes 12 rows of 16 pages, and then of 17.
-test "over 200 pages is refused" {
+// The disk takes 12 rows of 16 pages, and each tile in it takes a page.
+fn tiled_disk(tiles: Int) -> Text {
+  var text = "radius 1445 repeat 2"
+  for tile in 0..tiles {
+    (top, bottom) = (250 * tile - 900, 251 * tile - 1100)
+    text.add(" polygon red 100,{top} 280,{top} 280,{bottom} 100,{bottom}")
+  }
+
+  text
+}
+
+test "200 pages are allowed, and 201 are refused" {
+  expect booklet(tiled_disk(8)).pages.size == 200
+  expect booklet(tiled_disk(9)) fails TooManyPages { count: 201 }
+}
+
+test "a plain disk is refused when it needs another column of pages" {
   expect booklet("radius 1445 repeat 4").pages.size == 192
-  expect booklet("radius 1446 repeat 4") fails TooManyPages { .. }
+  expect booklet("radius 1446 repeat 4") fails TooManyPages { count: 221 }
 }

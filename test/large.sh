@@ -32,3 +32,21 @@ awk '$1 ~ /^[0-9]+$/ && NF == 4 { print $1, $2 }' list > listed
 sed -n 's/.*class="number".*>\([0-9]*\)r*<.*/\1/p' stars.svg | sort -n | uniq -c | awk '{ print $2, $1 }' > drawn
 diff listed drawn
 [ "$(awk '{ total += $2 } END { print total }' listed)" = "$pieces" ]
+
+# Uncut, the background has hundreds of holes, and is spread over dozens of pages.
+for longest in 0 600; do
+  "$PROGRAM" stars.glass -o plain.svg --longest "$longest" > plain
+  "$PROGRAM" stars.glass -o stars.svg --longest "$longest" --patterns stars.html --heart 5 > list
+  cmp plain.svg stars.svg
+  head -n "$(wc -l < plain)" list | cmp - plain
+
+  # Each template's label is on just the pages that the list gives.
+  awk '$1 == "template" && $7 ~ /^page/ {
+    split($8, page, /[-,]/)
+    for (at = page[1]; at <= ($7 == "page" ? page[1] : page[2]); at++) print $2 + 0, at
+  }' list > listed
+  awk -F '[>, <]+' '/>Page / { page = $6 } />Template / { print $6, page }' stars.html |
+    sort -n -k 1 -k 2 > drawn
+  [ -s listed ]
+  diff listed drawn
+done
