@@ -72,5 +72,7 @@
 - A pattern's grid has all of its pages, even one that no outline crosses.
 - If no template has any glass left, the patterns file has no pages.
 - `--heart` and `--paper` are checked even without `--patterns`, and then do nothing.
+- The patterns are saved first. So if they can't be, nothing else is written, and if the picture
+  can't be, they stay.
 - `--out` can't be the design file, even if that's redirected to standard input.
 - With `--out /dev/stdout`, the cut list goes to standard error, as it does with no `--out`.

@@ -2,7 +2,8 @@
 
 Draw one wedge of a round window as colored polygons. This command repeats it, merges matching glass
 across the seams, and adds short, symmetrical lead lines wherever a piece would be too hard to cut.
-It writes a true-size SVG, with the pieces numbered by template, and a cut list.
+It writes a true-size SVG, with the pieces numbered by template, and a cut list. It can also save
+patterns to print and cut the glass from.
 
     stet build                                        # writes tmp/main
     tmp/main examples/blossom.glass -o tmp/blossom.svg
@@ -30,9 +31,12 @@ includes those. A red ring flags a place that it found no line to mend, and the 
 | Option | Default | |
 |-|-|-|
 | `--corner DEGREES` | 30 | The sharpest inward turn that you can cut. Straight is 0, and a square notch is 90. |
-| `--neck MM` | 5 | The thinnest glass that you can cut. |
+| `--neck MM` | 5 | The thinnest glass that you can cut. It's measured along the middle of the lead, so add the heart to it. |
 | `--longest MM` | the radius | The longest line to add. With 0, you just see what's wrong. |
 | `--lead MM` | 3 | How wide to draw the lead. |
+| `--patterns FILE` | | Also saves true-size patterns, as one HTML file. |
+| `--heart MM` | 1.5 | How thick the lead's heart is, from 0 to 5. |
+| `--paper NAME` | `a4` | What the patterns are printed on, `a4` or `letter`. |
 
 Glass is in a **thin tail** if it's more than four times `--neck`, or 20 mm by default, from the edge
 of the nearest circle as wide as `--neck` that fits in its piece. That's measured through the glass,
@@ -41,8 +45,35 @@ flagged at its farthest point, unless it's a long neck or a too-thin piece that'
 No line is added to mend a tail, or if it would give one to a piece that had none. So a long neck
 in such a piece stays whole, and flagged.
 
-It exits with 0 even if there are flags, 1 for a mistake in the design, 2 for a wrong option or a file
-that can't be read, and 3 if it couldn't write its output.
+It exits with 0 even if there are flags, 1 for a mistake in the design or over 200 pages of patterns,
+2 for a wrong option or a file that can't be read, and 3 if it couldn't write its output. The patterns
+can't go to the design file, or where the picture or the list goes. With 1 or 2, nothing is written.
+
+## Patterns
+
+    tmp/main examples/blossom.glass -o tmp/blossom.svg --patterns tmp/blossom.html
+
+Print the file from a browser at its actual size, and check the 100 mm bar with a ruler. A pattern is
+its template less half the heart all round, holes included. It's face up, so turn it over for the
+pieces with an `r`. Its label has its number, glass, quantity, how many are reversed, and its flags.
+
+Patterns that fit a page come first. Each larger one follows on its own grid of pages, which overlap
+by 10 mm: tape them so that the gray crosses meet. The cut list gains each pattern's size and pages,
+and the glass and lead to buy.
+
+    Patterns on 3 A4 pages, less a 1.5 mm heart:
+      template 1: 233 × 233 mm, pages 2-3
+      template 2: 29 × 19 mm, page 1, falls apart
+      template 3: no glass is left
+
+    To buy, before waste:
+      gold: 425 cm²
+      red: 7 cm²
+      lead: 1.0 m, and 0.9 m for the rim
+
+The heart changes no piece, added line, flag or picture. **`--neck` is still measured along the middle
+of the lead**, so if you can cut 5 mm and the heart is 1.5, say `--neck 6.5`. A pattern that "falls
+apart" has a neck that's no wider than the heart, and its parts are drawn in place.
 
 ## A design
 
@@ -73,6 +104,11 @@ Proved, for every run that finishes:
   real turns and reflections, and that a later cut loses no part of an earlier one, are only tested.
 - The template quantities add up to the number of pieces, and each is the number of pieces that have
   that template. Printing them is only tested.
+- Each rectangle that's set aside for a whole pattern has a size that was asked for, is inside the
+  page's area, and is at least 5 mm from the others there. That every pattern gets one, and is drawn
+  inside it, is only tested.
+- A large pattern's grid has room for its size, with overlaps of 10 mm, and no grid has fewer pages,
+  either way round. Measuring the pattern, and drawing it on those pages, are only tested.
 
 Checked on every run, before anything is written:
 - The pieces fill the window, with no gap or overlap. It's proved that no plan skips this check, and
@@ -99,6 +135,12 @@ The rest is only tested, mostly against a plain model that has its own geometry:
   new borders.
 - The SVG and the cut list are read back. Each piece, added lead, ring and number is in its place,
   and the quantities match the numbers in the picture. The legend's sizes are checked for rectangles.
+- The patterns file is read back, and its pages are taped together. Each template has one complete
+  pattern, face up and true to size, on the pages that the list gives. It's the glass that's half the
+  heart from the outline, within 0.05 mm, and leaves that much in every place with its number, within
+  0.4 mm. No patterns overlap, labels are clear of every line, and the margins are blank. That's tried
+  on the examples, and on random designs up to a radius of 400, with any heart and either paper.
+- The amounts to buy, and that a pattern's rectangle is its smallest, are tested on simple shapes.
 
 The model runs on the examples and on random designs, with arcs and with cutters from the whole range
 of the options. Up to a radius of 400 and 16 repeats, the seeds are generated. For a radius of 10000,
@@ -106,4 +148,4 @@ or up to 360 repeats, they're a fixed few that are quick.
 
 The examples take under a tenth of a second, and a window of 5,000 pieces about seven seconds. With
 hundreds of repeats, a few polygons usually take under a second, but can take half a minute. Meters
-of glass that's just under `--neck` can take longer still.
+of glass that's just under `--neck` can take longer still. Patterns add little to those times.
