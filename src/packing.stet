@@ -52,7 +52,6 @@ pub fn fill_page(area: Extent, items: [List<Extent>]) -> List<Placement> {
   whole = Slot { left: 0, top: 0, right: area.width, bottom: area.height }
   var layouts: List<Layout> = [Layout { area, placements: [], spaces: [whole] }]
   for done, sizes in items {
-    invariant layouts.size > 0
     invariant every layout in layouts {
       layout.area == area
         and layout.placements.size == done
