@@ -1,8 +1,9 @@
 # Notes
 
 ## Open questions about the spec
-- **May a pattern go back to an earlier page that has room?** "In number order" is taken to mean no.
-  A pattern shares the page of the one before it if room is found for it and its label.
+- **Should a `cut` be made even if it gives a piece its first tail, or leaves one too thin?** It's an
+  added line, so rule 8 is taken to say no, and it's left out with a warning.
+- **May a `cut` make a point sharper than 15°?** It's taken that it may, as a drawn lead may.
 
 ## Rules that must always hold
 1. No piece has an inward corner beyond my cutter's limit, unless it's flagged.
@@ -19,6 +20,8 @@
     heart all round, within 0.4 mm.
 11. No two patterns overlap, and nothing is drawn in a margin.
 12. The heart changes no piece, added line, flag or picture.
+13. Every cut that I ask for is in the picture, or has a warning.
+14. A design with no `cut` gets the same picture, list and patterns as before there were cuts.
 
 ## Other rules that a user would notice
 - The cutter's limit is how many degrees an outline may turn inward at one corner, and is 30 by default.
@@ -36,7 +39,12 @@
 - Colors match if they have the same value, however they're spelled. A transparent one is refused.
 - Where a polygon crosses itself, a part that it goes round twice is outside it.
 - A polygon that doesn't show gets a warning.
-- A lead that has the same piece on both sides is removed.
+- A lead that has the same piece on both sides is removed. My cuts come before that, so such a lead
+  still ends a cut, and stays if they divide the glass together.
+- Where two of my cuts can't both be made, the one that starts nearer the center is, and then the one
+  that ends nearer, and then the one at 12 o'clock. Their order in the design doesn't matter.
+- A cut's point may be exactly 0.1 mm from its seam, on either side, but not exactly on the rim. The
+  rim doesn't count as a drawn lead.
 - A corner is also measured from 1.5 mm away on each side, so a tight curve counts as a sharp corner.
 - Gentle inward corners that add up to more than 170° in a row are a "deep inward curve", which is
   cut or flagged whatever `--corner` says. It ends where the outline has turned back by 1°.
@@ -45,8 +53,9 @@
   `--neck` if that's less, and at least 1.1 times the neck. Necks within `--neck` of each other share
   a flag.
 - A piece with no room for a circle as wide as `--neck`, give or take 3%, is flagged as "too thin",
-  and is never cut. No added line makes such a piece, or a point sharper than 15°. Glass that's exactly
-  as wide as `--neck` is cut like any other, so an added line can make a piece that's 1.5% narrower.
+  and is never cut. No added line makes such a piece. Glass that's exactly as wide as `--neck` is cut
+  like any other, so an added line can make a piece that's 1.5% narrower.
+- No line that the program chooses makes a point sharper than 15°.
 - A long neck's flag stands for the way from one place with room for the circle to another, and any
   bend or bump within twice `--neck` of that way. A longer spur is a tail. So is a dead end, even if
   it's pinched or ends in a small bead, and so has a neck's flag too.
@@ -69,6 +78,8 @@
 - A label names each kind of flag that any piece of its template has. It's in the pattern if there's
   room, and otherwise below it, to its right, or at the top of a page that has no other pattern. A
   glass whose name is over 40 letters long is given in hex.
+- A pattern never goes back to an earlier page. It shares the page of the one before it if room is
+  found for it and its label.
 - A pattern's grid has all of its pages, even one that no outline crosses.
 - If no template has any glass left, the patterns file has no pages.
 - `--heart` and `--paper` are checked even without `--patterns`, and then do nothing.
