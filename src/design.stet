@@ -1,6 +1,6 @@
-// The hobbyist's design file: the size and symmetry of a window, and the polygons of one wedge.
+// The hobbyist's design file: the size and symmetry of a window, and what's drawn in one wedge.
 import colors
-import ./geometry { Point }
+import ./geometry { Point, Segment, rounding_error }
 import ./symmetry { Repeats, Symmetry }
 
 // Ten meters is larger than any rose window, and keeps the rounding error far below a hair's width.
@@ -15,6 +15,9 @@ const max_arc_turn = 10.0
 // that, or there would be no window left.
 const min_wedge_width = 0.21
 
+// A cut's point is on any seam or lead that's this near, which takes in exactly 0.1 mm.
+pub const cut_reach = 0.1 + rounding_error
+
 pub type Radius = F64 where 10.0 <= it <= max_length
 
 // `name` is the color as the design first spells it.
@@ -25,6 +28,9 @@ pub type GlassId = Size
 
 pub data Polygon { glass: GlassId, corners: List<Point>, line: Int }
 
+// A lead that the hobbyist asks for. Its seam runs from the center to the rim.
+pub data SeamCut { at: Point, seam: Segment, line: Int }
+
 // Later polygons cover earlier ones. No two glasses have the same color.
 pub data Design {
   radius: Radius,
@@ -32,6 +38,7 @@ pub data Design {
   glasses: List<Glass>,
   background: GlassId,
   polygons: List<Polygon>,
+  cuts: List<SeamCut> = [],
 }
 
 pub data Mistake { line: Int?, message: Text }
@@ -40,7 +47,7 @@ pub fn Mistake.describe(self) -> Text {
   if @line is some(line) { "line {line}: {@message}" } else { @message }
 }
 
-type Keyword = radius | repeat | background | polygon
+type Keyword = radius | repeat | background | polygon | cut
 
 data Word { text: Text, line: Int }
 
@@ -50,8 +57,9 @@ data Statement { keyword: Keyword, line: Int, words: List<Word> }
 pub fn parse(text: Str) -> Design {
   var radius: Radius? = none, symmetry: Symmetry? = none, background: GlassId? = none
   var glasses = List<Glass>(), polygons = List<Polygon>(), seen = Set<Keyword>()
+  var cuts = List<Statement>()
   for statement in statements(text) {
-    if not seen.add(statement.keyword) and statement.keyword != :polygon {
+    if not seen.add(statement.keyword) and statement.keyword is not :polygon | :cut {
       fail statement.mistake("{statement.keyword.name} is given twice")
     }
 
@@ -63,6 +71,7 @@ pub fn parse(text: Str) -> Design {
         background = add_glass(edit glasses, word)
       }
       :polygon => polygons.push(parse_polygon(statement, edit glasses))
+      :cut => cuts.push(statement)  // The seams may not be known yet.
     }
   }
 
@@ -79,7 +88,7 @@ pub fn parse(text: Str) -> Design {
     fail Mistake { line: none, message: "{problem}, so it needs a larger radius or fewer repeats" }
   }
 
-  design
+  Design { ..design, cuts: cuts.map(cut => parse_cut(cut, design.radius, design.symmetry)) }
 }
 
 fn missing(example: Str) -> Mistake {
@@ -101,7 +110,7 @@ fn statements(text: Str) -> List<Statement> {
       if Keyword.from_name(spelling) is some(keyword) {
         found.push(Statement { keyword, line: word.line, words: [] })
       } else if found.is_empty() {
-        fail word.mistake("isn't one of radius, repeat, background and polygon")
+        fail word.mistake("isn't one of radius, repeat, background, polygon and cut")
       } else {
         found[found.size - 1].words.push(word)
       }
@@ -164,6 +173,23 @@ fn parse_polygon(statement: Statement, edit glasses: List<Glass>) -> Polygon {
 
   if corners.size < 3 { fail mistake }
   Polygon { glass, corners, line: statement.line }
+}
+
+fn parse_cut(statement: Statement, radius: Radius, symmetry: Symmetry) -> SeamCut {
+  [word] = statement.words else fail statement.mistake("cut takes one point")
+  at = parse_point(word)
+  if at.length() > radius - rounding_error { fail word.mistake("isn't on a seam inside the rim") }
+
+  seams = [0.0, symmetry.wedge_angle()].map(angle => {
+    Segment { start: geometry.point(0.0, 0.0), end: geometry.polar(radius, angle) }
+  })
+
+  degrees = symmetry.wedge_angle().to_degrees().round_to(4)
+  match seams.filter(seam => seam.distance_to(at) <= cut_reach) {
+    [seam] => SeamCut { at, seam, line: statement.line }
+    [] => fail word.mistake("isn't within 0.1 mm of the seam at 0° or the one at {degrees}°")
+    else => fail word.mistake("is within 0.1 mm of both seams")
+  }
 }
 
 // The corners that stand for an arc, without its ends.

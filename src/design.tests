@@ -60,7 +60,7 @@ test "a mistake in a setting names its line" {
   expect mistake_in("") == "the design needs a line such as `radius 200`"
   expect mistake_in("radius 50 repeat 3") == "the design needs a line such as `background ivory`"
   expect mistake_in("\nsize 5")
-    == "line 2: `size` isn't one of radius, repeat, background and polygon"
+    == "line 2: `size` isn't one of radius, repeat, background, polygon and cut"
   expect mistake_in("{header}repeat 6") == "line 4: repeat is given twice"
   expect mistake_in("background red blue") == "line 1: background takes one color"
   expect mistake_in("radius {each("", "9.9", "10001", "nan", "big", "50 60")}")
@@ -84,4 +84,37 @@ test "a mistake in a polygon names its line" {
     == "line 1: `#f008` is transparent, and glass needs a solid color"
   expect mistake_in("polygon red 0,0\n1, 1") == "line 2: `1,` isn't a point, such as 20,80 or 90@15"
   expect mistake_in("polygon red 1e9,0") == "line 1: `1e9,0` has a number outside -10000 to 10000"
+}
+
+test "cuts can come anywhere in a design, and each has its seam" {
+  cuts = parse("cut 0,60\n{header}cut 99.99@60 cut 0,60").cuts
+  expect cuts.map(cut => cut.line) == [1, 5, 5]
+  expect cuts[0].at == point(0.0, 60.0) and cuts[0].seam.end == point(0.0, 100.0)
+  expect distance(cuts[1].seam.end, point(86.6, 50.0)) < 0.01
+}
+
+test "a cut's point can be 0.1 mm to either side of a seam" {
+  expect mistake_in("{header}cut {each("0.1,50", "-0.1,50", "0,0.12")}") == "no mistake"
+  expect mistake_in("radius 100 repeat 2 background ivory cut 0.1,{each(50, -50)}") == "no mistake"
+}
+
+test "a misplaced cut names its line, and speaks of seams" {
+  // The last two are on seams of other wedges.
+  for at in ["50@30", "0.101,50", "-0.101,50", "0,-50", "50@120"] {
+    expect mistake_in("{header}cut {at}")
+      == "line 4: `{at}` isn't within 0.1 mm of the seam at 0° or the one at 60°"
+  }
+
+  for at in ["0,100", "100@60", "0,100.05", "0,500"] {
+    expect mistake_in("cut {at}\n{header}") == "line 1: `{at}` isn't on a seam inside the rim"
+  }
+
+  expect mistake_in("{header}cut 0,0") == "line 4: `0,0` is within 0.1 mm of both seams"
+  expect mistake_in("radius 100 repeat 360 background ivory cut 0,5")
+    == "line 1: `0,5` is within 0.1 mm of both seams"
+}
+
+test "a cut takes one point" {
+  expect mistake_in("{header}cut {each("", "0,20 0,60")}") == "line 4: cut takes one point"
+  expect mistake_in("{header}cut 60") == "line 4: `60` isn't a point, such as 20,80 or 90@15"
 }
