@@ -51,6 +51,7 @@ pub fn Plan.new(design: Design, limits: Limits) -> Plan {
   }
 
   var window = Window.new(design)
+  window.remove_loose_lines()
   cutter.add_lines(edit window, limits)
 
   plan = Plan.of(window, design, limits)

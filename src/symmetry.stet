@@ -24,6 +24,11 @@ pub const center = Node { radius: 0, sector: 0, tick: 0 }
 
 pub fn Node.is_on_sector_seam(self) -> Bool { @tick == 0 }
 
+// Whether this node is on the ray from the center through the other one.
+pub fn Node.is_toward(self, other: Node) -> Bool {
+  self == center or (@sector == other.sector and @tick == other.tick)
+}
+
 // One side of a straight lead line. It borders the glass on its left.
 pub data Edge { from: Node, to: Node }
 

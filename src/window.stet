@@ -2,8 +2,9 @@
 // line is done to all of its copies.
 import ./cuts { Cut }
 import ./design { Design, GlassId }
+import ./geometry { Segment }
 import ./regions { Region }
-import ./symmetry { Edge, Node, Symmetry }
+import ./symmetry { Edge, Node, Symmetry, center }
 import ./wedge
 
 // The glass on the left of an edge, and whether its line was added to the hobbyist's.
@@ -17,7 +18,7 @@ pub type Window {
 }
 
 // Repeats the design's wedge. A polygon merges with its neighbor across a seam if the glass
-// matches.
+// matches. That may leave loose lines, which are kept for now, since a cut may join up with one.
 pub fn Window.new(design: Design) -> Window {
   symmetry = design.symmetry
   layers = wedge.paint(design)
@@ -40,9 +41,7 @@ pub fn Window.new(design: Design) -> Window {
   seen = Set.of(layers.values())
   unseen_polygons =
     List.filled_by(design.polygons.size, at => at).filter(at => not seen.has(:polygon(at)))
-  var window = Window { symmetry, unseen_polygons, sides }
-  window.remove_loose_lines()
-  window
+  Window { symmetry, unseen_polygons, sides }
 }
 
 // One piece of each set that the symmetry moves onto each other.
@@ -58,6 +57,20 @@ pub fn Window.identity(self, piece: Region) -> Edge {
 
 pub fn Window.glass(self, piece: Region) -> GlassId {
   @sides[@symmetry.original(piece.first_edge())].glass
+}
+
+// The center, and the original of each node that has a line.
+pub fn Window.original_nodes(self) -> Set<Node> {
+  ends = @sides.keys().flat_map(edge => [edge.from, edge.to])
+  Set.of([center] + ends.map(node => @symmetry.original_node(node)))
+}
+
+// The lines all round the window, without the rim.
+pub fn Window.leads(self) -> List<Segment> {
+  edges = @symmetry.repeat(@sides.keys())
+  edges
+    .filter(edge => edge == edge.undirected() and edges.has(edge.reversed()))
+    .map(edge => @symmetry.segment(edge))
 }
 
 // The nodes where three or more lines meet.

@@ -3,7 +3,8 @@ import ./design
 // The glass and the area of each original piece in a window of radius 100, from small to large.
 fn pieces(text: Str) -> List<Text> {
   drawing = design.parse("radius 100 background ivory {text}")
-  window = Window.new(drawing)
+  var window = Window.new(drawing)
+  window.remove_loose_lines()
   window.original_pieces().map(piece => {
     name = drawing.glasses[window.glass(piece)].name
     if name == "ivory" { name } else { "{name} {piece.shape.area().round()}" }

@@ -1,0 +1,38 @@
+import ./design
+
+fn stretches_in(text: Str) -> List<Text> {
+  drawing = design.parse("radius 100 background ivory {text}")
+  stretches(Window.new(drawing), drawing.cuts).map(stretch => {
+    line = drawing.symmetry.segment(stretch else return "on a lead")
+    degrees = line.end.x.atan2(line.end.y).to_degrees()
+    "{line.start.length().round()}-{line.end.length().round()}@{degrees.round()}"
+  })
+}
+
+const diamond = "repeat 4 mirrored polygon red 0,30 20,50 0,70"
+
+test "a cut runs both ways to a drawn lead, the rim or the center" {
+  expect stretches_in("{diamond} cut 0,10 cut 0,31 cut 0,99.95 cut 50@45")
+    == ["0-30@0", "30-70@0", "70-100@0", "0-100@45"]
+}
+
+test "without a mirror, the leads that reach either seam end a cut on both" {
+  halves = "repeat 4 polygon red 0,20 10,40 0,60 polygon red 50,0 60,10 70,0"
+  expect stretches_in("{halves} cut 0,55 cut 55,0 cut 0,80") == ["50-60@0", "50-60@0", "70-100@0"]
+  expect stretches_in("{halves} cut 0,65 cut 30,0.1") == ["on a lead", "on a lead"]
+}
+
+test "a corner that touches the seam ends a cut, and one that's covered doesn't" {
+  touching = "repeat 4 {each("", "mirrored")} polygon red 0,50 20,40 20,60 cut 0,20"
+  expect stretches_in(touching) == ["0-50@0"]
+  expect stretches_in("{touching} polygon blue -9,-9 -9,300 300,-9") == ["0-100@0"]
+}
+
+test "a point that's within 0.1 mm of a lead is on it" {
+  square = "repeat 4 mirrored polygon red 0,30 20,30 20,70 0,70"
+  expect stretches_in("{square} cut 0,30 cut 0,30.1 cut -0.09,29.91 cut 0,30.11")
+    == ["on a lead", "on a lead", "on a lead", "30-70@0"]
+
+  // This lead passes the point 9 mm from where it meets the seam.
+  expect stretches_in("repeat 4 mirrored polygon red 0,30 0.5,80 20,50 cut 0,39") == ["on a lead"]
+}
