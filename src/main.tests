@@ -625,3 +625,163 @@ test "the patterns can't go where the design or the picture is" with scenarios {
     expect_refusal("star -o a.svg --patterns ./star", "", 2, "is the design file")
   })
 }
+
+fn expect_list(design: Str, options: Str, list: Str, warnings: Str = "") {
+  with_tool(() => {
+    expect run_command("- -o a.svg {options}", input: design)
+      == CommandResult { exit_code: 0, stdout: list, stderr: warnings }
+  })
+}
+
+test "a cut goes down the middle of a heart, in place of slicing off its lobes" with scenarios {
+  design = """
+    radius 100
+    repeat 4 mirrored
+    background ivory
+    polygon red 0,0 70@0 100@22
+    cut 0,60
+    """
+
+  list = """
+    16 pieces from 3 templates, with 4 added lines.
+
+    template  quantity  reversed  glass
+           1         8         4  red
+           2         4         0  ivory
+           3         4         0  ivory
+
+    Nothing is flagged.
+
+    """
+
+  expect_list(design, "", list)
+}
+
+test "a cut runs from the center to the rim of a plain disk" with scenarios {
+  design = """
+    cut 0.05,50
+    radius 100
+    repeat 3
+    background ivory
+    """
+
+  list = """
+    3 pieces from 1 template, with 3 added lines.
+
+    template  quantity  reversed  glass
+           1         3         0  ivory
+
+    Nothing is flagged.
+
+    """
+
+  expect_list(design, "", list)
+}
+
+test "two cuts on one stretch are one, and --longest doesn't limit them" with scenarios {
+  design = """
+    radius 100
+    repeat 6 mirrored
+    background ivory
+    polygon gold 0,0 40@0 via 40@15 40@30
+    cut 70@0
+    cut 70@30
+    cut 0,90
+    """
+
+  list = """
+    13 pieces from 2 templates, with 12 added lines.
+
+    template  quantity  reversed  glass
+           1         1         0  gold
+           2        12         0  ivory
+
+    Nothing is flagged.
+
+    """
+
+  expect_list(design, "--longest 0", list)
+}
+
+test "what the cuts leave is mended" with scenarios {
+  design = """
+    radius 100
+    repeat 6
+    background ivory
+    polygon gold 0,0 40@0 via 40@30 40@60
+    cut 20@0
+    """
+
+  list = """
+    12 pieces from 2 templates, with 12 added lines.
+
+    template  quantity  reversed  glass
+           1         6         0  gold
+           2         6         0  ivory
+
+    Nothing is flagged.
+
+    """
+
+  expect_list(design, "", list)
+}
+
+test "a cut is in the lead to buy" with scenarios {
+  design = """
+    radius 90
+    repeat 4
+    background ivory
+    cut 45@90
+    """
+
+  list = """
+    4 pieces from 1 template, with 4 added lines.
+
+    template  quantity  reversed  glass
+           1         4         0  ivory
+
+    Nothing is flagged.
+
+    Patterns on 1 A4 page, less a 1.5 mm heart:
+      template 1: 89 × 89 mm, page 1
+
+    To buy, before waste:
+      ivory: 245 cm²
+      lead: 0.4 m, and 0.6 m for the rim
+
+    """
+
+  expect_list(design, "--patterns a.html", list)
+}
+
+test "a cut on a drawn lead is left out, with a warning" with scenarios {
+  design = """
+    radius 100
+    repeat 4
+    background ivory
+    polygon teal 0,0 200@0 200@30
+    cut 50@0
+    """
+
+  list = """
+    8 pieces from 2 templates, with 0 added lines.
+
+    template  quantity  reversed  glass
+           1         4         0  ivory
+           2         4         0  teal
+
+    Nothing is flagged.
+
+    """
+
+  warning = "glass: line 5: this cut isn't made, since its point is within 0.1 mm of a drawn lead\n"
+  expect_list(design, "", list, warning)
+}
+
+test "a misplaced cut, or one with two points, is a mistake" with scenarios {
+  header = "radius 100\nrepeat 6 mirrored\nbackground ivory\n"
+  with_tool(() => {
+    expect_refusal("- -o a.svg", "{header}cut 50@15\n", 1, "seam")
+    expect_refusal("- -o a.svg", "{header}cut 0,20 0,60\n", 1, "line 4")
+  })
+}

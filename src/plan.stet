@@ -1,10 +1,10 @@
 // The finished window, with every piece in its place and counted under its template.
-import ./cutter
 import ./design { Design, Glass, Mistake }
 import ./flaws { Limits }
 import ./geometry { Segment }
 import ./pieces { Flag, Piece }
 import ./regions { Region }
+import ./seams
 import ./shape { Shape, Spot, Vertex }
 import ./symmetry { Edge, Move, Symmetry }
 import ./templates { Drawer, Match }
@@ -22,7 +22,7 @@ pub type Plan {
   pub readonly radius: F64,
   pub readonly symmetry: Symmetry,
   pub readonly limits: Limits,
-  pub readonly warnings: List<Mistake>,  // For the polygons that don't show as they were drawn.
+  pub readonly warnings: List<Mistake>,  // For polygons and cuts that don't show as asked.
   pub readonly templates: List<Template> = [],
   pub readonly pieces: List<Placed> = [],
   added: Set<Edge>,  // Both sides of each added line.
@@ -50,17 +50,14 @@ pub fn Plan.new(design: Design, limits: Limits) -> Plan {
     result.pieces.size > 0 and tiling.find_misfit(design.radius, result.shapes()) is none
   }
 
-  var window = Window.new(design)
-  window.remove_loose_lines()
-  cutter.add_lines(edit window, limits)
-
-  plan = Plan.of(window, design, limits)
+  (window, cut_warnings) = seams.cut_window(design, limits)
+  plan = Plan.of(window, design, limits, polygon_warnings(window, design) + cut_warnings)
   if tiling.find_misfit(design.radius, plan.shapes()) is some(misfit) { fail misfit }
   plan
 }
 
 // Counts and places the pieces of a window that's been cut.
-fn Plan.of(window: Window, design: Design, limits: Limits) -> Plan {
+fn Plan.of(window: Window, design: Design, limits: Limits, take warnings: List<Mistake>) -> Plan {
   claim result.symmetry == window.symmetry and identical(result.limits, limits)
 
   // No added line is left out.
@@ -75,7 +72,7 @@ fn Plan.of(window: Window, design: Design, limits: Limits) -> Plan {
     radius: design.radius,
     symmetry: window.symmetry,
     limits,
-    warnings: warnings(window, design),
+    warnings,
     added: window.added_lines(),
   }
 
@@ -94,7 +91,7 @@ fn Plan.of(window: Window, design: Design, limits: Limits) -> Plan {
   plan
 }
 
-fn warnings(window: Window, design: Design) -> List<Mistake> {
+fn polygon_warnings(window: Window, design: Design) -> List<Mistake> {
   var found = List<Mistake>()
   for at, polygon in design.polygons {
     problem = if wedge.loses_detail(design, polygon) {

@@ -36,3 +36,47 @@ test "a point that's within 0.1 mm of a lead is on it" {
   // This lead passes the point 9 mm from where it meets the seam.
   expect stretches_in("repeat 4 mirrored polygon red 0,30 0.5,80 20,50 cut 0,39") == ["on a lead"]
 }
+
+// The number of pieces and added lines in the whole window, and then the warnings.
+fn outcome(text: Str, limits: Limits = Limits { longest: 0.0 }) -> List<Text> {
+  (window, left_out) = cut_window(design.parse("radius 100 background ivory {text}"), limits)
+  counts = "{window.pieces().size} pieces, {window.added_lines().size / 2} added"
+  [counts] + left_out.map(warning => warning.describe())
+}
+
+fn Refusal.on(self, line: Int) -> Text { "line {line}: this cut isn't made, since {@reason}" }
+
+test "a cut that's on a lead is left out, though another makes its stretch" {
+  expect outcome("{diamond}\ncut 0,30.05\ncut 0,50") == ["9 pieces, 4 added", Refusal.on_lead.on(2)]
+}
+
+const islands = "repeat 2 mirrored polygon red 0,70 20,80 0,90"
+
+test "a cut that only ties a hole to the rim is left out" {
+  expect outcome("{islands}\ncut 0,95\ncut 0,96")
+    == ["3 pieces, 0 added", Refusal.loose.on(2), Refusal.loose.on(3)]
+}
+
+test "such a cut is made if another cut opens the hole" {
+  expect outcome("{islands} cut 0,95 cut 0,20") == ["4 pieces, 4 added"]
+}
+
+test "such a cut is made if the program opens the hole" {
+  expect outcome("{islands} cut 0,95", Limits {}).size == 1
+}
+
+// The lead from 0,50 to the rim is loose, unless a cut carries it on along the seam.
+const spur = "repeat 4 polygon ivory 0,50 0,200 75,125"
+
+test "a cut joins up with a drawn lead that would be loose without it" {
+  expect outcome(spur) == ["1 pieces, 0 added"]
+  expect outcome("{spur} cut 0,20") == ["4 pieces, 4 added"]
+  expect outcome("{spur} cut {each("0,70", "70,0")}") == ["5 pieces, 4 added"]
+}
+
+test "a cut that ends at a lead which stays loose is left out" {
+  spiral = "repeat 4 polygon ivory 0,0 0,50 60,0"
+  expect outcome("{spiral} cut 0,80") == ["1 pieces, 0 added", Refusal.loose.on(1)]
+  expect outcome("{spiral} cut 0,80 cut 0,20") == ["4 pieces, 8 added"]
+  expect outcome("{spiral} cut 0,55") == ["2 pieces, 4 added"]  // A ratchet, and the ring round it.
+}

@@ -176,11 +176,9 @@ fn Symmetry.turned_back(self, edge: Edge) -> Edge {
 }
 
 // Whether a node is one of this window's.
-spec fn Symmetry.has_node(self, node: Node) -> Bool { node.sector < @repeats }
+fn Symmetry.has_node(self, node: Node) -> Bool { node.sector < @repeats }
 
-pub spec fn Symmetry.has_edge(self, edge: Edge) -> Bool {
-  @has_node(edge.from) and @has_node(edge.to)
-}
+pub fn Symmetry.has_edge(self, edge: Edge) -> Bool { @has_node(edge.from) and @has_node(edge.to) }
 
 pub spec fn Symmetry.has_move(self, move: Move) -> Bool {
   move.turns < @repeats and (@is_mirrored or not move.is_flipped)

@@ -44,10 +44,13 @@ pub fn Window.new(design: Design) -> Window {
   Window { symmetry, unseen_polygons, sides }
 }
 
+pub fn Window.pieces(self) -> List<Region> {
+  regions.trace(@symmetry, @symmetry.repeat(@sides.keys()).into_list())
+}
+
 // One piece of each set that the symmetry moves onto each other.
 pub fn Window.original_pieces(self) -> List<Region> {
-  regions.trace(@symmetry, @symmetry.repeat(@sides.keys()).into_list())
-    .filter(piece => piece.edges().has(@identity(piece)))
+  @pieces().filter(piece => piece.edges().has(@identity(piece)))
 }
 
 // The same for a piece and its copies, and different for any other piece.
@@ -84,13 +87,13 @@ pub fn Window.junctions(self) -> Set<Node> {
   Set.of(lines.filter((_, count) => count >= 3).keys())
 }
 
+pub fn Window.has_side(self, edge: Edge) -> Bool { @sides.has(@symmetry.original(edge)) }
+
 // Whether all of a piece's edges are still whole.
-pub fn Window.has_piece(self, piece: Region) -> Bool {
-  piece.edges().all(edge => @sides.has(@symmetry.original(edge)))
-}
+pub fn Window.has_piece(self, piece: Region) -> Bool { piece.edges().all(edge => @has_side(edge)) }
 
 // Whether an edge, anywhere in the window, is a side of an added line.
-pub spec fn Window.is_added(self, edge: Edge) -> Bool {
+pub fn Window.is_added(self, edge: Edge) -> Bool {
   @symmetry.has_edge(edge) and @sides.get(@symmetry.original(edge)) is some(side) and side.is_added
 }
 
@@ -162,5 +165,18 @@ pub fn Window.remove_loose_lines(edit self) {
     for edge in edges {
       if edges.has(edge.reversed()) { @sides.swap_remove(@symmetry.original(edge)) }
     }
+  }
+}
+
+// The same, but it keeps an added line that ties a hole to the rest of its piece, since a second
+// line may yet open the hole.
+pub fn Window.remove_loose_lines_but_ties(edit self) {
+  added = @sides.filter((_, side) => side.is_added)
+  @remove_loose_lines()
+
+  nodes = @original_nodes()
+  for edge, side in added {
+    is_held = [edge.from, edge.to].all(end => nodes.has(@symmetry.original_node(end)))
+    if is_held { @sides[edge] = side }
   }
 }
