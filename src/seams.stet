@@ -4,12 +4,16 @@ import ./cutter
 import ./design { Design, Mistake, SeamCut, cut_reach }
 import ./flaws { Limits }
 import ./network { weld_distance }
+import ./regions { Region }
+import ./shape { Shape }
 import ./symmetry { Edge }
 import ./window { Window }
 
 table Refusal | reason: Str {
   on_lead     | "its point is within 0.1 mm of a drawn lead"
   loose       | "it would have the same piece on both sides"
+  too_thin    | "it would leave a piece that's too thin"
+  tail        | "it would give a thin tail to a piece that has none"
 }
 
 // The window with the hobbyist's cuts and then the cutter's lines, and a warning for each cut
@@ -22,14 +26,17 @@ pub fn cut_window(design: Design, limits: Limits) -> (Window, List<Mistake>) {
   var wanted = Set.of(asked.filter_map(stretch => stretch)).keys().sorted()
   loop {
     var window = drawn
-    make_cuts(edit window, wanted)
+    refused = make_cuts(edit window, wanted, limits)
     window.remove_loose_lines_but_ties()
     cutter.add_lines(edit window, limits)
 
     // Only now is it known which cuts are loose. Those mustn't leave a part behind, or sway the
     // other lines, so it starts again without them.
-    kept = wanted.filter(stretch => is_made(window, stretch))
-    if kept.size == wanted.size { return (window, warnings(window, design.cuts, asked)) }
+    kept = wanted.filter(stretch => refused.has(stretch) or is_made(window, stretch))
+    if kept.size == wanted.size {
+      return (window, warnings(window, design.cuts, asked, refused))
+    }
+
     wanted = kept
   }
 }
@@ -50,15 +57,52 @@ fn stretches(drawn: Window, asked: [SeamCut]) -> List<Edge?> {
   })
 }
 
-fn make_cuts(edit window: Window, wanted: [Edge]) {
-  if wanted.is_empty() { return }
+// Makes each cut in turn, unless it would spoil the glass. It returns those that it refused.
+fn make_cuts(edit window: Window, wanted: [Edge], limits: Limits) -> Map<Edge, Refusal> {
+  var refused = Map<Edge, Refusal>()
+  if wanted.is_empty() { return refused }
 
   pieces = window.pieces()
-  for line in wanted {
-    middle = window.symmetry.segment(line).at(0.5)
-    piece = pieces.first_where(each => each.shape.has(middle)) else panic("a stretch is in glass")
-    window.add_line(Cut { line, lands_on: none }, window.glass(piece))
+  for _, lines in wanted.group_by(line => window.identity(piece_round(window, pieces, line))) {
+    piece = piece_round(window, pieces, lines[0])
+    glass = window.glass(piece)
+    var divided = window.only(piece)
+    had_tail = parts(divided).any(part => has_tail(part, limits))
+    for line in lines {
+      cut = Cut { line, lands_on: none }
+      var trial = divided
+      trial.add_line(cut, glass)
+      if harm(parts(trial), had_tail, limits) is some(refusal) {
+        refused[line] = refusal
+      } else {
+        divided = trial
+        window.add_line(cut, glass)
+      }
+    }
   }
+
+  refused
+}
+
+fn piece_round(window: Window, pieces: [Region], stretch: Edge) -> Region {
+  middle = window.symmetry.segment(stretch).at(0.5)
+  pieces.first_where(piece => piece.shape.has(middle)) else panic("a stretch runs through glass")
+}
+
+// The shapes that the cutter would be given.
+fn parts(take window: Window) -> List<Shape> {
+  window.remove_loose_lines_but_ties()
+  window.original_pieces().map(piece => piece.shape)
+}
+
+// No later line could mend either of these, so no added line may cause them.
+fn harm(shapes: [Shape], had_tail: Bool, limits: Limits) -> Refusal? {
+  if not shapes.all(part => part.has_room(limits.neck)) { return :too_thin }
+  if not had_tail and shapes.any(part => has_tail(part, limits)) { :tail } else { none }
+}
+
+fn has_tail(shape: Shape, limits: Limits) -> Bool {
+  flaws.find_tails(shape, limits, flaws.find(shape, limits)).size > 0
 }
 
 // Whether added lines run all along a stretch. It's in parts if other lines have ended on it.
@@ -68,11 +112,20 @@ fn is_made(window: Window, stretch: Edge) -> Bool {
   window.symmetry.split(stretch, stops.keys()).all(part => window.is_added(part))
 }
 
-fn warnings(window: Window, asked: [SeamCut], lines: [Edge?]) -> List<Mistake> {
+fn warnings(
+  window: Window,
+  asked: [SeamCut],
+  lines: [Edge?],
+  refused: Map<Edge, Refusal>,
+) -> List<Mistake> {
   var found = List<Mistake>()
   for at, cut in asked {
-    if lines[at] is some(stretch) and is_made(window, stretch) { continue }
-    refusal: Refusal = if lines[at] is none { :on_lead } else { :loose }
+    refusal: Refusal = match lines[at] {
+      some(stretch) if is_made(window, stretch) => continue
+      some(stretch) => refused.get(stretch) else :loose
+      none => :on_lead
+    }
+
     found.push(Mistake { line: cut.line, message: "this cut isn't made, since {refusal.reason}" })
   }
 

@@ -80,3 +80,44 @@ test "a cut that ends at a lead which stays loose is left out" {
   expect outcome("{spiral} cut 0,80 cut 0,20") == ["4 pieces, 8 added"]
   expect outcome("{spiral} cut 0,55") == ["2 pieces, 4 added"]  // A ratchet, and the ring round it.
 }
+
+test "a cut that would give a piece its first tail is left out" {
+  expect outcome("repeat 24 cut 0,50") == ["24 pieces, 24 added"]
+  expect outcome("repeat 36 cut 0,50") == ["1 pieces, 0 added", Refusal.tail.on(1)]
+  expect outcome("repeat 36 cut 0,50", Limits { longest: 0.0, neck: 0.5 })
+    == ["1 pieces, 0 added", Refusal.tail.on(1)]
+
+  // This stem is 8 mm wide.
+  leaf = "repeat 4 mirrored polygon green 0,10 4,10 4,60 20,75 0,90 cut 0,50"
+  expect outcome(leaf) == ["5 pieces, 0 added", Refusal.tail.on(1)]
+  expect outcome(leaf, Limits { longest: 0.0, neck: 4.0 }) == ["9 pieces, 4 added"]
+}
+
+test "a piece that has a tail may be cut so that both parts do" {
+  leaf = "repeat 4 mirrored polygon green 0,10 1,10 1,60 20,75 0,90"
+  expect outcome("{leaf} cut 0,50") == ["9 pieces, 4 added"]
+}
+
+test "a cut may make a point of under 15° that isn't a tail" {
+  expect outcome("repeat 25 cut 0,50") == ["25 pieces, 25 added"]
+}
+
+test "a cut that would leave too thin a piece is left out" {
+  expect outcome("repeat 360 cut 0,50") == ["1 pieces, 0 added", Refusal.too_thin.on(1)]
+  for (half, expected) in [
+    (1, "5 pieces, 0 added"),
+    (4, "5 pieces, 0 added"),
+    (5, "9 pieces, 4 added"),
+  ] {
+    tile = "repeat 4 mirrored polygon red 0,40 {half},40 {half},60 0,60"
+    expect outcome("{tile} cut 0,50")[0] == expected
+  }
+}
+
+test "of two cuts that can't both be made, the same one is in either order" {
+  expect outcome("repeat 18 mirrored cut 50@10") == ["18 pieces, 18 added"]
+  expect outcome("repeat 18 mirrored\ncut 50@0\ncut 50@10")
+    == ["18 pieces, 18 added", Refusal.tail.on(3)]
+  expect outcome("repeat 18 mirrored\ncut 50@10\ncut 50@0")
+    == ["18 pieces, 18 added", Refusal.tail.on(2)]
+}

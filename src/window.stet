@@ -53,6 +53,12 @@ pub fn Window.original_pieces(self) -> List<Region> {
   @pieces().filter(piece => piece.edges().has(@identity(piece)))
 }
 
+// A window that has just this piece and its copies.
+pub fn Window.only(self, piece: Region) -> Window {
+  originals = piece.edges().map(edge => @symmetry.original(edge))
+  Window { ..self, sides: Map.of(originals, edge => (edge, @sides[edge])) }
+}
+
 // The same for a piece and its copies, and different for any other piece.
 pub fn Window.identity(self, piece: Region) -> Edge {
   piece.edges().map(edge => @symmetry.original(edge)).min() else panic("a piece has edges")
