@@ -17,6 +17,7 @@ pub data Sketch {
   most_corners: Int = 5,
   hand: Hand,
   arcs: F64 = 0.0,
+  cuts: Int = 0,
 }
 
 pub fn Sketch.draw(self, seed: u32) -> Text {
@@ -37,7 +38,20 @@ pub fn Sketch.draw(self, seed: u32) -> Text {
     }
   }
 
+  for _ in 0..@cuts {
+    at = @cut_point(edit rng)
+    text.add("\ncut {at.x},{at.y}")
+  }
+
   text
+}
+
+// It's a little to one side of a seam, and far enough out to be clear of the other.
+fn Sketch.cut_point(self, edit rng: Rng) -> Point {
+  sixths = if rng.chance(0.2) { F64(rng.below(6)) } else { 5.999 * rng.float() }
+  reach = max(@radius / 6.0 * sixths, 0.2 / @symmetry.wedge_width(1.0))
+  along = geometry.polar(1.0, @symmetry.wedge_angle() * F64(rng.below(2)))
+  along * reach + along.perpendicular() * (0.19 * (rng.float() - 0.5))
 }
 
 // It may be outside the wedge or the rim.

@@ -6,6 +6,7 @@ import ./flaws { Limits }
 import ./geometry { Bounds, Point, Segment, point }
 import ./model_cuts
 import ./model_flaws
+import ./model_seams
 import ./model_tails
 import ./plan { Placed, Plan }
 import ./ruler { Lines, Outlines, mirrored, turned }
@@ -49,6 +50,7 @@ pub fn expect_rules(design: Design, plan: Plan) {
   }
 
   subject.expect_symmetrical_lines()
+  subject.expect_cuts_and_short_lines()
   subject.expect_flags_copied()
   subject.expect_no_new_tails()
   subject.expect_no_stray_leads()
@@ -89,13 +91,22 @@ fn Subject.expect_symmetrical_lines(self) {
 
   borders = Lines.of(sides)
   for line in @plan.added_lines() {
-    expect ruler.length(line) <= @plan.limits.longest
     expect @added.find(line.start, line.end).size == 1
 
     // It really divides some glass.
     beside = borders.find(line.start, line.end).map(side => owners[side])
     expect beside.size == 2 and beside[0] != beside[1]
     expect @glass_of(beside[0]) == @glass_of(beside[1])
+  }
+}
+
+// A line that's longer than the limit is a copy of one of the hobbyist's cuts.
+fn Subject.expect_cuts_and_short_lines(self) {
+  made = model_seams.expect_made_or_warned(@design, @plan, @wedge())
+    .flat_map(cut => model_cuts.copies(cut, @design.symmetry))
+  for line in @plan.added_lines() {
+    expect ruler.length(line) <= @plan.limits.longest
+      or made.any(cut => model_seams.runs_along(line, cut))
   }
 }
 
@@ -118,7 +129,10 @@ fn Subject.expect_no_new_tails(self) {
   tailed = @plan.pieces.filter(has_tail)
   if tailed.is_empty() or @plan.added_lines().is_empty() { return }
 
-  for drawn in Plan.new(@design, Limits { ..@plan.limits, longest: 0.0 }).pieces {
+  for drawn in Plan.new(
+    Design { ..@design, cuts: [] },
+    Limits { ..@plan.limits, longest: 0.0 },
+  ).pieces {
     if has_tail(drawn) { continue }
     sides = ruler.sides(drawn.piece.shape.outlines)
     expect not tailed.any(part => ruler.is_inside(sides, part.label.at))

@@ -83,7 +83,7 @@ fn is_easy(
     and (has_tail or not parts.any(part => model_tails.may_have_tail([part], limits)))
 }
 
-fn copies(line: Segment, symmetry: Symmetry) -> List<Segment> {
+pub fn copies(line: Segment, symmetry: Symmetry) -> List<Segment> {
   var found = List<Segment>()
   for turns in 0..symmetry.repeats {
     angle = tau * F64(turns) / F64(symmetry.repeats)

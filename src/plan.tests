@@ -117,6 +117,35 @@ test "any design of the smallest radius keeps the rules for any cutter" (seed: u
   expect_rules_for(:smallest, seed)
 }
 
+fn expect_rules_with_cuts(kind: Kind, seed: u32) {
+  sketch = Sketch { ..kind.sketch(seed), cuts: 1 + seed % 5 }
+  _ = checked_plan(sketch.draw(seed), designs.cutter(seed, sketch.radius))
+}
+
+test "any design with cuts keeps the rules for any cutter" (seed: u32, is_small: Bool) {
+  set_time_limit(120s)
+  expect_rules_with_cuts(if is_small { :smallest } else { :usual }, seed)
+}
+
+test "cuts keep the rules at the largest radius, and with many repeats" {
+  set_time_limit(120s)
+  expect_rules_with_cuts(each(Kind.largest, :dozens, :hundreds), each(12, 15, 16, 18, 21, 25))
+}
+
+test "neither the order of the cuts nor giving them twice changes the picture" (
+  seed: u32,
+  repeats: FewRepeats,
+  is_mirrored: Bool,
+  hand: Hand,
+) {
+  set_time_limit(120s)
+  text =
+    Sketch { symmetry: Symmetry { repeats, is_mirrored }, polygons: 2, hand, cuts: 6 }.draw(seed)
+  reordered = "{text.lines().last_items(6).reversed().join("\n")}\n{text}"
+  expect picture.draw(Plan.new(design.parse(reordered), Limits {}), 3.0)
+    == picture.draw(Plan.new(design.parse(text), Limits {}), 3.0)
+}
+
 // The next three have fixed seeds, because some designs of their kinds take minutes.
 test "designs of the largest radius keep the rules" {
   set_time_limit(120s)
@@ -188,6 +217,18 @@ test "any roomy ornament is mended, with no flag left" (
   uncut = Plan.new(design.parse(text), Limits { corner, longest: 0.0 })
   expect uncut.pieces.any(placed => placed.piece.flags().any(flag => flag.kind == ornament.flaw))
   expect checked_plan(text, Limits { corner }).flag_count() == 0
+}
+
+test "a cut is made between any roomy ornaments" (
+  seed: u32,
+  repeats: FewRepeats,
+  is_mirrored: Bool,
+  ornament: Ornament,
+) {
+  set_time_limit(120s)
+  text = ornament.draw(seed, Symmetry { repeats, is_mirrored })
+  plan = checked_plan("{text}\ncut 0,50", Limits { longest: 0.0 })
+  expect plan.warnings == [] and plan.added_lines().size == repeats
 }
 
 type StripWidth = Int where 3 <= it <= 8
