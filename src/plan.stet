@@ -59,6 +59,7 @@ pub fn Plan.new(design: Design, limits: Limits) -> Plan {
 // Counts and places the pieces of a window that's been cut.
 fn Plan.of(window: Window, design: Design, limits: Limits, take warnings: List<Mistake>) -> Plan {
   claim result.symmetry == window.symmetry and identical(result.limits, limits)
+  claim result.warnings == warnings
 
   // No added line is left out.
   claim every edge: Edge {

@@ -19,6 +19,8 @@ table Refusal | reason: Str {
 // The window with the hobbyist's cuts and then the cutter's lines, and a warning for each cut
 // that's left out.
 pub fn cut_window(design: Design, limits: Limits) -> (Window, List<Mistake>) {
+  claim if succeeds { result.0.symmetry == design.symmetry }
+
   drawn = Window.new(design)
   asked = stretches(drawn, design.cuts)
 
@@ -118,6 +120,19 @@ fn warnings(
   lines: [Edge?],
   refused: Map<Edge, Refusal>,
 ) -> List<Mistake> {
+  // Every cut is in the finished window, or has a warning.
+  claim every at, cut in asked {
+    (lines[at] is some(stretch) and is_made(window, stretch))
+      or any warning in result { warning.line == cut.line }
+  }
+
+  // No warning is for a cut that's there.
+  claim every warning in result {
+    any at, cut in asked {
+      warning.line == cut.line and not (lines[at] is some(stretch) and is_made(window, stretch))
+    }
+  }
+
   var found = List<Mistake>()
   for at, cut in asked {
     refusal: Refusal = match lines[at] {
