@@ -7,6 +7,7 @@ import ./picture
 import ./report
 
 const blossom: Str = embed "../examples/blossom.glass"
+const hearts: Str = embed "../examples/hearts.glass"
 const pinwheel: Str = embed "../examples/pinwheel.glass"
 const snowflake: Str = embed "../examples/snowflake.glass"
 
@@ -21,13 +22,13 @@ fn checked_plan(text: Str, limits: Limits = Limits {}) -> Plan {
 fn Plan.flag_count(self) -> Int { @pieces.sum(placed => placed.piece.flags().size) }
 
 test "each example keeps the rules, and needs no flags" {
-  expect checked_plan(each(blossom, pinwheel, snowflake)).flag_count() == 0
+  expect checked_plan(each(blossom, hearts, pinwheel, snowflake)).flag_count() == 0
 }
 
 test "each example keeps the rules for other cutters" {
   limits =
     each(Limits { corner: 8.0 }, Limits { corner: 170.0, neck: 12.0 }, Limits { longest: 15.0 })
-  _ = checked_plan(each(blossom, pinwheel, snowflake), limits)
+  _ = checked_plan(each(blossom, hearts, pinwheel, snowflake), limits)
 }
 
 test "tiles of one shape share a template, though they aren't copies under the symmetry" {

@@ -50,3 +50,18 @@ for longest in 0 600; do
   [ -s listed ]
   diff listed drawn
 done
+
+# A string of 98 beads on each of four mirrors, with a cut through each bead and each gap. Every
+# cut is asked for a hundred times.
+awk 'BEGIN {
+  print "radius 3000 repeat 4 mirrored background ivory"
+  for (y = 0; y < 2970; y += 30) {
+    if (y > 0) printf "polygon red 0,%d 10,%d 0,%d\n", y, y + 10, y + 20
+    for (time = 0; time < 100; time++) printf "cut 0,%d cut 0,%.2f\n", y + 10, y + 25 + time / 100
+  }
+}' > beads.glass
+
+"$PROGRAM" beads.glass -o beads.svg --longest 0 > list 2> warnings
+[ ! -s warnings ]
+grep -q '^788 pieces from 2 templates, with 788 added lines' list
+[ "$(grep -c 'class="added"' beads.svg)" = 788 ]
