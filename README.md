@@ -32,7 +32,7 @@ includes those. A red ring flags a place that it found no line to mend, and the 
 |-|-|-|
 | `--corner DEGREES` | 30 | The sharpest inward turn that you can cut. Straight is 0, and a square notch is 90. |
 | `--neck MM` | 5 | The thinnest glass that you can cut. It's measured along the middle of the lead, so add the heart to it. |
-| `--longest MM` | the radius | The longest line to add. With 0, you just see what's wrong. |
+| `--longest MM` | the radius | The longest line for the program to add. With 0, you just see your own cuts, and what's wrong. |
 | `--lead MM` | 3 | How wide to draw the lead. |
 | `--patterns FILE` | | Also saves true-size patterns, as one HTML file. |
 | `--heart MM` | 1.5 | How thick the lead's heart is, from 0 to 5. |
@@ -93,6 +93,29 @@ apart" has a neck that's no wider than the heart, and its parts are drawn in pla
 - A later polygon covers an earlier one, and a polygon can go on over several lines.
 - `A via B C` is an arc from A through B to C. At the end of a polygon, `via B` arcs back to its start.
 
+### Your own cuts
+
+Matching glass merges across a seam, so you can't draw a lead there. Ask for one with `cut`. This is
+examples/hearts.glass, which has one lead down the middle of each heart.
+
+    radius 120
+    repeat 5 mirrored
+    background #f4e9c8
+
+    polygon #d83a56  0,0 78@28 via 98@15 76@0
+    cut 0,60
+
+- The point has to be inside the rim, and within 0.1 mm of just one of the wedge's two seams.
+- The lead runs along that seam, both ways, to the first drawn lead, the rim or the center.
+- There can be any number of cuts, in any order. Two on the same stretch are one.
+- A cut is an added line, so it has a pale core, is counted in the list, and is in the lead to buy.
+- Your cuts come first, whatever `--longest` says, and the program then mends what's left.
+
+A cut is left out, with a warning that gives its line and the reason, if:
+- its point is within 0.1 mm of a drawn lead;
+- it would leave a piece that's too thin, or give a thin tail to a piece that had none as you drew it;
+- it would still have the same piece on both sides after the mending, as one line to a hole does.
+
 ## What's proved, and what's only tested
 
 Proved, for every run that finishes:
@@ -102,6 +125,9 @@ Proved, for every run that finishes:
   the list that the picture draws, with its copy under each turn or reflection of the window, and
   that list has nothing else. That's proved in whole-number polar coordinates. That those moves match
   real turns and reflections, and that a later cut loses no part of an earlier one, are only tested.
+- Each `cut` in the design gets a warning with its line number, unless added lines are found all along
+  its stretch of seam in the finished window. Finding the stretch and those lines, the warning's
+  reason, and printing it, are only tested.
 - The template quantities add up to the number of pieces, and each is the number of pieces that have
   that template. Printing them is only tested.
 - Each rectangle that's set aside for a whole pattern has a size that was asked for, is inside the
@@ -133,6 +159,9 @@ The rest is only tested, mostly against a plain model that has its own geometry:
   and seams aren't compared within 0.5 mm of a drawn side, or where the wedge is under 1 mm wide.
 - Every lead is symmetrical. The added lines are real borders between pieces, and there are no other
   new borders.
+- Each `cut` that has no warning runs from lead to lead in the picture, and no other added line is over
+  `--longest`. The order of the cuts doesn't matter. That a cut is left out only when it has to be is
+  tested on chosen designs, and between roomy ornaments.
 - The SVG and the cut list are read back. Each piece, added lead, ring and number is in its place,
   and the quantities match the numbers in the picture. The legend's sizes are checked for rectangles.
 - The patterns file is read back, and its pages are taped together. Each template has one complete
@@ -142,7 +171,7 @@ The rest is only tested, mostly against a plain model that has its own geometry:
   on the examples, and on random designs up to a radius of 400, with any heart and either paper.
 - The amounts to buy, and that a pattern's rectangle is its smallest, are tested on simple shapes.
 
-The model runs on the examples and on random designs, with arcs and with cutters from the whole range
+The model runs on the examples and on random designs, with arcs, cuts, and cutters from the whole range
 of the options. Up to a radius of 400 and 16 repeats, the seeds are generated. For a radius of 10000,
 or up to 360 repeats, they're a fixed few that are quick.
 
