@@ -118,32 +118,32 @@ A cut is left out, with a warning that gives its line and the reason, if:
 
 ## What's proved, and what's only tested
 
-Proved, for every run that finishes:
-- A corner that turns inward by more than the limit, plus 0.01°, is in the list of flags that the
-  picture draws. Measuring the angle, and drawing the ring, are only tested.
-- A cut is recorded as an added line when it's made. Each line that's still recorded at the end is in
-  the list that the picture draws, with its copy under each turn or reflection of the window, and
-  that list has nothing else. That's proved in whole-number polar coordinates. That those moves match
-  real turns and reflections, and that a later cut loses no part of an earlier one, are only tested.
-- Each `cut` in the design gets a warning with its line number, unless added lines are found all along
-  its stretch of seam in the finished window. Finding the stretch and those lines, the warning's
-  reason, and printing it, are only tested.
+Proved, for every run that finishes. These are about what the program works out. Reading your design,
+measuring lengths and angles, and drawing or printing the results are only tested.
+- A corner that turns inward by more than your limit, plus 0.01°, is flagged.
+- Every added line, yours or the program's, is repeated under each turn and reflection of the window.
+  That's proved in the program's own whole-number coordinates. That those match real turns and
+  reflections, and that no part of a line is lost as others are added, are only tested.
+- The last check of your cuts warns of each one that it doesn't find in the window, with its line
+  number, and of no other. The rest of "every cut is in the picture, or has a warning" is only tested:
+  that every cut reaches that check, that it looks in the right place, and that its warnings reach you
+  with the right reason.
 - The template quantities add up to the number of pieces, and each is the number of pieces that have
-  that template. Printing them is only tested.
-- Each rectangle that's set aside for a whole pattern has a size that was asked for, is inside the
-  page's area, and is at least 5 mm from the others there. That every pattern gets one, and is drawn
-  inside it, is only tested.
-- A large pattern's grid has room for its size, with overlaps of 10 mm, and no grid has fewer pages,
-  either way round. Measuring the pattern, and drawing it on those pages, are only tested.
+  that template. How many are reversed is only tested.
+- The spaces that are set aside for patterns on a page are inside its area, and at least 5 mm apart.
+  That every pattern gets a space, and fits in it, is only tested.
+- A large pattern's grid of pages has room for its rectangle, with overlaps of 10 mm. No grid with
+  fewer pages has room for it, either way round.
 
 Checked on every run, before anything is written:
-- The pieces fill the window, with no gap or overlap. It's proved that no plan skips this check, and
-  that it passes only if there are pieces, no side is there twice, and each side has another running
-  back along it or is measured to be within 0.25 mm of the rim. It also checks the total area, that no
-  two sides of a piece cross, and that each hole is in its piece's glass. That measuring and those
-  parts are only tested, and so is that good designs pass. It doesn't look at colors.
+- The pieces fill the window, with no gap or overlap. It's proved that no run skips this check. It's
+  also proved that it passes only if there are pieces, no side is there twice, and each side has a
+  matching one facing it or is within 0.25 mm of the rim. Its other parts are only tested: the total
+  area, that no two sides of a piece cross, and that each hole is in its piece's glass. So is that good
+  designs pass. It doesn't look at colors.
 
-The rest is only tested, mostly against a plain model that has its own geometry:
+The rest is only tested, mostly against a plain model that has its own geometry. REVIEWS.md has the
+exceptions that have been found.
 - Each neck, hole, deep curve and too-thin piece that's left is flagged. The model asks for a neck's
   flag only if there's room for 1.1 times `--neck` on both sides, or a hole beside it.
 - Each thin tail is flagged, and each such flag is in a tail. The model measures from every corner and
