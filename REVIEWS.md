@@ -84,3 +84,73 @@ These follow README.md and NOTES.md, but could hurt.
 - **"Nothing is flagged" can come with "no glass is left".** That happens to the border of `radius 100
   repeat 4 mirrored background ivory polygon red 0,0 95@0 via 95@20 95@45`, with `--heart 5` and
   `--patterns`.
+
+## 2027-01-08, at 11f18f2
+
+This looked where the review above didn't. Its bugs weren't tried again.
+
+### What was tried
+- 12,000 random designs of circles, rings, petals and stems, typed to one decimal. A separate checker
+  measured each template for necks, tails, thinness, holes and deep curves. The only wrong flags were
+  those of deep curves, and some necks with little room on one side. Both are below.
+- 12,000 more with patterns, any heart and varied `--corner`. There was no panic, no added line made a
+  point under 15°, and with `--heart 0` each pattern had the legend's size.
+- 1,200 designs with one shape at three places and slants. It always got one template.
+- Traced outlines of up to 5,000 points, and the examples at 50 times their size or with `--corner 0`.
+  None took over five seconds.
+- Arcs that close on themselves, odd colors and line ends, the picture as Chromium draws it, and `-o`
+  as a pipe, a link, a folder or standard error.
+
+### Bugs, worst first
+
+**1. A piece wraps nearly all the way round a circle, and "Nothing is flagged".** This is a 40 mm
+roundel with a triangle in it. The triangle's corners are on the circle, to one decimal, and none is
+outside it.
+
+    radius 100
+    repeat 4
+    background ivory
+    polygon red 35,20 via 55,40 35,60 via 15,40
+    polygon gold 15.7,34.8 40.2,59.3 49.1,25.9
+
+The ivory meets a true circle, so over 170° of it is a deep inward curve, which NOTES.md says is cut
+or flagged. Without the triangle, each roundel gets three lines, as it should. With it, template 1 is
+one piece with four keyholes, each of which goes 334° round its roundel and has an 8 mm mouth. That
+can't be cut, and there's no flag or warning. With the last two lines swapped, the triangle is covered
+and doesn't show at all, but the keyholes are still there, at 324°. Of 400 such roundels with a
+triangle, 65 left over 185° unflagged. Of 400 plain ones, none did.
+
+**2. An arc that goes a full turn can come out as a different circle, with no warning.**
+
+    radius 100
+    repeat 4
+    background ivory
+    polygon red 20@45 via 20@225 20@405
+
+This should be a disk of radius 20, as it is with `20@404.9`, or with `20@0 via 20@180 20@360`. Or it
+should be refused, as `0,20 via 0,-20 0,20` is. It exits with 0 and draws a red ratchet in five pieces,
+whose edge runs from 16 to 25 mm from the center. `50@-45 via 50@135 50@315` gives a cushion that
+reaches only 36 to 40 mm. Of 96 such circles, with four radii and a start every 15°, 38 were wrong, 35
+were refused and 23 were right.
+
+**3. In the legend, a long color name pushes the size under the next thumbnail.** It's only cosmetic.
+
+    radius 600 repeat 6 mirrored background ivory
+    polygon lightgoldenrodyellow 0,0 500@0 via 400@20 300@30
+
+Each entry should be readable. In Chromium, template 2's thumbnail hides the "mm" of "600 × 520 mm",
+and template 3's is drawn over the end of the next. `mediumspringgreen` does it too.
+
+### For the owner to decide
+These follow NOTES.md, or it doesn't say, but they could hurt.
+- **A slight dent that's really drawn hides a deep curve too.** In `radius 80 repeat 5 mirrored
+  background ivory polygon red 33,43 via 36,46 33,49 via 30,46`, the bead is 0.3 mm off the seam. The
+  ivory goes 338° round it, and nothing is flagged. Should turning back by 1° be enough to end a curve?
+- **A deep, narrow notch passes if its tip is rounded.** `radius 100 repeat 4 mirrored background ivory
+  polygon red 0,0 0,40 via 2.5,41 3.5,43.3 10,110 110@45` leaves one red disk with four slots, each
+  60 mm deep and 7 mm wide near the tip. No line is added, and nothing is flagged.
+- **A waist under a wide, flat head isn't a neck.** In `radius 100 repeat 4 mirrored background ivory
+  polygon red 0,40 10,40 1.5,60 15,62 15,64 0,64`, a 30 mm bar hangs on 3 mm of glass. With
+  `--longest 0 --corner 90`, that piece has flags for its corners, but none for a neck or a tail.
+- **With old Mac line ends (CR alone), the first `//` drops the rest of the design.** If the radius,
+  repeat and background come before it, that gives a blank window, with exit 0 and no warning.
