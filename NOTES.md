@@ -1,9 +1,7 @@
 # Notes
 
 ## Open questions about the spec
-- **Should a `cut` be made even if it gives a piece its first tail, or leaves one too thin?** It's an
-  added line, so rule 8 is taken to say no, and it's left out with a warning.
-- **May a `cut` make a point sharper than 15°?** It's taken that it may, as a drawn lead may.
+None.
 
 ## Rules that must always hold
 1. No piece has an inward corner beyond my cutter's limit, unless it's flagged.
@@ -55,7 +53,8 @@
 - A piece with no room for a circle as wide as `--neck`, give or take 3%, is flagged as "too thin",
   and is never cut. No added line makes such a piece. Glass that's exactly as wide as `--neck` is cut
   like any other, so an added line can make a piece that's 1.5% narrower.
-- No line that the program chooses makes a point sharper than 15°.
+- No line that the program chooses makes a point sharper than 15°. A `cut` may, as a drawn lead may.
+- A `cut` that would give a piece its first tail, or leave one too thin, is left out with a warning.
 - A long neck's flag stands for the way from one place with room for the circle to another, and any
   bend or bump within twice `--neck` of that way. A longer spur is a tail. So is a dead end, even if
   it's pinched or ends in a small bead, and so has a neck's flag too.
