@@ -785,3 +785,32 @@ test "a misplaced cut, or one with two points, is a mistake" with scenarios {
     expect_refusal("- -o a.svg", "{header}cut 0,20 0,60\n", 1, "line 4")
   })
 }
+
+// Two slots run in from the rim. Each has a dent in its round tip, at 0,40.
+fn slots(side: Str) -> Text {
+  "radius 100\nrepeat 2 mirrored\nbackground ivory\npolygon red 0,40 {side} 0,110\n"
+}
+
+const slots_list = """
+  3 pieces from 2 templates, with 0 added lines.
+
+  template  quantity  reversed  glass
+         1         1         0  ivory
+         2         2         0  red
+
+  """
+
+test "a deep curve with a dent gets one flag, at its middle corner" with scenarios {
+  (side, options) = each(
+    ("6,39 12,40.5 17,44.5 20,50.5 20,110", "--longest 0"),
+    ("6,38 12,40 17,44 20,50 20,110", "--longest 0 --corner 45"),
+  )
+
+  flags = "Flagged as too hard to cut:\n  template 1: deep inward curve at 0,40 and 1 more\n"
+  expect_list(slots(side), options, "{slots_list}\n{flags}")
+}
+
+test "a curve's outward turns are taken off" with scenarios {
+  design = slots("6,39 12,40.5 17,44.5 20,50.5 28,110")
+  expect_list(design, "", "{slots_list}\nNothing is flagged.\n")
+}

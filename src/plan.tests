@@ -1,10 +1,12 @@
 import ./design
 import ./designs { Hand, Kind, Ornament, Sketch }
+import ./geometry { Point, point }
 import ./limbs { Limb }
 import ./model
 import ./model_output
 import ./picture
 import ./report
+import ./ruler
 
 const blossom: Str = embed "../examples/blossom.glass"
 const hearts: Str = embed "../examples/hearts.glass"
@@ -54,6 +56,28 @@ test "a deep curve is found though a long outward curve runs on from it" {
   flagged =
     checked_plan(hook, Limits { longest: 0.0 }).pieces.flat_map(placed => placed.piece.flags())
   expect flagged.any(flag => flag.kind == :bay and flag.at.x < 1000.0 and flag.at.x > 800.0)
+}
+
+// How far round a point each ivory piece goes, in degrees, counting its sides that are this near.
+fn Plan.wraps(self, middle: Point, reach: F64) -> List<F64> {
+  @pieces.filter(placed => @templates[placed.template].glass.name == "ivory").map(placed => {
+    ruler.sides(placed.piece.shape.outlines)
+      .filter(side => [side.start, side.end].all(end => (end - middle).length() < reach))
+      .sum(side => ruler.angle_between(side.start - middle, side.end - middle))
+  })
+}
+
+test "glass that goes round a dented circle is divided" {
+  roundel = "radius 100 repeat 4 background ivory polygon red 35,20 via 55,40 35,60 via 15,40"
+  bead = "radius 80 repeat 5 mirrored background ivory polygon red 33,43 via 36,46 33,49 via 30,46"
+  (text, middle, reach) = each(
+    ("{roundel} polygon gold 15.7,34.8 40.2,59.3 49.1,25.9", point(35.0, 40.0), 20.2),
+    (bead, point(33.0, 46.0), 3.2),
+  )
+
+  plan = checked_plan(text)
+  expect plan.flag_count() == 0
+  expect plan.wraps(middle, reach).all(degrees => degrees < 190.0)
 }
 
 test "the narrowest wedges still make a window" {
