@@ -116,6 +116,8 @@ pub table Ornament | flaw: flaws.Kind {
   dumbbell         | :neck
   horseshoe        | :bay
   disk             | :hole
+  pebble           | :bay
+  flower           | :bay
 }
 
 // A window with one ornament of some size and slant, in the middle of its wedge.
@@ -161,5 +163,23 @@ fn Ornament.outline(self, edit rng: Rng) -> List<(F64, F64, Bool)> {
       (12.0, 19.0, false),
     ]
     :disk => [(30.0, 0.0, false), (0.0, 30.0, true), (-30.0, 0.0, false), (0.0, -30.0, true)]
+
+    // A circle that's traced by hand, so that it has slight dents.
+    :pebble => List.filled_by(48, corner => {
+      at = geometry.polar(30.0 + 0.6 * rng.float(), tau * F64(corner) / 48.0)
+      (at.x, at.y, false)
+    })
+
+    // No petal is deep by itself, but a few in a row are.
+    :flower => {
+      (count, tip) = (2 * rng.between(5, 8), 36.0 + 2.0 * rng.float())
+      List.filled_by(count, corner => {
+        at = geometry.polar(
+          if corner % 2 == 0 { 28.0 } else { tip },
+          tau * F64(corner) / F64(count),
+        )
+        (at.x, at.y, corner % 2 == 1)
+      })
+    }
   }
 }

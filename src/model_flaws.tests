@@ -29,31 +29,72 @@ pub fn expect_corners_and_holes_flagged(outlines: Outlines, flags: [Flag], limit
   expect outlines[1..].all(outline => outline.any(at => holes.any(flag => is_same(flag, at))))
 }
 
-// A run of gentle inward corners that adds up to more than 170° has a flag on its stretch of
-// outline, and every such flag is on a stretch that turns inward by that much.
+// A corner of an outline, and how far it turns inward.
+data Bend { at: Point, turn: F64, is_sharp: Bool }
+
+// Some bends in a row, which may go on past the last one to the first.
+data Stretch { from: Int, size: Int, turn: F64 }
+
+// The stretch that turns inward the most has one flag, at its middle corner. So has the deepest of
+// those that don't overlap it, and so on, while they're deep. There's no other such flag.
 pub fn expect_deep_curves_flagged(outlines: Outlines, flags: [Flag]) {
-  (corners, bays) = (places(flags, :corner), places(flags, :bay))
-  var deep = List<Point>()
+  var bays = places(flags, :bay)
   for outline in outlines {
-    turns = List.filled_by(outline.size, index => ruler.inward_turn(outline, index))
-    is_gentle = outline.map(at => not corners.any(flag => is_same(flag, at)))
+    bends = bends_of(outline, places(flags, :corner))
 
-    // The program lets a curve waver outward a little, so its stretch may be longer than the run.
-    stretches = runs(outline.size, index => turns[index] > -1.001)
-    for run in runs(outline.size, index => is_gentle[index] and turns[index] > -0.001) {
-      if run.sum(index => turns[index]) < 170.02 { continue }
-      stretch = stretches.first_where(each => each.has(run[0])) else panic("a run is in a stretch")
-      expect stretch.any(index => bays.any(flag => is_same(flag, outline[index])))
-    }
+    // Where two stretches turn as far, either will do.
+    ranked = deep_stretches(bends).sorted_by(stretch => {
+      -stretch.turn - if stretch.flag(bends, bays) is none { 0.0 } else { 0.001 }
+    })
 
-    for stretch in stretches {
-      if stretch.sum(index => max(turns[index], 0.0)) > 170.0 {
-        deep.append(stretch.map(index => outline[index]))
-      }
+    var taken = Set<Int>()
+    for stretch in ranked {
+      if any step in 0..stretch.size { taken.has((stretch.from + step) % bends.size) } { continue }
+      for step in 0..stretch.size { taken.add((stretch.from + step) % bends.size) }
+
+      flag = stretch.flag(bends, bays)
+      expect flag is not none or stretch.turn < 170.02
+      if flag is some(at) { _ = bays.remove(at) }
     }
   }
 
-  expect bays.all(flag => deep.any(at => is_same(flag, at)))
+  expect bays == []
+}
+
+fn bends_of(outline: [Point], sharp: [Point]) -> List<Bend> {
+  List
+    .filled_by(outline.size, index => {
+      (at, turn) = (outline[index], ruler.inward_turn(outline, index))
+      Bend { at, turn, is_sharp: turn > 0.0 and sharp.any(flag => is_same(flag, at)) }
+    })
+    .filter(bend => bend.turn.abs() > 0.000_1)
+}
+
+// Those with no sharp corner that turn by over 170°. It leaves out any that would turn more with a
+// corner added at one end, or without their first few.
+fn deep_stretches(bends: [Bend]) -> List<Stretch> {
+  deepens = bends.map(bend => bend.turn > 0.0 and not bend.is_sharp)
+  var found = List<Stretch>()
+  for from in 0..bends.size {
+    var turn = 0.0
+    for size in 1..=bends.size {
+      last = bends[(from + size - 1) % bends.size]
+      turn += last.turn
+      if last.is_sharp or turn < -0.001 { break }
+
+      can_grow = size < bends.size
+        and (deepens[(from + size) % bends.size] or deepens[(from + bends.size - 1) % bends.size])
+      if turn > 170.0 and not can_grow { found.push(Stretch { from, size, turn }) }
+    }
+  }
+
+  found
+}
+
+// Which of the flags is at the middle corner, or at either of the middle two.
+fn Stretch.flag(self, bends: [Bend], flags: [Point]) -> Int? {
+  middles = [(@size - 1) / 2, @size / 2].map(step => bends[(@from + step) % bends.size].at)
+  flags.find_where(flag => middles.any(at => is_same(flag, at)))
 }
 
 // The longest runs of positions round a loop that pass a test.
