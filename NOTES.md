@@ -19,7 +19,8 @@ None.
 11. No two patterns overlap, and nothing is drawn in a margin.
 12. The heart changes no piece, added line, flag or picture.
 13. Every cut that I ask for is in the picture, or has a warning.
-14. A design with no `cut` gets the same picture, list and patterns as before there were cuts.
+14. The handling of cuts changes nothing in a design that has no `cut`.
+15. No piece has a deep inward curve, unless it's flagged.
 
 ## Other rules that a user would notice
 - The cutter's limit is how many degrees an outline may turn inward at one corner, and is 30 by default.
@@ -44,8 +45,9 @@ None.
 - A cut's point may be exactly 0.1 mm from its seam, on either side, but not exactly on the rim. The
   rim doesn't count as a drawn lead.
 - A corner is also measured from 1.5 mm away on each side, so a tight curve counts as a sharp corner.
-- Gentle inward corners that add up to more than 170° in a row are a "deep inward curve", which is
-  cut or flagged whatever `--corner` says. It ends where the outline has turned back by 1°.
+- Where deep inward curves overlap, the one that turns the most has the flag. So two bays share a flag
+  if the outline between them turns back by less than either turns in. A junction on a straight side
+  isn't counted in finding the middle corner.
 - A neck is narrower than `--neck`, and widens on both sides. A tapering point or tail isn't one. To
   widen, each side needs room for a whole circle that's 1.5 times as wide as the neck, or as wide as
   `--neck` if that's less, and at least 1.1 times the neck. Necks within `--neck` of each other share

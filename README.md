@@ -38,6 +38,11 @@ includes those. A red ring flags a place that it found no line to mend, and the 
 | `--heart MM` | 1.5 | How thick the lead's heart is, from 0 to 5. |
 | `--paper NAME` | `a4` | What the patterns are printed on, `a4` or `letter`. |
 
+A **deep inward curve** is any stretch of outline, with no sharp inward corner, that turns inward by
+more than 170° in all, with its outward turns taken off. So a dent or a scallop doesn't end one. It's
+divided, or gets one flag, at its middle corner. A narrow, round-tipped notch that turns by under 170°
+can pass, however far in it goes. A lower `--corner` catches more of those.
+
 Glass is in a **thin tail** if it's more than four times `--neck`, or 20 mm by default, from the edge
 of the nearest circle as wide as `--neck` that fits in its piece. That's measured through the glass,
 give or take 10%. So a straight-sided point of 10° is a tail, and one of 15° isn't. Each tail is
@@ -145,7 +150,8 @@ Checked on every run, before anything is written:
 The rest is only tested, mostly against a plain model that has its own geometry. REVIEWS.md has the
 exceptions that have been found.
 - Each neck, hole, deep curve and too-thin piece that's left is flagged. The model asks for a neck's
-  flag only if there's room for 1.1 times `--neck` on both sides, or a hole beside it.
+  flag only if there's room for 1.1 times `--neck` on both sides, or a hole beside it. For deep curves,
+  it adds up every stretch of outline, and asks for just the flags that are described above.
 - Each thin tail is flagged, and each such flag is in a tail. The model measures from every corner and
   the middle of every side. Unless that's in a dead end 2.5 times `--neck` deep, it accepts any neck's
   or tail's flag on the piece. That a tail has just one flag, at its tip, and a long neck has none, is
@@ -153,8 +159,8 @@ exceptions that have been found.
 - A piece that has a tail was cut from one that had a tail as it was drawn.
 - No corner or neck is left flagged if one line straight across would plainly mend it, in a piece
   with no hole. Unless the piece has a tail, that line has to leave no long, thin glass. The examples,
-  and roomy stars, dumbbells, horseshoes and disks, end with no flag. So do borders and bent strips
-  that are exactly as wide as `--neck`.
+  and roomy stars, dumbbells, horseshoes, flowers and plain or dented disks, end with no flag. So do
+  borders and bent strips that are exactly as wide as `--neck`.
 - The pieces have the right colors, merge across seams and fit their templates within 0.35 mm. Colors
   and seams aren't compared within 0.5 mm of a drawn side, or where the wedge is under 1 mm wide.
 - Every lead is symmetrical. The added lines are real borders between pieces, and there are no other

@@ -14,8 +14,8 @@ const wheel_reach = 1.5
 // Glass can't be broken out of a bay that curves round by more degrees than this.
 pub const max_bay_turn = 170.0
 
-// A bay ends where the outline turns outward by this many degrees, at one corner or over several.
-const bay_end_turn = 1.0
+// Only rounding makes a straight line turn by this many degrees.
+const straight = 0.000_1
 
 pub fn is_inward(shape: Shape, vertex: Vertex) -> Bool { shape.inward_turn(vertex) > angle_error }
 
@@ -45,39 +45,74 @@ fn within_reach(shape: Shape, vertex: Vertex, direction: Int) -> Point {
   at
 }
 
-// A stretch of outline with only gentle inward corners, and the sum of their turns.
-pub data Bay { vertices: List<Vertex> = [], turn: F64 = 0.0 }
+// A stretch of outline with no sharp inward corner. `turn` has its outward turns taken off.
+pub data Bay { vertices: List<Vertex>, turn: F64 }
 
-// A sharp corner ends a bay too, since it needs a cut of its own.
-pub fn deep_bays(shape: Shape, limit: CornerLimit) -> List<Bay> {
+// Each bay is as deep as it can be, and none overlaps another. To find just the round parts of
+// them, give `most_back`, which ends a bay where the outline has turned back by that many degrees.
+pub fn deep_bays(shape: Shape, limit: CornerLimit, most_back: F64 = F64.infinity()) -> List<Bay> {
   var bays = List<Bay>()
   for outline, points in shape.outlines {
-    vertices = List.filled_by(points.size, index => Vertex { outline, index })
-    is_end = vertices.map(vertex => {
-      shape.inward_turn(vertex) < -bay_end_turn or is_sharp(shape, vertex, limit)
+    // No bay can go past a sharp corner, which needs a cut of its own.
+    turns = List.filled_by(points.size, index => {
+      vertex = Vertex { outline, index }
+      if is_sharp(shape, vertex, limit) { -F64.infinity() } else { shape.inward_turn(vertex) }
     })
 
-    start = is_end.find(true)
-      else vertices.find_where(vertex => shape.inward_turn(vertex) < -angle_error)
-      else 0
-
-    // `outward` is how far the outline has turned back since the bay was at its deepest.
-    var bay = Bay {}, outward = 0.0
-    for steps in 0..vertices.size {
-      vertex = shape.step(vertices[start], steps)
-      outward -= shape.inward_turn(vertex)
-      if is_end[vertex.index] or outward > min(bay.turn, bay_end_turn) {
-        bays.push(replace(edit bay, Bay {}))
-        outward = 0.0
-        continue
+    start = after_most_outward(turns)
+    round = turns[start..] + turns[..start]
+    var found = List<Bay>(), from = 0
+    while from < round.size {
+      (count, turn) = deepest_start(round[from..], most_back)
+      if turn > max_bay_turn + angle_error {
+        first = Vertex { outline, index: (start + from) % points.size }
+        found.push(Bay { vertices: List.filled_by(count, steps => shape.step(first, steps)), turn })
       }
 
-      if outward < 0.0 { bay.turn -= replace(edit outward, 0.0) }
-      if is_inward(shape, vertex) or not bay.vertices.is_empty() { bay.vertices.push(vertex) }
+      from += max(count, 1)
     }
 
-    bays.push(bay)
+    // They're listed from the outline's first outward corner, since rounding can decide `start`.
+    first_out = turns.find_where(turn => turn < -angle_error) else 0
+    bays.append(found.sorted_by(bay => (bay.vertices[0].index - first_out).floor_mod(points.size)))
   }
 
-  bays.filter(bay => bay.turn > max_bay_turn + angle_error)
+  bays
+}
+
+// Where to open a loop of turns so that no bay is broken. Going round twice finds a stretch that
+// runs on past the loop's end.
+fn after_most_outward(turns: [F64]) -> Int {
+  var outward = 0.0, most = 0.0, start = 0
+  for at in 0..2 * turns.size {
+    outward = max(outward - turns[at % turns.size], 0.0)
+    if outward > most + straight {
+      most = outward
+      start = (at + 1) % turns.size
+    }
+  }
+
+  start
+}
+
+// How many of the first turns add up to the most, and their sum. It stops once they've canceled
+// out, since what follows is as deep without them.
+fn deepest_start(turns: [F64], most_back: F64) -> (Int, F64) {
+  var sum = 0.0, deepest = 0.0, count = 0
+  for at, turn in turns {
+    sum += turn
+    if sum < straight or deepest - sum > most_back { break }
+    if sum > deepest + straight {
+      deepest = sum
+      count = at + 1
+    }
+  }
+
+  (count, deepest)
+}
+
+// A node partway along a straight side doesn't count as a corner.
+pub fn Bay.middle_corner(self, shape: Shape) -> Vertex {
+  corners = @vertices.filter(vertex => shape.inward_turn(vertex).abs() >= straight)
+  corners[corners.size / 2]
 }

@@ -1,7 +1,7 @@
 // Chooses the best dividing line for one flaw in one piece. It measures each likely line roughly,
 // and then tries the best few, along with their copies, to see what pieces they really leave.
 import ./corners
-import ./flaws { Flaw, Limits }
+import ./flaws { Bays, Flaw, Limits }
 import ./geometry { Point, Segment, rounding_error }
 import ./regions { Region }
 import ./shape { Shape, Vertex }
@@ -44,6 +44,7 @@ data Offer { division: Division, flaws: List<List<Flaw>>, price: F64 }
 pub type Bench {
   symmetry: Symmetry,
   limits: Limits,
+  bays: Bays,
   piece: Region,
   own_moves: List<Move>,     // Those that move the piece onto itself.
   junctions: Set<Node>,      // The piece's nodes where three or more lines meet.
@@ -61,7 +62,15 @@ pub fn Bench.new(
   own_moves =
     symmetry.moves().filter(move => edges.has(symmetry.moved_edge(piece.first_edge(), move)))
   junctions = Set.of(edges.map(edge => edge.from)).intersection(all_junctions)
-  Bench { symmetry, limits, own_moves, junctions, flaws: flaws.find(piece.shape, limits), piece }
+  found = flaws.find(piece.shape, limits, :round)
+  Bench { symmetry, limits, bays: :round, own_moves, junctions, flaws: found, piece }
+}
+
+// At first only the round parts of deep curves count. A line that ties two holes together joins
+// their curves into a longer one, so it would seem to make things worse.
+pub fn Bench.count_whole_bays(edit self) {
+  @bays = :whole
+  @flaws = @flaws.filter(flaw => flaw.kind != :bay) + flaws.find_bays(@piece.shape, @limits, :whole)
 }
 
 // Each part needs this much room, so no cut is worth trying if the whole piece hasn't got it.
@@ -98,7 +107,7 @@ fn Bench.offer(edit self, candidate: Candidate) -> Offer? {
   if @ends_new_tail(line, parts) { return none }
   if not parts.all(part => part.shape.has_room(@limits.neck)) { return none }
 
-  left = parts.map(part => flaws.find(part.shape, @limits))
+  left = parts.map(part => flaws.find(part.shape, @limits, @bays))
   mended = severity(@flaws) - severity(left.flat_map(each => each))
   if mended < 0.05 { return none }
 

@@ -34,9 +34,15 @@ fn cut_each_piece(edit window: Window, limits: Limits) -> Bool {
   has_cut
 }
 
+fn first_division(take bench: Bench, edit stuck: Set<List<Node>>) -> Division? {
+  if mend_a_flaw(edit bench, edit stuck) is some(division) { return division }
+  bench.count_whole_bays()
+  mend_a_flaw(edit bench, edit stuck)
+}
+
 // `stuck` has the sites where no cut helped earlier in this round. A cut is tried along with its
 // copies, so it wouldn't help at a copy of such a flaw either.
-fn first_division(take bench: Bench, edit stuck: Set<List<Node>>) -> Division? {
+fn mend_a_flaw(edit bench: Bench, edit stuck: Set<List<Node>>) -> Division? {
   if bench.flaws.is_empty() or not bench.has_room() { return none }
 
   for flaw in bench.flaws.sorted_by(each => (Int(each.kind), -each.severity)) {

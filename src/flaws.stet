@@ -22,8 +22,15 @@ pub table Kind | label: Str {
 // one of `starts`.
 pub data Flaw { kind: Kind, at: Point, severity: F64, starts: List<Vertex> }
 
+// What to look for: all of each deep curve, or just its parts that are deep without turning back by
+// more than a dent does.
+pub table Bays | most_back: F64 {
+  round        | 10.0
+  whole        | F64.infinity()
+}
+
 // All but the tails. No line is added to mend those, so they take no part in pricing a cut.
-pub fn find(shape: Shape, limits: Limits) -> List<Flaw> {
+pub fn find(shape: Shape, limits: Limits, bays: Bays = :whole) -> List<Flaw> {
   var flaws = List<Flaw>()
 
   // The margin keeps this flag off every copy of a part that a cut was allowed to make.
@@ -41,12 +48,7 @@ pub fn find(shape: Shape, limits: Limits) -> List<Flaw> {
     flaws.push(Flaw { kind: :corner, at: shape.point(vertex), severity, starts: [vertex] })
   }
 
-  for bay in corners.deep_bays(shape, limits.corner) {
-    // The square makes a cut in the middle of a bay count for more than one near its end.
-    severity = (bay.turn / corners.max_bay_turn).powi(2)
-    at = shape.point(bay.vertices[bay.vertices.size / 2])
-    flaws.push(Flaw { kind: :bay, at, severity, starts: bay.vertices })
-  }
+  flaws.append(find_bays(shape, limits, bays))
 
   for hole in holes(shape) {
     // A hole that touches nothing takes two cuts to open.
@@ -55,6 +57,16 @@ pub fn find(shape: Shape, limits: Limits) -> List<Flaw> {
   }
 
   flaws
+}
+
+pub fn find_bays(shape: Shape, limits: Limits, bays: Bays) -> List<Flaw> {
+  corners.deep_bays(shape, limits.corner, bays.most_back).map(bay => {
+    // The square makes a cut in the middle of a bay count for more than one near its end. With the
+    // outward turns taken off, each half of a scalloped bay would be nearly as bad as all of it.
+    inward = bay.vertices.sum(vertex => max(shape.inward_turn(vertex), 0.0))
+    severity = (inward / corners.max_bay_turn).powi(2)
+    Flaw { kind: :bay, at: shape.point(bay.middle_corner(shape)), severity, starts: bay.vertices }
+  })
 }
 
 // `others` are what `find` gave for this shape, which can be slow to find again.
