@@ -814,3 +814,37 @@ test "a curve's outward turns are taken off" with scenarios {
   design = slots("6,39 12,40.5 17,44.5 20,50.5 28,110")
   expect_list(design, "", "{slots_list}\nNothing is flagged.\n")
 }
+
+const plain_header = "radius 100\nrepeat 4\nbackground ivory\n"
+
+test "an arc that goes a full turn is a mistake" with scenarios {
+  arc = each("20@45 via 20@225 20@405", "20@0 via 20@180 20@360")
+  with_tool(() => {
+    expect_refusal("- -o a.svg", "{plain_header}polygon red {arc}\n", 1, each("two arcs", "line 4"))
+  })
+}
+
+test "an arc that stops just short of a full turn is a disk" with scenarios {
+  list = """
+    5 pieces from 2 templates, with 4 added lines.
+
+    template  quantity  reversed  glass
+           1         1         0  red
+           2         4         0  ivory
+
+    Nothing is flagged.
+
+    Patterns on 1 A4 page, less a 1.5 mm heart:
+      template 1: 39 × 39 mm, page 1
+      template 2: 99 × 99 mm, page 1
+
+    To buy, before waste:
+      red: 12 cm²
+      ivory: 292 cm²
+      lead: 0.5 m, and 0.7 m for the rim
+
+    """
+
+  design = "{plain_header}polygon red 20@45 via 20@225 20@404.9\ncut 0,60\n"
+  expect_list(design, "--patterns a.html", list)
+}
