@@ -46,6 +46,55 @@ test "a mistake in an arc names its line" {
     == "line 1: `5,5` is too nearly in line with the ends of its arc"
 }
 
+type Distance = Int where 1 <= it <= 9000
+type Turns = Int where -2 <= it <= 2
+
+// How far an arc's end is from its start, and whether that's far enough to fix a circle.
+table Gap | millimeters: F64 | is_enough: Bool {
+  closed  | 0.0              | false
+  hair    | 0.000_000_001    | false
+  under   | 0.000_999_9      | false
+  least   | 0.001_000_1      | true
+  plain   | 0.1              | true
+}
+
+test "an arc is on the circle that was meant, or its ends are too close and it's refused" (
+  radius: Distance,
+  start: u8,
+  turns: Turns,
+  gap: Gap,
+  is_last: Bool,
+) {
+  short_by = (2.0 * (gap.millimeters / F64(2 * radius)).asin()).to_degrees()
+  (from, through) = ("{radius}@{start}", "{radius}@{Int(start) + 180}")
+  to = "{radius}@{F64(Int(start) + 360 * turns) - short_by}"
+  text = if is_last { "{to} {from} via {through}" } else { "{from} via {through} {to}" }
+
+  if gap.is_enough {
+    corners = parse("{header}polygon red {text}").polygons[0].corners
+    expect corners.size >= 36 and corners.all(corner => corner.length().is_near(F64(radius), 0.001))
+  } else {
+    mistake = mistake_in("{header}polygon red {text}")
+    expect mistake.starts_with("line 4: ") and mistake.contains("two arcs")
+  }
+}
+
+test "an arc's ends can be exactly 0.001 mm apart" (x: Distance) {
+  expect mistake_in("{header}polygon red {x},20 via {x},-20 {x}.001,20") == "no mistake"
+}
+
+test "an arc can't go through one of its own ends, however that's written" (
+  radius: Distance,
+  start: u8,
+  turns: Turns,
+) {
+  (end, other) = ("{radius}@{start}", "{radius}@{Int(start) + 100}")
+  through = "{radius}@{Int(start) + 360 * turns}"
+  arc = each("{end} via {through} {other}", "{other} via {through} {end}")
+  expect mistake_in("polygon red {arc}")
+    == "line 1: `{through}` is too nearly in line with the ends of its arc"
+}
+
 test "two spellings of a color are one glass" {
   design = parse("{header}polygon red 0,0 1,1 0,1 polygon #FF0000 0,0 1,1 0,1")
   expect design.glasses.map(glass => glass.name) == ["ivory", "red"]
