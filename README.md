@@ -97,6 +97,8 @@ apart" has a neck that's no wider than the heart, and its parts are drawn in pla
   You get a warning for each polygon that has a point moved by more than 1 mm.
 - A later polygon covers an earlier one, and a polygon can go on over several lines.
 - `A via B C` is an arc from A through B to C. At the end of a polygon, `via B` arcs back to its start.
+- An arc can't go a full turn. It's a mistake if its ends are under 0.001 mm apart, however they're
+  written. Draw a circle as two arcs, such as `35,20 via 55,40 35,60 via 15,40`.
 
 ### Your own cuts
 

@@ -11,6 +11,10 @@ const max_length = 10_000.0
 const arc_error = 0.03
 const max_arc_turn = 10.0
 
+// Ends that are any closer are one point, and two points can't fix a circle. This lets in exactly
+// 0.001 mm, however it's rounded.
+const min_arc_gap = 0.001 - 1.0e-9
+
 // Wherever the wedge is under 0.2 mm wide, it's joined to the center. The rim has to be clear of
 // that, or there would be no window left.
 const min_wedge_width = 0.21
@@ -164,6 +168,10 @@ fn parse_polygon(statement: Statement, edit glasses: List<Glass>) -> Polygon {
       (corners.last(), rest.get(1)) else fail word.mistake("needs a point on each side")
 
     to = if rest.get(2) is some(next) { parse_point(next) } else { corners[0] }
+    if geometry.distance(from, to) < min_arc_gap {
+      fail through.mistake("is on an arc that ends where it starts, so draw a circle as two arcs")
+    }
+
     corners.append(
       arc(from, parse_point(through), to)
         else fail through.mistake("is too nearly in line with the ends of its arc")
@@ -194,6 +202,8 @@ fn parse_cut(statement: Statement, radius: Radius, symmetry: Symmetry) -> SeamCu
 
 // The corners that stand for an arc, without its ends.
 fn arc(from: Point, through: Point, to: Point) -> List<Point>? {
+  if [from, to].any(end => geometry.distance(end, through) < rounding_error) { return none }
+
   center = try geometry.circle_center(from, through, to)
   radius = geometry.distance(center, from)
   if not (radius <= 2.0 * max_length) { return none }

@@ -42,8 +42,10 @@ test "an arc at the end of a polygon returns to its start" {
 test "a mistake in an arc names its line" {
   expect mistake_in("polygon red {each("via 1,1 2,0", "0,0 1,1 via")}")
     == "line 1: `via` needs a point on each side"
-  expect mistake_in("polygon red 0,0 via 5,5 {each("9,9", "2,2.000001", "0,0")}")
+  expect mistake_in("polygon red 0,0 via 5,5 {each("9,9", "2,2.000001")}")
     == "line 1: `5,5` is too nearly in line with the ends of its arc"
+  expect mistake_in("polygon red 0,0 via 5,5 {each("0,0", "")}")
+    == "line 1: `5,5` is on an arc that ends where it starts, so draw a circle as two arcs"
 }
 
 type Distance = Int where 1 <= it <= 9000
