@@ -307,6 +307,19 @@ test "no limb is cut so as to give it a tail" (seed: u32, limb: Limb, neck: Limb
   if figure.tips.is_empty() { expect plan.flags().all(flag => flag.kind != :tail) }
 }
 
+fn Plan.has_tail(self) -> Bool { @flags().any(flag => flag.kind == :tail) }
+
+test "a long neck that only just widens isn't cut so that it's a tail" {
+  text = """
+    radius 100 repeat 6 mirrored background ivory
+    polygon red 60@26 75@10 30@21
+    polygon teal 85@0 75@15 15@0
+    {each("cut 40@30", "")}
+    """
+
+  expect not checked_plan(text, Limits { longest: each(0.0, 100.0) }).has_tail()
+}
+
 type TileSide = Int where 1 <= it <= 300
 
 test "the legend gives the size of any rectangle, at any slant" (
