@@ -1,6 +1,8 @@
 // Pieces with thin limbs, whose tails are known from how they're drawn.
+import math { tau }
 import random
 import ./geometry { Point, point }
+import ./ruler
 import ./shapes { points }
 
 pub type Limb =
@@ -85,3 +87,33 @@ fn fork(at: F64, width: F64, length: F64) -> Corners {
 fn spur(at: F64, width: F64, height: F64) -> Corners {
   [(at + width / 2.0, width), (at, height), (at - width / 2.0, width)]
 }
+
+// Limbs that become tails as they're stretched.
+pub type Stretchy = stem | hook | neck_to_square | neck_to_taper
+
+// A notched square, which needs a cut, with a limb at some slant. It has no tail if `stretch` is 0,
+// and has one if it's 1. It lies across a seam, so any of its copies may be the one that's
+// measured.
+pub fn Stretchy.draw(self, seed: u32, repeats: Int, stretch: F64) -> Text {
+  var rng = random.new(seed)
+  (half, length) = (2.3 + 0.05 * rng.float(), 10.0 + 25.0 * stretch)
+  room = half * (1.2 - 0.13 * stretch)
+  limb: Corners = match self {
+    :stem => [(0.0, -1.0), (length, -1.0), (length, 1.0), (0.0, 1.0)]
+    :hook => [(0.0, -1.0), (4.0, -1.0), (4.0, -length), (6.0, 1.0), (0.0, 1.0)]
+    :neck_to_square => both_sides([(0.0, half), (55.0, half), (58.0, room), (64.0, room)])
+    :neck_to_taper => both_sides([(0.0, half + 0.05), (50.0, half), (62.0, room), (66.0, room)])
+  }
+
+  square: Corners = [(0.0, 15.0), (-20.0, 15.0), (-13.0, 0.0), (-20.0, -15.0), (0.0, -15.0)]
+  slant = geometry.polar(1.0, 7.0 * rng.float())
+  corners =
+    points(square + limb).map(at => point(0.0, 200.0) + (at - point(23.0, 0.0)).rotate(slant))
+  halves = [0.0, tau / F64(repeats)].map(angle => {
+    corners.map(at => ruler.turned(at, angle)).map(at => "{at.x},{at.y}").join(" ")
+  })
+
+  "radius 280 repeat {repeats} background ivory polygon red {halves[0]} polygon red {halves[1]}"
+}
+
+fn both_sides(upper: Corners) -> Corners { upper.map(((x, y)) => (x, -y)) + upper.reversed() }

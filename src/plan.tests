@@ -1,7 +1,7 @@
 import ./design
 import ./designs { Hand, Kind, Ornament, Sketch }
 import ./geometry { Point, point }
-import ./limbs { Limb }
+import ./limbs { Limb, Stretchy }
 import ./model
 import ./model_output
 import ./picture
@@ -318,6 +318,25 @@ test "a long neck that only just widens isn't cut so that it's a tail" {
     """
 
   expect not checked_plan(text, Limits { longest: each(0.0, 100.0) }).has_tail()
+}
+
+// At the very edge, the least change to a piece or to how it lies may tip the answer.
+test "a piece that's as near as can be to having a tail isn't given one" (
+  seed: u32,
+  repeats: FewRepeats,
+  limb: Stretchy,
+) {
+  set_time_limit(120s)
+  var without = 0.0, with_tail = 1.0
+  for _ in 0..14 {
+    stretch = (without + with_tail) / 2.0
+    drawn = Plan.new(design.parse(limb.draw(seed, repeats, stretch)), Limits { longest: 0.0 })
+    if drawn.has_tail() { with_tail = stretch } else { without = stretch }
+  }
+
+  expect 0.0 < without and with_tail < 1.0
+  plan = Plan.new(design.parse(limb.draw(seed, repeats, without)), Limits {})
+  expect plan.added_lines().size > 0 and not plan.has_tail()
 }
 
 type TileSide = Int where 1 <= it <= 300
