@@ -11,7 +11,8 @@ None.
 5. The pieces fill the window, with no gap or overlap, in the colors that I drew.
 6. No lead is left on a seam where the glass matches on both sides, unless it was added as a cut.
 7. No piece has a thin tail, unless it's flagged.
-8. An added line never gives a tail to a piece that had none. A long neck counts as no tail.
+8. Added lines, mine or the program's, never give a tail to a piece that had none. A long neck counts
+   as no tail.
 9. Every template has exactly one pattern, complete and true to size, on the pages that the list
    gives, unless no glass is left.
 10. Glass cut to a pattern fits every place that has its number, face down for `r`, leaving half the

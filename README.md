@@ -158,7 +158,8 @@ exceptions that have been found.
   the middle of every side. Unless that's in a dead end 2.5 times `--neck` deep, it accepts any neck's
   or tail's flag on the piece. That a tail has just one flag, at its tip, and a long neck has none, is
   tested on stems, hooks, forks and spurs of any width, length and slant.
-- A piece that has a tail was cut from one that had a tail as it was drawn.
+- A piece that has a tail was cut from one that had a tail as it was drawn. That's also tried on
+  pieces that are stretched until they only just have none.
 - No corner or neck is left flagged if one line straight across would plainly mend it, in a piece
   with no hole. Unless the piece has a tail, that line has to leave no long, thin glass. The examples,
   and roomy stars, dumbbells, horseshoes, flowers and plain or dented disks, end with no flag. So do

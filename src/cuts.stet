@@ -81,8 +81,8 @@ pub fn Bench.site(self, flaw: Flaw) -> List<Node> {
   flaw.starts.map(start => @symmetry.original_node(@piece.node(start))).sorted()
 }
 
-// The cut that mends the most for the least lead.
-pub fn Bench.best_division(edit self, flaw: Flaw) -> Division? {
+// The cut that mends the most for the least lead, of those that the caller allows.
+pub fn Bench.best_division(edit self, flaw: Flaw, allows: fn(Cut) -> Bool) -> Division? {
   shortlist = @shortlist(flaw)
   var offers = List<Offer>()
   for trial, candidate in shortlist {
@@ -92,7 +92,7 @@ pub fn Bench.best_division(edit self, flaw: Flaw) -> Division? {
     // Tails are slow to find, so that's left until a cut would be chosen.
     while offers.find_min_by(offer => offer.price) is some(cheapest) {
       best = offers.remove(cheapest)
-      if not @gains_tail(best) { return best.division }
+      if not @gains_tail(best) and allows(best.division.cut) { return best.division }
     }
   }
 

@@ -12,7 +12,7 @@ fn first_cut(text: Str, limits: Limits = Limits {}) -> Text {
       else panic("a piece has a flaw"),
     window.junctions(),
   )
-  division = bench.best_division(bench.flaws[0]) else return "none"
+  division = bench.best_division(bench.flaws[0], _ => true) else return "none"
   segment = window.symmetry.segment(division.cut.line)
   ends =
     [segment.start, segment.end].map(at => "{at.x.round() + 0.0},{at.y.round() + 0.0}").sorted()

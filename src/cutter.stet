@@ -1,54 +1,119 @@
 // Adds lines to a window until no flaw is left that a line can mend.
-import ./cuts { Bench, Division }
+import ./cuts { Bench, Cut, Division }
 import ./flaws { Limits }
+import ./geometry { Point }
+import ./shape { Shape }
 import ./symmetry { Edge, Node }
 import ./window { Window }
 
-// This ends, because each cut either ties a hole to the rest of its piece, or divides the piece
-// into parts that are no thinner than the limit.
+// The bench looks for tails in the parts that a line leaves. But they're measured roughly, so a
+// copy of a part, or a piece with a new node, may get another answer. So the finished pieces are
+// measured too, just as they will be for their flags. If one has gained a tail, it starts again,
+// and does that after every line, which is too slow to do always.
 pub fn add_lines(edit window: Window, limits: Limits) {
-  while cut_each_piece(edit window, limits) {}
+  before = window
+  lines = mend(edit window, limits, none)
+  found = tailed_spots(window, lines, limits)
+  if found.is_empty() { return }
+
+  tailed = tailed_shapes(before, limits)
+  if are_within(found, tailed) { return }
+
+  window = before
+  _ = mend(edit window, limits, tailed)
+}
+
+// A point in each piece that has a tail, and that one of these lines ends on.
+fn tailed_spots(window: Window, lines: [Edge], limits: Limits) -> List<Point> {
+  if lines.is_empty() { return [] }
+
+  symmetry = window.symmetry
+  ends =
+    Set.of(lines.flat_map(line => [line.from, line.to]).map(end => symmetry.original_node(end)))
+  window.original_pieces()
+    .filter(piece => piece.edges().any(edge => ends.has(symmetry.original_node(edge.from))))
+    .filter(piece => flaws.has_tail(piece.shape, limits))
+    .map(piece => piece.shape.deepest_spot().at)
+}
+
+// Every copy of each piece that has a tail.
+fn tailed_shapes(window: Window, limits: Limits) -> List<Shape> {
+  window.original_pieces().filter(piece => flaws.has_tail(piece.shape, limits)).flat_map(piece => {
+    piece.placements(window.symmetry).map(move => piece.moved_shape(window.symmetry, move))
+  })
+}
+
+fn are_within(spots: [Point], shapes: [Shape]) -> Bool {
+  spots.all(at => shapes.any(shape => shape.has(at)))
+}
+
+// Returns one copy of each line that it added. If it's given `tailed`, it makes sure that no other
+// glass gains a tail. This ends, because each cut either ties a hole to the rest of its piece, or
+// divides the piece into parts that are no thinner than the limit.
+fn mend(edit window: Window, limits: Limits, tailed: List<Shape>?) -> List<Edge> {
+  var lines = List<Edge>()
+  loop {
+    more = cut_each_piece(edit window, limits, tailed)
+    if more.is_empty() { break }
+    lines.append(more)
+  }
 
   // A hole that got its first cut may have had no room for a second.
   window.remove_loose_lines()
+  lines
 }
 
-// Returns whether it made any cut.
-fn cut_each_piece(edit window: Window, limits: Limits) -> Bool {
-  var waiting = window.original_pieces().reversed(), stuck = Set<List<Node>>(), has_cut = false
+fn cut_each_piece(edit window: Window, limits: Limits, tailed: List<Shape>?) -> List<Edge> {
+  var waiting = window.original_pieces().reversed(), stuck = Set<List<Node>>(), lines = List<Edge>()
   var junctions = window.junctions()
   while waiting.pop() is some(piece) {
     // If a neighbor's cut has ended on this piece, it has a new node, and waits for the next round.
     if not window.has_piece(piece) { continue }
 
     bench = Bench.new(window.symmetry, limits, piece, junctions)
-    division = first_division(bench, edit stuck) else continue
-    window.add_line(division.cut, window.glass(piece))
+    glass = window.glass(piece)
+    division = first_division(bench, edit stuck, cut => {
+      shapes = tailed else return true
+      var finished = copy window
+      finished.add_line(cut, glass)
+      finished.remove_loose_lines()
+      are_within(tailed_spots(finished, [cut.line], limits), shapes)
+    }) else continue
+
+    window.add_line(division.cut, glass)
     for line in window.symmetry.copies(division.cut.line) { junctions.extend([line.from, line.to]) }
-    has_cut = true
+    lines.push(division.cut.line)
 
     var seen = Set<Edge>()
     waiting.append(division.parts.filter(part => seen.add(window.identity(part))))
   }
 
-  has_cut
+  lines
 }
 
-fn first_division(take bench: Bench, edit stuck: Set<List<Node>>) -> Division? {
-  if mend_a_flaw(edit bench, edit stuck) is some(division) { return division }
+fn first_division(
+  take bench: Bench,
+  edit stuck: Set<List<Node>>,
+  allows: fn(Cut) -> Bool,
+) -> Division? {
+  if mend_a_flaw(edit bench, edit stuck, allows) is some(division) { return division }
   bench.count_whole_bays()
-  mend_a_flaw(edit bench, edit stuck)
+  mend_a_flaw(edit bench, edit stuck, allows)
 }
 
 // `stuck` has the sites where no cut helped earlier in this round. A cut is tried along with its
 // copies, so it wouldn't help at a copy of such a flaw either.
-fn mend_a_flaw(edit bench: Bench, edit stuck: Set<List<Node>>) -> Division? {
+fn mend_a_flaw(
+  edit bench: Bench,
+  edit stuck: Set<List<Node>>,
+  allows: fn(Cut) -> Bool,
+) -> Division? {
   if bench.flaws.is_empty() or not bench.has_room() { return none }
 
   for flaw in bench.flaws.sorted_by(each => (Int(each.kind), -each.severity)) {
     site = bench.site(flaw)
     if stuck.has(site) { continue }
-    if bench.best_division(flaw) is some(division) { return division }
+    if bench.best_division(flaw, allows) is some(division) { return division }
     stuck.add(site)
   }
 

@@ -78,6 +78,10 @@ pub fn find_tails(shape: Shape, limits: Limits, others: [Flaw]) -> List<Flaw> {
     .map(at => Flaw { kind: :tail, at, severity: 1.0, starts: [] })
 }
 
+pub fn has_tail(shape: Shape, limits: Limits) -> Bool {
+  find_tails(shape, limits, find(shape, limits)).size > 0
+}
+
 // The clockwise loops in a shape's outlines. A hole that touches the outside at one point, or is
 // tied to it by one line, is a loop in the first outline.
 fn holes(shape: Shape) -> List<List<Vertex>> {

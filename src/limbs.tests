@@ -97,7 +97,7 @@ pub type Stretchy = stem | hook | neck_to_square | neck_to_taper
 pub fn Stretchy.draw(self, seed: u32, repeats: Int, stretch: F64) -> Text {
   var rng = random.new(seed)
   (half, length) = (2.3 + 0.05 * rng.float(), 10.0 + 25.0 * stretch)
-  room = half * (1.2 - 0.13 * stretch)
+  room = half * (1.2 - 0.19 * stretch)
   limb: Corners = match self {
     :stem => [(0.0, -1.0), (length, -1.0), (length, 1.0), (0.0, 1.0)]
     :hook => [(0.0, -1.0), (4.0, -1.0), (4.0, -length), (6.0, 1.0), (0.0, 1.0)]

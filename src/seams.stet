@@ -69,7 +69,7 @@ fn make_cuts(edit window: Window, wanted: [Edge], limits: Limits) -> Map<Edge, R
     piece = piece_round(window, pieces, lines[0])
     glass = window.glass(piece)
     var divided = window.only(piece)
-    had_tail = parts(divided).any(part => has_tail(part, limits))
+    had_tail = parts(divided).any(part => flaws.has_tail(part, limits))
     for line in lines {
       cut = Cut { line, lands_on: none }
       var trial = divided
@@ -100,11 +100,7 @@ fn parts(take window: Window) -> List<Shape> {
 // No later line could mend either of these, so no added line may cause them.
 fn harm(shapes: [Shape], had_tail: Bool, limits: Limits) -> Refusal? {
   if not shapes.all(part => part.has_room(limits.neck)) { return :too_thin }
-  if not had_tail and shapes.any(part => has_tail(part, limits)) { :tail } else { none }
-}
-
-fn has_tail(shape: Shape, limits: Limits) -> Bool {
-  flaws.find_tails(shape, limits, flaws.find(shape, limits)).size > 0
+  if not had_tail and shapes.any(part => flaws.has_tail(part, limits)) { :tail } else { none }
 }
 
 // Whether added lines run all along a stretch. It's in parts if other lines have ended on it.
