@@ -69,6 +69,8 @@ None.
   flag doesn't mean that no set of lines could mend it. But a corner or a neck isn't left flagged if
   one line straight across from it would plainly do, and gives its piece no first tail. A piece that
   has a tail may be cut so that its parts have more.
+- In a piece with over 20 holes and thousands of corners, a hole's lines go to its neighbors if any
+  such line helps, even if a longer one would help more.
 - An added line that another one ends on is counted as two.
 - Pieces share a template if their outlines agree within 0.15 mm. Numbers run outward from the center,
   by where each piece's middle is. A template that's within 0.15 mm of its own mirror image is never

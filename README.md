@@ -182,8 +182,11 @@ exceptions that have been found.
 
 The model runs on the examples and on random designs, with arcs, cuts, and cutters from the whole range
 of the options. Up to a radius of 400 and 16 repeats, the seeds are generated. For a radius of 10000,
-or up to 360 repeats, they're a fixed few that are quick.
+or up to 360 repeats, they're a fixed few that are quick. A piece with very many holes is mended a
+patch at a time. The model tries that on small crowds, and the largest are checked for time and flags.
 
-The examples take under a tenth of a second, and a window of 5,000 pieces about seven seconds. With
-hundreds of repeats, a few polygons usually take under a second, but can take half a minute. Meters
-of glass that's just under `--neck` can take longer still. Patterns add little to those times.
+The examples take under a tenth of a second, and a window of 5,000 pieces up to about ten seconds,
+even if they're strings of round beads. It's slower with fewer repeats: 1,000 beads with `repeat 2`
+take half a minute. With hundreds of repeats, a few polygons usually take under a second, but can take
+half a minute. Meters of glass that's just under `--neck` can take longer still, and so can thousands
+of holes that no line can mend. Patterns add little to those times.

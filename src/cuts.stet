@@ -2,7 +2,9 @@
 // and then tries the best few, along with their copies, to see what pieces they really leave.
 import ./corners
 import ./flaws { Bays, Flaw, Limits }
-import ./geometry { Point, Segment, rounding_error }
+import ./gauge { Gauge }
+import ./geometry { Bounds, Point, Segment, rounding_error }
+import ./patches { Patch }
 import ./regions { Region }
 import ./shape { Shape, Vertex }
 import ./symmetry { Edge, Move, Node, Symmetry, center }
@@ -40,14 +42,16 @@ data Candidate { cut: Cut, segment: Segment, estimate: F64 }
 // `flaws` has a list for each part, and `price` is the lead that's spent for each flaw mended.
 data Offer { division: Division, flaws: List<List<Flaw>>, price: F64 }
 
-// A piece that's being divided.
+// A piece that's being divided, or a patch of one.
 pub type Bench {
   symmetry: Symmetry,
   limits: Limits,
-  bays: Bays,
+  bays: Bays = :round,
   piece: Region,
-  own_moves: List<Move>,     // Those that move the piece onto itself.
+  nodes: Set<Node>,
+  own_moves: List<Move>,     // Those that move the whole piece onto itself.
   junctions: Set<Node>,      // The piece's nodes where three or more lines meet.
+  only_hole: Size? = none,   // In a patch, the outline whose flaws are to be mended.
   known_tail: Bool? = none,  // Whether the piece has a tail, once that's been needed.
   pub readonly flaws: List<Flaw>,
 }
@@ -58,12 +62,34 @@ pub fn Bench.new(
   take piece: Region,
   all_junctions: Set<Node>,
 ) -> Bench {
-  edges = Set.of(piece.edges())
-  own_moves =
-    symmetry.moves().filter(move => edges.has(symmetry.moved_edge(piece.first_edge(), move)))
-  junctions = Set.of(edges.map(edge => edge.from)).intersection(all_junctions)
-  found = flaws.find(piece.shape, limits, :round)
-  Bench { symmetry, limits, bays: :round, own_moves, junctions, flaws: found, piece }
+  nodes = Set.of(piece.loops.flat_map(each => each))
+  Bench {
+    symmetry,
+    limits,
+    own_moves: piece.own_moves(symmetry),
+    junctions: nodes.intersection(all_junctions),
+    flaws: flaws.find(piece.shape, limits, :round),
+    nodes,
+    piece,
+  }
+}
+
+// `moves` are those of the piece that the patch is from.
+pub fn Bench.for_patch(
+  symmetry: Symmetry,
+  take patch: Patch,
+  moves: [Move],
+  all_junctions: Set<Node>,
+) -> Bench {
+  bench = Bench.new(symmetry, patch.limits, patch.region, all_junctions)
+  Bench { ..bench, own_moves: copy moves, only_hole: patch.hole }
+}
+
+// In the order that they're best mended in.
+pub fn Bench.flaws_to_mend(self) -> List<Flaw> {
+  @flaws
+    .filter(flaw => @only_hole is none or flaw.starts.first()?.outline == @only_hole)
+    .sorted_by(flaw => (Int(flaw.kind), -flaw.severity))
 }
 
 // At first only the round parts of deep curves count. A line that ties two holes together joins
@@ -102,8 +128,8 @@ pub fn Bench.best_division(edit self, flaw: Flaw, allows: fn(Cut) -> Bool) -> Di
 // Tries a line with its copies. It's none if they don't help.
 fn Bench.offer(edit self, candidate: Candidate) -> Offer? {
   line = candidate.cut.line
-  lines = Set.of(@own_moves.map(move => @symmetry.moved_edge(line, move).undirected()))
-  parts = @divide(candidate.cut, lines)
+  moves = @own_moves.filter(move => @has_copy(candidate.cut, move))
+  parts = divide(@symmetry, @piece, candidate.cut, moves)
   if @ends_new_tail(line, parts) { return none }
   if not parts.all(part => part.shape.has_room(@limits.neck)) { return none }
 
@@ -111,9 +137,17 @@ fn Bench.offer(edit self, candidate: Candidate) -> Offer? {
   mended = severity(@flaws) - severity(left.flat_map(each => each))
   if mended < 0.05 { return none }
 
+  lines = Set.of(moves.map(move => @symmetry.moved_edge(line, move).undirected()))
   length = F64(lines.size) * candidate.segment.length()
-  cost = @cost(parts, length * @untidiness(line.from) * @untidiness(line.to))
+  cost = @cost(parts, moves.size, length * @untidiness(line.from) * @untidiness(line.to))
   Offer { division: Division { cut: candidate.cut, parts }, flaws: left, price: cost / mended }
+}
+
+// A whole piece has every copy of a cut, and a patch has those with both ends on it.
+fn Bench.has_copy(self, cut: Cut, move: Move) -> Bool {
+  [cut.line.from, cut.lands_on?.from else cut.line.to].all(end => {
+    end == center or @nodes.has(@symmetry.moved_node(end, move))
+  })
 }
 
 // Whether a part has a thin tail, though the piece has none.
@@ -157,17 +191,20 @@ fn Bench.untidiness(self, end: Node) -> F64 {
 // The lines that are worth trying. Each start has its turn before any has a second.
 fn Bench.shortlist(self, flaw: Flaw) -> List<Candidate> {
   starts = @likely_starts(flaw)
+  if starts.is_empty() { return [] }
+
+  near = @within_reach(starts)
+  walls = Gauge.new(near.map(vertex => @piece.shape.side_from(vertex)))
   var ranked = List<(Int, Candidate)>()
   for start in starts {
-    walls = @walls(start)
     bisector = fan(@piece.shape, start)[0]
     var rank = 0
-    for candidate in @candidates(start).sorted_by(each => each.estimate) {
+    for candidate in @candidates(start, near).sorted_by(each => each.estimate) {
       // A long arc has so many corners that the shortest lines may all be alike, so the line that
       // halves the angle is always tried.
       is_full = rank * starts.size >= most_trials
       if is_full and bisector.distance_to(candidate.segment.end) > min_stub { continue }
-      if not candidate.clears(walls) or not @clears_own_copies(candidate) { continue }
+      if not @clears_walls(candidate, walls, near) or not @clears_own_copies(candidate) { continue }
       ranked.push((rank, candidate))
       rank += 1
     }
@@ -194,14 +231,22 @@ fn Bench.likely_starts(self, flaw: Flaw) -> List<Vertex> {
   starts.into_list()
 }
 
+// The vertices whose sides a line from one of these starts could reach, and perhaps a few more.
+fn Bench.within_reach(self, starts: [Vertex]) -> List<Vertex> {
+  shape = @piece.shape
+  reach =
+    Bounds.of(starts.map(start => shape.point(start))).grown(@limits.longest + 2.0 * clearance)
+  shape.vertices().filter(vertex => shape.side_from(vertex).bounds().overlaps(reach))
+}
+
 // The lines from a vertex to each other vertex, straight across to each side, in a fan of
 // directions, and to the center of the window.
-fn Bench.candidates(self, start: Vertex) -> List<Candidate> {
+fn Bench.candidates(self, start: Vertex, near: [Vertex]) -> List<Candidate> {
   shape = @piece.shape
   from = shape.point(start)
   rays = fan(shape, start)
   var found = List<Candidate>()
-  for end in shape.vertices() {
+  for end in near {
     if @to_vertex(start, end) is some(candidate) { found.push(candidate) }
 
     side = shape.side_from(end)
@@ -280,31 +325,13 @@ fn pointiness(angle: F64) -> F64 {
   (max(easy_point_angle - angle, 0.0) / easy_point_angle).powi(2)
 }
 
-// One of the piece's edges, and its distance from the start of a cut.
-data Wall { edge: Edge, side: Segment, distance: F64 }
-
-// The nearest come first, since they block the most lines.
-fn Bench.walls(self, start: Vertex) -> List<Wall> {
-  shape = @piece.shape
-  shape.vertices()
-    .map(vertex => {
-      side = shape.side_from(vertex)
-      Wall { edge: @piece.edge_from(vertex), side, distance: side.distance_to(shape.point(start)) }
-    })
-    .sorted_by(wall => wall.distance)
-}
-
-// Whether a line keeps clear of the piece's edges, except at its ends.
-fn Candidate.clears(self, walls: [Wall]) -> Bool {
-  (reach, bounds) = (@segment.length() + clearance, @segment.bounds().grown(clearance))
-  for wall in walls {
-    if wall.distance > reach { break }
-    if not wall.side.bounds().overlaps(bounds) or wall.side.gap(@segment) >= clearance { continue }
-    is_landing = wall.edge.undirected() == @cut.lands_on?.undirected()
-    if not is_landing and not wall.edge.meets(@cut.line) { return false }
-  }
-
-  true
+// Whether a line keeps clear of the piece's edges, except at its ends. `walls` has the sides that
+// start at the vertices in `near`.
+fn Bench.clears_walls(self, candidate: Candidate, walls: Gauge, near: [Vertex]) -> Bool {
+  not walls.any_along(candidate.segment, clearance, at => {
+    edge = @piece.edge_from(near[at])
+    edge.undirected() != candidate.cut.lands_on?.undirected() and not edge.meets(candidate.cut.line)
+  })
 }
 
 // Copies may share an end, if they don't make too sharp a point there.
@@ -327,31 +354,24 @@ fn Bench.angle_between(self, a: Edge, b: Edge) -> F64 {
   if a.from == b.from or a.to == b.to { angle } else { 180.0 - angle }
 }
 
-fn Bench.divide(self, cut: Cut, lines: Set<Edge>) -> List<Region> {
+// The parts that a cut leaves, when it's made under each of these moves.
+pub fn divide(symmetry: Symmetry, piece: Region, cut: Cut, moves: [Move]) -> List<Region> {
   var stops = Map<Edge, List<Node>>()
   if cut.lands_on is some(edge) {
-    for move in @own_moves {
-      stops.get_or_insert(@symmetry.moved_edge(edge, move).undirected(), [])
-        .push(@symmetry.moved_node(cut.line.to, move))
+    for move in moves {
+      stops.get_or_insert(symmetry.moved_edge(edge, move).undirected(), [])
+        .push(symmetry.moved_node(cut.line.to, move))
     }
   }
 
-  var edges = lines.keys().flat_map(line => [line, line.reversed()])
-  for edge in @piece.edges() {
-    if stops.get(edge.undirected()) is some(nodes) {
-      edges.append(@symmetry.split(edge, nodes))
-    } else {
-      edges.push(edge)
-    }
-  }
-
-  regions.trace(@symmetry, edges)
+  lines = Set.of(moves.map(move => symmetry.moved_edge(cut.line, move).undirected()))
+  piece.divided(symmetry, lines.keys(), stops)
 }
 
 // A length of lead, made dearer by the sharp points that it adds.
-fn Bench.cost(self, parts: [Region], length: F64) -> F64 {
+fn Bench.cost(self, parts: [Region], moves: Int, length: F64) -> F64 {
   new_points = parts.sum(part => total_pointiness(part.shape)) - total_pointiness(@piece.shape)
-  length * (1.0 + pointiness_weight * new_points / F64(@own_moves.size))
+  length * (1.0 + pointiness_weight * new_points / F64(moves))
 }
 
 fn total_pointiness(shape: Shape) -> F64 {

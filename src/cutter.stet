@@ -2,8 +2,10 @@
 import ./cuts { Bench, Cut, Division }
 import ./flaws { Limits }
 import ./geometry { Point }
+import ./patches { HoleId, Patch }
+import ./regions { Region }
 import ./shape { Shape }
-import ./symmetry { Edge, Node }
+import ./symmetry { Edge, Node, Symmetry }
 import ./window { Window }
 
 // The bench looks for tails in the parts that a line leaves. But they're measured roughly, so a
@@ -64,15 +66,14 @@ fn mend(edit window: Window, limits: Limits, tailed: List<Shape>?) -> List<Edge>
 }
 
 fn cut_each_piece(edit window: Window, limits: Limits, tailed: List<Shape>?) -> List<Edge> {
-  var waiting = window.original_pieces().reversed(), stuck = Set<List<Node>>(), lines = List<Edge>()
-  var junctions = window.junctions()
+  var waiting = window.original_pieces().reversed(), lines = List<Edge>()
+  var search = Search { symmetry: window.symmetry, limits, junctions: window.junctions() }
   while waiting.pop() is some(piece) {
     // If a neighbor's cut has ended on this piece, it has a new node, and waits for the next round.
     if not window.has_piece(piece) { continue }
 
-    bench = Bench.new(window.symmetry, limits, piece, junctions)
     glass = window.glass(piece)
-    division = first_division(bench, edit stuck, cut => {
+    division = search.next_division(piece, cut => {
       shapes = tailed else return true
       var finished = copy window
       finished.add_line(cut, glass)
@@ -81,7 +82,10 @@ fn cut_each_piece(edit window: Window, limits: Limits, tailed: List<Shape>?) -> 
     }) else continue
 
     window.add_line(division.cut, glass)
-    for line in window.symmetry.copies(division.cut.line) { junctions.extend([line.from, line.to]) }
+    for line in window.symmetry.copies(division.cut.line) {
+      search.junctions.extend([line.from, line.to])
+    }
+
     lines.push(division.cut.line)
 
     var seen = Set<Edge>()
@@ -89,6 +93,44 @@ fn cut_each_piece(edit window: Window, limits: Limits, tailed: List<Shape>?) -> 
   }
 
   lines
+}
+
+// One round's search for cuts. A cut is tried along with its copies, so where none helped, none
+// would help at a copy of that flaw or hole either.
+type Search {
+  symmetry: Symmetry,
+  limits: Limits,
+  junctions: Set<Node>,
+  stuck_sites: Set<List<Node>> = Set(),
+  stuck_holes: Set<HoleId> = Set(),  // Those that no line in their own patch helped.
+}
+
+fn Search.next_division(edit self, piece: Region, allows: fn(Cut) -> Bool) -> Division? {
+  for hole in patches.crowded_holes(@symmetry, piece, @limits) {
+    id = HoleId.of(@symmetry, piece.loops[hole])
+    if @stuck_holes.has(id) { continue }
+    if @division_near(piece, hole, allows) is some(division) { return division }
+    @stuck_holes.add(id)
+  }
+
+  first_division(Bench.new(@symmetry, @limits, piece, @junctions), edit @stuck_sites, allows)
+}
+
+// The line is chosen on a patch, which can't tell what parts it leaves of the whole piece.
+fn Search.division_near(self, piece: Region, hole: Int, allows: fn(Cut) -> Bool) -> Division? {
+  moves = piece.own_moves(@symmetry)
+  patch = Patch.round(@symmetry, piece, hole, @limits)
+  var stuck = Set<List<Node>>(), parts = List<Region>()
+  chosen = try first_division(
+    Bench.for_patch(@symmetry, patch, moves, @junctions),
+    edit stuck,
+    cut => {
+      parts = cuts.divide(@symmetry, piece, cut, moves)
+      parts.all(part => part.shape.has_room(@limits.neck)) and allows(cut)
+    },
+  )
+
+  Division { cut: chosen.cut, parts }
 }
 
 fn first_division(
@@ -101,8 +143,7 @@ fn first_division(
   mend_a_flaw(edit bench, edit stuck, allows)
 }
 
-// `stuck` has the sites where no cut helped earlier in this round. A cut is tried along with its
-// copies, so it wouldn't help at a copy of such a flaw either.
+// `stuck` has the sites where no cut helped earlier.
 fn mend_a_flaw(
   edit bench: Bench,
   edit stuck: Set<List<Node>>,
@@ -110,7 +151,7 @@ fn mend_a_flaw(
 ) -> Division? {
   if bench.flaws.is_empty() or not bench.has_room() { return none }
 
-  for flaw in bench.flaws.sorted_by(each => (Int(each.kind), -each.severity)) {
+  for flaw in bench.flaws_to_mend() {
     site = bench.site(flaw)
     if stuck.has(site) { continue }
     if bench.best_division(flaw, allows) is some(division) { return division }

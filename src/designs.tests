@@ -110,6 +110,26 @@ pub fn Kind.sketch(self, seed: u32) -> Sketch {
   }
 }
 
+// A window that's strewn with small beads and polygons, some of which are on seams or overlap.
+pub fn crowd(seed: u32, symmetry: Symmetry) -> Text {
+  var rng = random.new(seed)
+  var text = "radius 200 background ivory repeat {symmetry.repeats}"
+  if symmetry.is_mirrored { text.add(" mirrored") }
+  for _ in 0..Int(48).ceil_div(symmetry.moves().size) {
+    across = (1.4 * rng.float() - 0.2).clamp(0.0, 1.0)
+    middle = geometry.polar(200.0 * rng.float().sqrt(), symmetry.wedge_angle() * across)
+    (count, size, slant) = (rng.between(3, 5), 3.0 + 9.0 * rng.float(), tau * rng.float())
+    is_round = count == 4 and rng.chance(0.5)
+    text.add("\npolygon red")
+    for corner in 0..count {
+      at = middle + geometry.polar(size, slant + tau * F64(corner) / F64(count))
+      text.add("{if is_round and corner % 2 == 1 { " via" } else { "" }} {at.x},{at.y}")
+    }
+  }
+
+  text
+}
+
 // Each of these has one kind of flaw that matters, and plenty of room to mend it.
 pub table Ornament | flaw: flaws.Kind {
   star             | :corner

@@ -5,8 +5,14 @@ import ./necks { NeckLimit }
 import ./shape { Shape, Vertex, room_slack }
 import ./tails
 
-// What the cutter can manage, and the longest line that may be added.
-pub data Limits { corner: CornerLimit = 30.0, neck: NeckLimit = 5.0, longest: F64 = F64.infinity() }
+// What the cutter can manage, and the longest line that may be added. A piece with many holes is
+// mended in patches if it would take over `most_work` as a whole, which is about ten seconds.
+pub data Limits {
+  corner: CornerLimit = 30.0,
+  neck: NeckLimit = 5.0,
+  longest: F64 = F64.infinity(),
+  most_work: Int = 10_000_000,
+}
 
 // The cases are in the order that they're best mended in.
 pub table Kind | label: Str {
@@ -87,9 +93,11 @@ pub fn has_tail(shape: Shape, limits: Limits) -> Bool {
 fn holes(shape: Shape) -> List<List<Vertex>> {
   var loops = List<List<Vertex>>()
   for outline, points in shape.outlines {
-    var path = List<Vertex>()
+    var path = List<Vertex>(), seen = Set<(u64, u64)>()
     for index, at in points {
-      if path.find_last_where(earlier => points[earlier.index] == at) is some(start) {
+      is_new = seen.add((at.x.bits(), at.y.bits()))
+      if not is_new
+          and path.find_last_where(earlier => points[earlier.index] == at) is some(start) {
         loops.push(path.split_off(start))
       }
 

@@ -47,6 +47,20 @@ pub fn Gauge.each_near(self, bounds: Bounds, visit: fn(Int, Segment)) {
   for half in @halves { half.each_near(bounds, visit) }
 }
 
+// Whether a side is within this distance of a point. It's much quicker than finding the depth.
+pub fn Gauge.is_near(self, at: Point, reach: F64) -> Bool { @distance(at, 2.0 * reach) <= reach }
+
+// Whether a side that's less than `reach` from a line passes a test, which is given its position.
+pub fn Gauge.any_along(self, line: Segment, reach: F64, passes: fn(Int) -> Bool) -> Bool {
+  if not line.enters(@bounds.grown(reach)) { return false }
+  for at, side in @sides {
+    is_near = line.enters(side.bounds().grown(reach)) and side.gap(line) < reach
+    if is_near and passes(@position + at) { return true }
+  }
+
+  @halves.any(half => half.any_along(line, reach, passes))
+}
+
 // The distance to the nearest side, or `known` if that's less.
 fn Gauge.distance(self, at: Point, known: F64) -> F64 {
   if @bounds.distance_to(at) >= known { return known }

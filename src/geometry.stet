@@ -131,6 +131,13 @@ pub fn Bounds.overlaps(self, other: Bounds) -> Bool {
     and other.low.y <= @high.y
 }
 
+// Whether any of this segment is in the bounds. It's quicker than clipping it.
+pub fn Segment.enters(self, bounds: Bounds) -> Bool {
+  (along, size) = (@direction(), bounds.size())
+  breadth = along.x.abs() * size.y + along.y.abs() * size.x
+  @bounds().overlaps(bounds) and 2.0 * along.cross(bounds.center() - @start).abs() <= breadth
+}
+
 // The part of this segment that's in the bounds. An end that's in them stays exactly as it was.
 pub fn Segment.clipped(self, bounds: Bounds) -> Segment? {
   var part = self

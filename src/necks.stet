@@ -13,8 +13,7 @@ pub data Neck { vertex: Vertex, far_side: Vertex, across: Segment }
 // The narrowest comes first. A tapering point isn't a neck, since it doesn't widen again.
 pub fn find(shape: Shape, limit: NeckLimit) -> List<Neck> {
   vertices = shape.vertices()
-  width = (shape.bounds().high - shape.bounds().low).max_abs_component()
-  var sides = Grid.new<Vertex>(limit + width / F64(vertices.size).sqrt())
+  var sides = Grid.new<Vertex>(limit + usual_extent(shape.sides()))
   for vertex in vertices {
     sides.add(vertex, shape.side_from(vertex).bounds().grown(limit))
   }
@@ -38,6 +37,12 @@ pub fn find(shape: Shape, limit: NeckLimit) -> List<Neck> {
   }
 
   necks
+}
+
+// Squares of this size hold few sides each, and the sides' bounds cover only a few each on average.
+fn usual_extent(sides: [Segment]) -> F64 {
+  (sizes, count) = (sides.map(side => side.bounds().size()), F64(sides.size))
+  sizes.sum(size => size.x + size.y) / count + (sizes.sum(size => size.x * size.y) / count).sqrt()
 }
 
 pub fn Neck.middle(self) -> Point { @across.at(0.5) }

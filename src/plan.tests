@@ -256,6 +256,17 @@ test "a cut is made between any roomy ornaments" (
   expect plan.warnings == [] and plan.added_lines().size == repeats
 }
 
+test "any crowded piece keeps the rules when it's mended in patches" (
+  seed: u32,
+  repeats: FewRepeats,
+  is_mirrored: Bool,
+) {
+  set_time_limit(120s)
+  text = designs.crowd(seed, Symmetry { repeats, is_mirrored })
+  longest = [200.0, 200.0, 30.0][seed % 3]
+  _ = checked_plan(text, Limits { longest, most_work: 0 })
+}
+
 type StripWidth = Int where 3 <= it <= 8
 
 test "any border or bent strip that's as wide as the limit is mended" (

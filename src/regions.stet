@@ -19,10 +19,46 @@ pub fn Region.first_edge(self) -> Edge { Edge { from: @loops[0][0], to: @loops[0
 
 data Loop { nodes: List<Node>, outline: List<Point>, area: F64, bounds: Bounds }
 
+fn Loop.new(take nodes: List<Node>, take outline: List<Point>) -> Loop {
+  Loop { nodes, area: geometry.signed_area(outline), bounds: Bounds.of(outline), outline }
+}
+
 // The regions on the left of these edges, which may meet only at their ends. Any edges that face
 // the outside are ignored.
 pub fn trace(symmetry: Symmetry, edges: [Edge]) -> List<Region> {
-  loops = closed_loops(symmetry, edges)
+  enclosed(closed_loops(symmetry, edges))
+}
+
+// What's left of a region once it has these lines too. `stops` has the nodes where they end partway
+// along each of its undirected edges.
+pub fn Region.divided(
+  self,
+  symmetry: Symmetry,
+  lines: [Edge],
+  stops: Map<Edge, List<Node>>,
+) -> List<Region> {
+  ends = Set.of((lines + stops.keys()).flat_map(line => [line.from, line.to]))
+  var edges = lines.flat_map(line => [line, line.reversed()]), untouched = List<Loop>()
+  for outline, nodes in @loops {
+    if not nodes.any(node => ends.has(node)) {
+      untouched.push(Loop.new(nodes, @shape.outlines[outline]))
+      continue
+    }
+
+    for index in 0..nodes.size {
+      edge = @edge_from(Vertex { outline, index })
+      if stops.get(edge.undirected()) is some(between) {
+        edges.append(symmetry.split(edge, between))
+      } else {
+        edges.push(edge)
+      }
+    }
+  }
+
+  enclosed(closed_loops(symmetry, edges) + untouched)
+}
+
+fn enclosed(loops: [Loop]) -> List<Region> {
   outers = loops.filter(each => each.area > rounding_error).sorted_by(each => each.area)
   var regions = outers.map(outer => {
     Region { loops: [outer.nodes], shape: Shape { outlines: [outer.outline] } }
@@ -61,8 +97,7 @@ fn closed_loops(symmetry: Symmetry, edges: [Edge]) -> List<Loop> {
 
     if nodes.is_empty() { continue }
     outline = nodes.map(node => symmetry.point(node))
-    area = geometry.signed_area(outline)
-    loops.push(Loop { nodes, area, bounds: Bounds.of(outline), outline })
+    loops.push(Loop.new(nodes, outline))
   }
 
   loops
@@ -84,6 +119,13 @@ fn leftmost(symmetry: Symmetry, arrival: Edge, exits: [Node]) -> Node {
   }
 
   best
+}
+
+// The moves that take a region onto itself.
+pub fn Region.own_moves(self, symmetry: Symmetry) -> List<Move> {
+  outside =
+    Set.of(List.filled_by(@loops[0].size, index => @edge_from(Vertex { outline: 0, index })))
+  symmetry.moves().filter(move => outside.has(symmetry.moved_edge(@first_edge(), move)))
 }
 
 // The moves that make each different copy of a region. A symmetrical region has fewer than others.

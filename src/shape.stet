@@ -175,11 +175,12 @@ pub fn Shape.label_spot(self) -> Spot {
     side.nearest(centroid) + normal * deepest.depth
   })
 
-  ([centroid, deepest.at] + inward)
-      .map(at => spot(measure, at))
-      .filter(each => each.depth >= deepest.depth - 0.07 * deepest.depth.abs())
-      .min_by(each => geometry.distance(each.at, centroid))
-    else panic("the deepest spot is one")
+  for at in ([centroid, deepest.at] + inward).sorted_by(at => geometry.distance(at, centroid)) {
+    found = spot(measure, at)
+    if found.depth >= deepest.depth - 0.07 * deepest.depth.abs() { return found }
+  }
+
+  panic("the deepest spot is one")
 }
 
 // The shape turned to fit the smallest rectangle, with its long way across the page.

@@ -18,7 +18,13 @@ fn Tracing.new(shape: Shape) -> Tracing {
   probes =
     centered.sides().flat_map(side => [side.start, side.at(0.5)]).sorted_by(at => at.length())
   perimeter = shape.sides().sum(side => side.length())
-  Tracing { probes, gauge: centered.gauge(), shape: centered, area: shape.area(), perimeter }
+  Tracing {
+    probes,
+    gauge: centered.with_sorted_holes().gauge(),
+    shape: centered,
+    area: shape.area(),
+    perimeter,
+  }
 }
 
 fn Tracing.farthest(self) -> Point { @probes[@probes.size - 1] }
@@ -46,7 +52,7 @@ fn Tracing.fits(self, other: Tracing) -> Bool {
 
 // Whether this tracing lies on the other's outline, after a turn with this cosine and sine.
 fn Tracing.follows(self, other: Tracing, turn: Point) -> Bool {
-  @probes.all(probe => other.gauge.depth(probe.rotate(turn)).abs() <= fit_tolerance)
+  @probes.all(probe => other.gauge.is_near(probe.rotate(turn), fit_tolerance))
 }
 
 // Which template a piece is cut from, and whether that has to be face down.
