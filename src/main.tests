@@ -848,3 +848,62 @@ test "an arc that stops just short of a full turn is a disk" with scenarios {
   design = "{plain_header}polygon red 20@45 via 20@225 20@404.9\ncut 0,60\n"
   expect_list(design, "--patterns a.html", list)
 }
+
+// The ivory polygon's leads are loose, so a cut that ends on one is too.
+fn fins(repeats: Int) -> Text {
+  """
+    radius 100
+    repeat {repeats}
+    background ivory
+    polygon ivory 0,10 10,32 0,40
+    polygon red 0,70 20,85 0,100
+
+    """
+}
+
+test "a cut that the program's own line takes in has no warning" with scenarios {
+  list = """
+    6 pieces from 3 templates, with 4 added lines.
+
+    template  quantity  reversed  glass
+           1         2         0  ivory
+           2         2         0  red
+           3         2         0  ivory
+
+    Nothing is flagged.
+
+    """
+
+  expect_list("{fins(2)}cut 0,{each(55, 20, 40)}", "", list)
+}
+
+test "nor has one that was refused for its tail, if the line is there" with scenarios {
+  design = """
+    radius 60 repeat 8 background ivory
+    polygon red 0,-11 via 20,9 0,29
+    polygon red 0,13 6,48 0,55
+    """
+
+  with_tool(() => {
+    asked = run_command("- -o a.svg", input: "{design}\ncut 14.2@0")
+    expect asked.stderr == "" and asked == run_command("- -o b.svg", input: design)
+    expect read_file("a.svg") == read_file("b.svg")
+  })
+}
+
+test "the same cut has a warning if the program's lines go elsewhere" with scenarios {
+  list = """
+    9 pieces from 3 templates, with 4 added lines.
+
+    template  quantity  reversed  glass
+           1         1         0  ivory
+           2         4         0  ivory
+           3         4         0  red
+
+    Nothing is flagged.
+
+    """
+
+  warning = "glass: line 6: this cut isn't made, since it would have the same piece on both sides\n"
+  expect_list("{fins(4)}cut 0,55", "", list, warning)
+}
