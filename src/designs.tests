@@ -110,6 +110,21 @@ pub fn Kind.sketch(self, seed: u32) -> Sketch {
   }
 }
 
+// A pinwheel with fins along its seam, where the program often puts a line of its own. An ivory fin
+// has loose leads. The cuts are on the fins' corners, and between them.
+pub fn fins(seed: u32, repeats: Int) -> Text {
+  var rng = random.new(seed)
+  var text = "radius 100 background ivory repeat {repeats}"
+  for color in ["ivory", "red", ["ivory", "red"][rng.below(2)]] {
+    from = 10 * rng.between(0, 8)
+    to = from + 10 * rng.between(2, 4)
+    text.add("\npolygon {color} 0,{from} {rng.between(5, 20)},{rng.between(from, to)} 0,{to}")
+  }
+
+  for _ in 0..rng.between(1, 3) { text.add("\ncut 0,{5 * rng.between(1, 19)}") }
+  text
+}
+
 // A window that's strewn with small beads and polygons, some of which are on seams or overlap.
 pub fn crowd(seed: u32, symmetry: Symmetry) -> Text {
   var rng = random.new(seed)

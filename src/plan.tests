@@ -152,6 +152,11 @@ test "any design with cuts keeps the rules for any cutter" (seed: u32, is_small:
   expect_rules_with_cuts(if is_small { :smallest } else { :usual }, seed)
 }
 
+test "any cut between fins has a warning only if it isn't in the picture" (seed: u32) {
+  set_time_limit(120s)
+  _ = checked_plan(designs.fins(seed, [2, 2, 3, 4, 8][seed % 5]))
+}
+
 test "cuts keep the rules at the largest radius, and with many repeats" {
   set_time_limit(120s)
   expect_rules_with_cuts(each(Kind.largest, :dozens, :hundreds), each(12, 15, 16, 18, 21, 25))
