@@ -19,7 +19,8 @@ None.
     heart all round, within 0.4 mm.
 11. No two patterns overlap, and nothing is drawn in a margin.
 12. The heart changes no piece, added line, flag or picture.
-13. Every cut that I ask for is in the picture, or has a warning.
+13. Every cut that I ask for is in the picture or has a warning, and the picture never disproves the
+    warning.
 14. The handling of cuts changes nothing in a design that has no `cut`.
 15. No piece has a deep inward curve, unless it's flagged.
 
@@ -41,6 +42,9 @@ None.
 - A polygon that doesn't show gets a warning.
 - A lead that has the same piece on both sides is removed. My cuts come before that, so such a lead
   still ends a cut, and stays if they divide the glass together.
+- A cut whose point is on a drawn lead has a warning, whatever is added beside it. If that lead is
+  removed, the cut has none where added lines run through its point, between the leads that are left.
+- A warning's reason is about the cut at the time that it was tried, and not the finished window.
 - Where two of my cuts can't both be made, the one that starts nearer the center is, and then the one
   that ends nearer, and then the one at 12 o'clock. Their order in the design doesn't matter.
 - A cut's point may be exactly 0.1 mm from its seam, on either side, but not exactly on the rim. The

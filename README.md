@@ -123,6 +123,8 @@ A cut is left out, with a warning that gives its line and the reason, if:
 - it would leave a piece that's too thin, or give a thin tail to a piece that had none as you drew it;
 - it would still have the same piece on both sides after the mending, as one line to a hole does.
 
+There's no warning if the cut's whole stretch ends up as an added line anyway, whoever chose that line.
+
 ## What's proved, and what's only tested
 
 Proved, for every run that finishes. These are about what the program works out. Reading your design,
@@ -132,9 +134,9 @@ measuring lengths and angles, and drawing or printing the results are only teste
   That's proved in the program's own whole-number coordinates. That those match real turns and
   reflections, and that no part of a line is lost as others are added, are only tested.
 - The last check of your cuts warns of each one that it doesn't find in the window, with its line
-  number, and of no other. The rest of "every cut is in the picture, or has a warning" is only tested:
-  that every cut reaches that check, that it looks in the right place, and that its warnings reach you
-  with the right reason.
+  number, and of no other. The rest of "every cut is in the picture, or has a true warning" is only
+  tested: that every cut reaches that check, that it finds just those that are there, and that its
+  warnings reach you with the right reason.
 - The template quantities add up to the number of pieces, and each is the number of pieces that have
   that template. How many are reversed is only tested.
 - The spaces that are set aside for patterns on a page are inside its area, and at least 5 mm apart.
@@ -168,9 +170,10 @@ exceptions that have been found.
   and seams aren't compared within 0.5 mm of a drawn side, or where the wedge is under 1 mm wide.
 - Every lead is symmetrical. The added lines are real borders between pieces, and there are no other
   new borders.
-- Each `cut` that has no warning runs from lead to lead in the picture, and no other added line is over
-  `--longest`. The order of the cuts doesn't matter. That a cut is left out only when it has to be is
-  tested on chosen designs, and between roomy ornaments.
+- Each `cut` has a warning if and only if added lines don't run all along it, and no other added line
+  is over `--longest`. The model takes the drawn leads that end a cut from the program. The order of
+  the cuts doesn't matter. That a cut is left out only when it has to be is tested on chosen designs,
+  and between roomy ornaments.
 - The SVG and the cut list are read back. Each piece, added lead, ring and number is in its place,
   and the quantities match the numbers in the picture. The legend's sizes are checked for rectangles.
 - The patterns file is read back, and its pages are taped together. Each template has one complete

@@ -874,7 +874,7 @@ test "a cut that the program's own line takes in has no warning" with scenarios 
 
     """
 
-  expect_list("{fins(2)}cut 0,{each(55, 20, 40)}", "", list)
+  expect_list("{fins(2)}cut 0,{each(55, 40)}", "", list)
 }
 
 test "nor has one that was refused for its tail, if the line is there" with scenarios {

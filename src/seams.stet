@@ -3,11 +3,15 @@ import ./cuts { Cut }
 import ./cutter
 import ./design { Design, Mistake, SeamCut, cut_reach }
 import ./flaws { Limits }
+import ./geometry { Segment }
 import ./network { weld_distance }
 import ./regions { Region }
 import ./shape { Shape }
-import ./symmetry { Edge }
+import ./symmetry { Edge, Symmetry }
 import ./window { Window }
+
+// A line that's within this many millimeters of a seam is on it.
+const slip = 0.000_1
 
 table Refusal | reason: Str {
   on_lead     | "its point is within 0.1 mm of a drawn lead"
@@ -34,9 +38,10 @@ pub fn cut_window(design: Design, limits: Limits) -> (Window, List<Mistake>) {
 
     // Only now is it known which cuts are loose. Those mustn't leave a part behind, or sway the
     // other lines, so it starts again without them.
-    kept = wanted.filter(stretch => refused.has(stretch) or is_made(window, stretch))
+    kept = wanted.filter(stretch => refused.has(stretch) or is_kept(window, stretch))
     if kept.size == wanted.size {
-      return (window, warnings(window, design.cuts, asked, refused))
+      shown = stretches(window.without_added_lines(), design.cuts)
+      return (window, warnings(AddedLeads.of(window), design.cuts, asked, shown, refused))
     }
 
     wanted = kept
@@ -46,6 +51,8 @@ pub fn cut_window(design: Design, limits: Limits) -> (Window, List<Mistake>) {
 // The stretch of its seam that each cut stands for, running outward. Copies of a stretch come out
 // the same. It's none if the cut's point is on a lead.
 fn stretches(drawn: Window, asked: [SeamCut]) -> List<Edge?> {
+  if asked.is_empty() { return [] }
+
   (symmetry, leads, nodes) = (drawn.symmetry, drawn.leads(), drawn.original_nodes().keys().sorted())
   asked.map(cut => {
     if leads.any(lead => lead.distance_to(cut.at) <= cut_reach) { return none }
@@ -103,36 +110,62 @@ fn harm(shapes: [Shape], had_tail: Bool, limits: Limits) -> Refusal? {
   if not had_tail and shapes.any(part => flaws.has_tail(part, limits)) { :tail } else { none }
 }
 
-// Whether added lines run all along a stretch. It's in parts if other lines have ended on it.
-fn is_made(window: Window, stretch: Edge) -> Bool {
+// Whether a cut still has its own line, from node to node. It's in parts if others have ended on
+// it.
+fn is_kept(window: Window, stretch: Edge) -> Bool {
   stops = window.original_nodes()
     .filter(node => node.is_toward(stretch.to) and stretch.from < node < stretch.to)
   window.symmetry.split(stretch, stops.keys()).all(part => window.is_added(part))
 }
 
+// The added lines all round a window, whoever chose them.
+type AddedLeads { symmetry: Symmetry, lines: List<Segment> }
+
+fn AddedLeads.of(window: Window) -> AddedLeads {
+  edges = window.added_lines().filter(edge => edge == edge.undirected())
+  AddedLeads { symmetry: window.symmetry, lines: edges.map(edge => window.symmetry.segment(edge)) }
+}
+
+// Whether they run all along a stretch. It may be in parts, or be part of a longer line.
+fn AddedLeads.cover(self, stretch: Edge) -> Bool {
+  seam = @symmetry.segment(stretch)
+  shared = @lines
+    .filter(line => seam.offset(line.start).abs() < slip and seam.offset(line.end).abs() < slip)
+    .sum(line => geometry.distance(seam.nearest(line.start), seam.nearest(line.end)))
+  shared > seam.length() - slip
+}
+
+// A cut's point may be on a loose lead, which isn't in the picture to give a reason. Then the cut
+// stands for its stretch between the leads that are `shown`.
+fn is_made(added: AddedLeads, drawn: Edge?, shown: Edge?) -> Bool {
+  (drawn else shown) is some(stretch) and added.cover(stretch)
+}
+
+// `drawn` and `shown` have each cut's stretch, before and after the loose leads were removed.
 fn warnings(
-  window: Window,
+  added: AddedLeads,
   asked: [SeamCut],
-  lines: [Edge?],
+  drawn: [Edge?],
+  shown: [Edge?],
   refused: Map<Edge, Refusal>,
 ) -> List<Mistake> {
   // Every cut is in the finished window, or has a warning.
   claim every at, cut in asked {
-    (lines[at] is some(stretch) and is_made(window, stretch))
-      or any warning in result { warning.line == cut.line }
+    is_made(added, drawn[at], shown[at]) or any warning in result { warning.line == cut.line }
   }
 
   // No warning is for a cut that's there.
   claim every warning in result {
     any at, cut in asked {
-      warning.line == cut.line and not (lines[at] is some(stretch) and is_made(window, stretch))
+      warning.line == cut.line and not is_made(added, drawn[at], shown[at])
     }
   }
 
   var found = List<Mistake>()
   for at, cut in asked {
-    refusal: Refusal = match lines[at] {
-      some(stretch) if is_made(window, stretch) => continue
+    if is_made(added, drawn[at], shown[at]) { continue }
+
+    refusal: Refusal = match drawn[at] {
       some(stretch) => refused.get(stretch) else :loose
       none => :on_lead
     }

@@ -82,6 +82,11 @@ pub fn Window.leads(self) -> List<Segment> {
     .map(edge => @symmetry.segment(edge))
 }
 
+// The window with just the leads that were drawn, and the rim.
+pub fn Window.without_added_lines(self) -> Window {
+  Window { ..self, sides: @sides.filter((_, side) => not side.is_added) }
+}
+
 // The nodes where three or more lines meet.
 pub fn Window.junctions(self) -> Set<Node> {
   var lines = Map<Node, Int>()
