@@ -39,11 +39,12 @@ None.
   each corner, so a lower `--corner` cuts along arcs too.
 - Colors match if they have the same value, however they're spelled. A transparent one is refused.
 - Where a polygon crosses itself, a part that it goes round twice is outside it.
+- An arc can't go through one of its own ends, however they're written.
 - A polygon that doesn't show gets a warning.
 - A lead that has the same piece on both sides is removed. My cuts come before that, so such a lead
   still ends a cut, and stays if they divide the glass together.
-- A cut whose point is on a drawn lead has a warning, whatever is added beside it. If that lead is
-  removed, the cut has none where added lines run through its point, between the leads that are left.
+- A cut whose point is on a lead that's removed has no warning if added lines run through that point,
+  all the way between the leads that are left.
 - A warning's reason is about the cut at the time that it was tried, and not the finished window.
 - Where two of my cuts can't both be made, the one that starts nearer the center is, and then the one
   that ends nearer, and then the one at 12 o'clock. Their order in the design doesn't matter.

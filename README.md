@@ -124,6 +124,7 @@ A cut is left out, with a warning that gives its line and the reason, if:
 - it would still have the same piece on both sides after the mending, as one line to a hole does.
 
 There's no warning if the cut's whole stretch ends up as an added line anyway, whoever chose that line.
+A point on a lead that's in the picture has no stretch, so it always gets one.
 
 ## What's proved, and what's only tested
 
@@ -150,6 +151,9 @@ Checked on every run, before anything is written:
   matching one facing it or is within 0.25 mm of the rim. Its other parts are only tested: the total
   area, that no two sides of a piece cross, and that each hole is in its piece's glass. So is that good
   designs pass. It doesn't look at colors.
+- Each finished piece that one of the program's lines ends on is measured for tails, just as it is for
+  its flags. If it has gained one, the lines are chosen again, with that check after each. None of
+  this is proved.
 
 The rest is only tested, mostly against a plain model that has its own geometry. REVIEWS.md has the
 exceptions that have been found.

@@ -1,5 +1,8 @@
 # Reviews
 
+Fixed since: bugs 1 to 3 of the first review, bugs 1 and 2 of the second, and its question about a
+drawn dent. The other findings stand.
+
 ## 2027-01-08, at 41e5155
 
 ### What was tried
