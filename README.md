@@ -93,8 +93,9 @@ apart" has a neck that's no wider than the heart, and its parts are drawn in pla
 - The wedge runs clockwise from 12 o'clock for 360° / repeats, or half of that if it's mirrored.
   Anything outside the wedge or the rim is trimmed off.
 - Near the center, where the wedge is under 0.2 mm wide, points are moved to the center. With 360
-  repeats that reaches 11 mm, or 23 if it's mirrored, and a window that's no larger than that is refused.
-  You get a warning for each polygon that has a point moved by more than 1 mm.
+  repeats that reaches 11 mm, or 23 if it's mirrored, and colors can be wrong out to twice as far.
+  You get a warning for each polygon that has a point moved by more than 1 mm. A design is refused
+  if its wedge is under 0.21 mm wide even at the rim.
 - A later polygon covers an earlier one, and a polygon can go on over several lines.
 - `A via B C` is an arc from A through B to C. At the end of a polygon, `via B` arcs back to its start.
 - An arc can't go a full turn. It's a mistake if its ends are under 0.001 mm apart, however they're
