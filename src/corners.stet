@@ -53,7 +53,7 @@ pub data Bay { vertices: List<Vertex>, turn: F64 }
 pub fn deep_bays(shape: Shape, limit: CornerLimit, most_back: F64 = F64.infinity()) -> List<Bay> {
   var bays = List<Bay>()
   for outline, points in shape.outlines {
-    // No bay can go past a sharp corner, which needs a cut of its own.
+    // No bay can go past a sharp corner, which needs a line of its own.
     turns = List.filled_by(points.size, index => {
       vertex = Vertex { outline, index }
       if is_sharp(shape, vertex, limit) { -F64.infinity() } else { shape.inward_turn(vertex) }

@@ -1,4 +1,4 @@
-// Random designs and cutters for other tests.
+// Random designs and limits for other tests.
 import math { tau }
 import random { Rng }
 import ./flaws { Limits }
@@ -76,7 +76,7 @@ fn in_range(at: Point) -> Point {
 }
 
 // Each limit is often the default, and otherwise anywhere up to the ends of its range.
-pub fn cutter(seed: u32, radius: F64) -> Limits {
+pub fn limits(seed: u32, radius: F64) -> Limits {
   var rng = random.stream(seed, 1)
   corners = [30.0, 30.0, 0.0, 170.0, 15.0 * rng.float(), 170.0 * rng.float()]
   necks = [5.0, 5.0, 0.5, 1000.0, radius / 20.0, (radius / 5.0 * rng.float()).clamp(0.5, 1000.0)]

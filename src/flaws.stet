@@ -24,8 +24,8 @@ pub table Kind | label: Str {
   tail         | "thin tail"
 }
 
-// `severity` is at least 1, and falls when a cut mends part of the flaw. Such a cut would begin at
-// one of `starts`.
+// `severity` is at least 1, and falls when a line mends part of the flaw. Such a line would begin
+// at one of `starts`.
 pub data Flaw { kind: Kind, at: Point, severity: F64, starts: List<Vertex> }
 
 // What to look for: all of each deep curve, or just its parts that are deep without turning back by
@@ -35,11 +35,11 @@ pub table Bays | most_back: F64 {
   whole        | F64.infinity()
 }
 
-// All but the tails. No line is added to mend those, so they take no part in pricing a cut.
+// All but the tails. No line is added to mend those, so they take no part in pricing a line.
 pub fn find(shape: Shape, limits: Limits, bays: Bays = :whole) -> List<Flaw> {
   var flaws = List<Flaw>()
 
-  // The margin keeps this flag off every copy of a part that a cut was allowed to make.
+  // The margin keeps this flag off every copy of a part that a line was allowed to make.
   if not shape.has_room(room_slack * limits.neck) {
     flaws.push(Flaw { kind: :sliver, at: shape.deepest_spot().at, severity: 1.0, starts: [] })
   } else {
@@ -57,7 +57,7 @@ pub fn find(shape: Shape, limits: Limits, bays: Bays = :whole) -> List<Flaw> {
   flaws.append(find_bays(shape, limits, bays))
 
   for hole in holes(shape) {
-    // A hole that touches nothing takes two cuts to open.
+    // A hole that touches nothing takes two lines to open.
     severity = if hole.size == shape.outlines[hole[0].outline].size { 2.0 } else { 1.0 }
     flaws.push(Flaw { kind: :hole, at: shape.point(hole[0]), severity, starts: hole })
   }
@@ -67,7 +67,7 @@ pub fn find(shape: Shape, limits: Limits, bays: Bays = :whole) -> List<Flaw> {
 
 pub fn find_bays(shape: Shape, limits: Limits, bays: Bays) -> List<Flaw> {
   corners.deep_bays(shape, limits.corner, bays.most_back).map(bay => {
-    // The square makes a cut in the middle of a bay count for more than one near its end. With the
+    // The square makes a line in the middle of a bay count for more than one near its end. With the
     // outward turns taken off, each half of a scalloped bay would be nearly as bad as all of it.
     inward = bay.vertices.sum(vertex => max(shape.inward_turn(vertex), 0.0))
     severity = (inward / corners.max_bay_turn).powi(2)

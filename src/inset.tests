@@ -69,6 +69,6 @@ type HeartTenths = Int where 0 <= it <= 50
 test "any piece of any design loses just half the heart" (seed: u32, tenths: HeartTenths) {
   set_time_limit(120s)
   sketch = [Kind.smallest, :usual][seed % 2].sketch(seed)
-  plan = Plan.new(design.parse(sketch.draw(seed)), designs.cutter(seed, sketch.radius))
+  plan = Plan.new(design.parse(sketch.draw(seed)), designs.limits(seed, sketch.radius))
   for template in plan.templates { _ = checked_parts(template.shape, F64(tenths) / 10.0) }
 }

@@ -91,8 +91,8 @@ fn spur(at: F64, width: F64, height: F64) -> Corners {
 // Limbs that become tails as they're stretched.
 pub type Stretchy = stem | hook | neck_to_square | neck_to_taper
 
-// A notched square, which needs a cut, with a limb at some slant. It has no tail if `stretch` is 0,
-// and has one if it's 1. It lies across a seam, so any of its copies may be the one that's
+// A notched square, which needs a line, with a limb at some slant. It has no tail if `stretch` is
+// 0, and has one if it's 1. It lies across a seam, so any of its copies may be the one that's
 // measured.
 pub fn Stretchy.draw(self, seed: u32, repeats: Int, stretch: F64) -> Text {
   var rng = random.new(seed)

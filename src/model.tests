@@ -1,10 +1,10 @@
 // The rules in NOTES.md, checked slowly and plainly from a finished plan's coordinates. Nothing
-// here knows about nodes, welding or how cuts are chosen, and it measures with its own ruler.
+// here knows about nodes, welding or how lines are chosen, and it measures with its own ruler.
 import math { tau }
 import ./design { Design }
 import ./flaws { Limits }
 import ./geometry { Bounds, Point, Segment, point }
-import ./model_cuts
+import ./model_mending
 import ./model_flaws
 import ./model_seams
 import ./model_tails
@@ -37,7 +37,7 @@ pub fn expect_rules(design: Design, plan: Plan) {
     model_flaws.expect_deep_curves_flagged(outlines, flags)
     model_flaws.expect_thin_places_flagged(outlines, flags, plan.limits)
     model_tails.expect_tails_flagged(outlines, flags, plan.limits)
-    expect model_cuts.missed_cut(outlines, flags, plan.limits, design.symmetry) is none
+    expect model_mending.missed_line(outlines, flags, plan.limits, design.symmetry) is none
   }
 
   subject = Subject {
@@ -103,7 +103,7 @@ fn Subject.expect_symmetrical_lines(self) {
 // A line that's longer than the limit is a copy of one of the hobbyist's cuts.
 fn Subject.expect_cuts_and_short_lines(self) {
   made = model_seams.expect_made_or_warned(@design, @plan, @wedge())
-    .flat_map(cut => model_cuts.copies(cut, @design.symmetry))
+    .flat_map(cut => model_mending.copies(cut, @design.symmetry))
   for line in @plan.added_lines() {
     expect ruler.length(line) <= @plan.limits.longest
       or made.any(cut => model_seams.runs_along(line, cut))

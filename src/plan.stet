@@ -56,7 +56,7 @@ pub fn Plan.new(design: Design, limits: Limits) -> Plan {
   plan
 }
 
-// Counts and places the pieces of a window that's been cut.
+// Counts and places the pieces of a window that has all its lines.
 fn Plan.of(window: Window, design: Design, limits: Limits, take warnings: List<Mistake>) -> Plan {
   claim result.symmetry == window.symmetry and identical(result.limits, limits)
   claim result.warnings == warnings

@@ -129,7 +129,7 @@ test "a narrow wedge has the colors that were drawn, wherever the corners are" (
 
 fn expect_rules_for(kind: Kind, seed: u32) {
   sketch = kind.sketch(seed)
-  _ = checked_plan(sketch.draw(seed), designs.cutter(seed, sketch.radius))
+  _ = checked_plan(sketch.draw(seed), designs.limits(seed, sketch.radius))
 }
 
 test "any design with arcs keeps the rules for any cutter" (seed: u32) {
@@ -144,7 +144,7 @@ test "any design of the smallest radius keeps the rules for any cutter" (seed: u
 
 fn expect_rules_with_cuts(kind: Kind, seed: u32) {
   sketch = Sketch { ..kind.sketch(seed), cuts: 1 + seed % 5 }
-  _ = checked_plan(sketch.draw(seed), designs.cutter(seed, sketch.radius))
+  _ = checked_plan(sketch.draw(seed), designs.limits(seed, sketch.radius))
 }
 
 test "any design with cuts keeps the rules for any cutter" (seed: u32, is_small: Bool) {
@@ -192,8 +192,8 @@ test "designs with hundreds of repeats keep the rules" {
   expect_rules_for(:hundreds, each(0, 1, 2, 3, 4, 6, 9, 12, 15, 16, 18, 21, 25, 29, 31, 32))
 }
 
-// A cut that was tried and removed leaves a node straight across from a hole's corner. Its rounding
-// error, times the length of a long side, used to hide the neck between them.
+// A line that was tried and removed leaves a node straight across from a hole's corner. Its
+// rounding error, times the length of a long side, used to hide the neck between them.
 test "a neck is found where it ends at a node on a long side" { expect_rules_for(:largest, 1103) }
 
 // Both ways round a tiny hole used to reach the same corner. Rounding then decided whether that was
@@ -221,8 +221,8 @@ test "designs with bent necks, or tails on a diagonal, keep the rules" {
   expect_rules_for(kind, u32(seed))
 }
 
-// The seeds that are quick seldom have any cuts at so many repeats.
-test "a window of 360 barbed rays is cut 360 ways" {
+// The seeds that are quick seldom have any added lines at so many repeats.
+test "a window of 360 barbed rays is divided 360 ways" {
   set_time_limit(120s)
   plan = checked_plan("""
     radius 3000 repeat 360 {each("", "mirrored")} background ivory
@@ -244,8 +244,8 @@ test "any roomy ornament is mended, with no flag left" (
   text = ornament.draw(seed, Symmetry { repeats, is_mirrored })
   corner = [20.0, 30.0, 45.0][seed % 3]
 
-  uncut = Plan.new(design.parse(text), Limits { corner, longest: 0.0 })
-  expect uncut.pieces.any(placed => placed.piece.flags().any(flag => flag.kind == ornament.flaw))
+  unmended = Plan.new(design.parse(text), Limits { corner, longest: 0.0 })
+  expect unmended.pieces.any(placed => placed.piece.flags().any(flag => flag.kind == ornament.flaw))
   expect checked_plan(text, Limits { corner }).flag_count() == 0
 }
 
@@ -316,7 +316,7 @@ test "any tail has one flag, at its tip, and no other limb has one" (
   expect figure.tips.all(tip => flagged.any(flag => (flag.at - tip).length() < 0.001))
 }
 
-test "no limb is cut so as to give it a tail" (seed: u32, limb: Limb, neck: LimbNeck) {
+test "no limb is divided so as to give it a tail" (seed: u32, limb: Limb, neck: LimbNeck) {
   set_time_limit(120s)
   figure = limb.draw(seed, F64(neck))
   plan = checked_plan(figure.text, Limits { neck: F64(neck), corner: [30.0, 170.0][seed % 2] })
@@ -325,7 +325,7 @@ test "no limb is cut so as to give it a tail" (seed: u32, limb: Limb, neck: Limb
 
 fn Plan.has_tail(self) -> Bool { @flags().any(flag => flag.kind == :tail) }
 
-test "a long neck that only just widens isn't cut so that it's a tail" {
+test "a long neck that only just widens isn't divided so that it's a tail" {
   text = """
     radius 100 repeat 6 mirrored background ivory
     polygon red 60@26 75@10 30@21

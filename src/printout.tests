@@ -49,5 +49,5 @@ test "any design's patterns keep the rules, for any heart and paper" (
 ) {
   set_time_limit(120s)
   sketch = (if is_small { Kind.smallest } else { Kind.usual }).sketch(seed)
-  _ = checked(sketch.draw(seed), F64(heart) / 10.0, paper, designs.cutter(seed, sketch.radius))
+  _ = checked(sketch.draw(seed), F64(heart) / 10.0, paper, designs.limits(seed, sketch.radius))
 }

@@ -1,6 +1,5 @@
 // Makes the cuts that the hobbyist asks for along the seams.
-import ./cuts { Cut }
-import ./cutter
+import ./mending
 import ./design { Design, Mistake, SeamCut, cut_reach }
 import ./flaws { Limits }
 import ./geometry { Segment }
@@ -8,7 +7,7 @@ import ./network { weld_distance }
 import ./regions { Region }
 import ./shape { Shape }
 import ./symmetry { Edge, Symmetry }
-import ./window { Window }
+import ./window { Line, Window }
 
 // A line that's within this many millimeters of a seam is on it.
 const slip = 0.000_1
@@ -20,7 +19,7 @@ table Refusal | reason: Str {
   tail        | "it would give a thin tail to a piece that has none"
 }
 
-// The window with the hobbyist's cuts and then the cutter's lines, and a warning for each cut
+// The window with the hobbyist's cuts and then the program's lines, and a warning for each cut
 // that's left out.
 pub fn cut_window(design: Design, limits: Limits) -> (Window, List<Mistake>) {
   claim if succeeds { result.0.symmetry == design.symmetry }
@@ -34,7 +33,7 @@ pub fn cut_window(design: Design, limits: Limits) -> (Window, List<Mistake>) {
     var window = drawn
     refused = make_cuts(edit window, wanted, limits)
     window.remove_loose_lines_but_ties()
-    cutter.add_lines(edit window, limits)
+    mending.add_lines(edit window, limits)
 
     // Only now is it known which cuts are loose. Those mustn't leave a part behind, or sway the
     // other lines, so it starts again without them.
@@ -72,20 +71,20 @@ fn make_cuts(edit window: Window, wanted: [Edge], limits: Limits) -> Map<Edge, R
   if wanted.is_empty() { return refused }
 
   pieces = window.pieces()
-  for _, lines in wanted.group_by(line => window.identity(piece_round(window, pieces, line))) {
-    piece = piece_round(window, pieces, lines[0])
+  for _, group in wanted.group_by(each => window.identity(piece_round(window, pieces, each))) {
+    piece = piece_round(window, pieces, group[0])
     glass = window.glass(piece)
     var divided = window.only(piece)
     had_tail = parts(divided).any(part => flaws.has_tail(part, limits))
-    for line in lines {
-      cut = Cut { line, lands_on: none }
+    for stretch in group {
+      line = Line { edge: stretch, lands_on: none }
       var trial = divided
-      trial.add_line(cut, glass)
+      trial.add_line(line, glass)
       if harm(parts(trial), had_tail, limits) is some(refusal) {
-        refused[line] = refusal
+        refused[stretch] = refusal
       } else {
         divided = trial
-        window.add_line(cut, glass)
+        window.add_line(line, glass)
       }
     }
   }
@@ -98,7 +97,7 @@ fn piece_round(window: Window, pieces: [Region], stretch: Edge) -> Region {
   pieces.first_where(piece => piece.shape.has(middle)) else panic("a stretch runs through glass")
 }
 
-// The shapes that the cutter would be given.
+// The shapes that would be left to mend.
 fn parts(take window: Window) -> List<Shape> {
   window.remove_loose_lines_but_ties()
   window.original_pieces().map(piece => piece.shape)

@@ -95,7 +95,7 @@ test "a hole that touches the outside leaves a horn on each side" {
   expect tips(polygon(corners + [(0.0, 0.0), (-70.0, 7.0), (70.0, 7.0)])) == ["0,0", "0,0"]
 }
 
-// A hole's first cut leaves a line that has the same piece on both sides.
+// A hole's first line has the same piece on both sides.
 test "the way to a tail doesn't cross a line that ties a hole to the outside" {
   foot = each(17.0, 18.3, 19.0, 19.4)
   hole: List<(F64, F64)> = [(20.0, 2.0), (20.0, 40.0), (80.0, 40.0), (80.0, 2.0), (20.0, 2.0)]

@@ -1,6 +1,5 @@
 // The lead lines of a whole window. Only one copy of each line is stored, so whatever is done to a
 // line is done to all of its copies.
-import ./cuts { Cut }
 import ./design { Design, GlassId }
 import ./geometry { Segment }
 import ./regions { Region }
@@ -9,6 +8,9 @@ import ./wedge
 
 // The glass on the left of an edge, and whether its line was added to the hobbyist's.
 data Side { glass: GlassId, is_added: Bool = false }
+
+// A line to add. If `edge` ends partway along another edge, that's `lands_on`.
+pub data Line { edge: Edge, lands_on: Edge? }
 
 // `sides` has each original edge. The outside of the rim isn't in it.
 pub type Window {
@@ -131,26 +133,28 @@ pub fn Window.added_lines(self) -> Set<Edge> {
   lines
 }
 
-pub fn Window.add_line(edit self, cut: Cut, glass: GlassId) {
-  claim if @symmetry.has_edge(cut.line) { @is_added(cut.line) and @is_added(cut.line.reversed()) }
+pub fn Window.add_line(edit self, line: Line, glass: GlassId) {
+  claim if @symmetry.has_edge(line.edge) {
+    @is_added(line.edge) and @is_added(line.edge.reversed())
+  }
 
-  // Every other new side is part of the line that the cut ends on, and is added if that one was.
+  // Every other new side is part of the lead that the line ends on, and is added if that one was.
   claim every edge, side in @sides {
     side.is_added
       or (old @sides).get(edge) == side
-      or (cut.lands_on is some(landing)
+      or (line.lands_on is some(landing)
         and ((old @sides).get(@symmetry.original(landing)) == side
           or (old @sides).get(@symmetry.original(landing.reversed())) == side))
   }
 
-  if cut.lands_on is some(edge) {
-    @split(edge, cut.line.to)
-    @split(edge.reversed(), cut.line.to)
+  if line.lands_on is some(edge) {
+    @split(edge, line.edge.to)
+    @split(edge.reversed(), line.edge.to)
   }
 
   added = Side { glass, is_added: true }
-  @sides[@symmetry.original(cut.line)] = added
-  @sides[@symmetry.original(cut.line.reversed())] = added
+  @sides[@symmetry.original(line.edge)] = added
+  @sides[@symmetry.original(line.edge.reversed())] = added
 }
 
 fn Window.split(edit self, edge: Edge, at: Node) {

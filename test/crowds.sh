@@ -2,7 +2,7 @@
 # Windows of thousands of pieces, whose background starts as one piece with thousands of holes.
 set -eu
 
-# Cuts design.glass with these options, and leaves its list.
+# Runs design.glass with these options, and leaves its list.
 finishes() {
   timeout 30 "$PROGRAM" design.glass -o design.svg "$@" > list || {
     echo "it failed or was too slow: $(head -n 2 design.glass) $*"

@@ -1,5 +1,5 @@
 #!/bin/sh
-# Cuts a window of over a thousand pieces, and checks the picture against its cut list.
+# Makes a window of over a thousand pieces, and checks the picture against its cut list.
 set -eu
 
 # Rings of four-pointed stars, each of which is a hole in the background.
@@ -33,7 +33,7 @@ sed -n 's/.*class="number".*>\([0-9]*\)r*<.*/\1/p' stars.svg | sort -n | uniq -c
 diff listed drawn
 [ "$(awk '{ total += $2 } END { print total }' listed)" = "$pieces" ]
 
-# Uncut, the background has hundreds of holes, and is spread over dozens of pages.
+# With no added lines, the background has hundreds of holes, and is spread over dozens of pages.
 for longest in 0 600; do
   "$PROGRAM" stars.glass -o plain.svg --longest "$longest" > plain
   "$PROGRAM" stars.glass -o stars.svg --longest "$longest" --patterns stars.html --heart 5 > list

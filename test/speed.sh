@@ -1,5 +1,5 @@
 #!/bin/sh
-# Small designs that are hard on the search for cuts. None should take more than a few seconds.
+# Small designs that are hard on the search for lines. None should take more than a few seconds.
 set -eu
 
 finishes() {

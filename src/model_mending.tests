@@ -10,8 +10,9 @@ import ./ruler { Outlines, is_same, mirrored, turned }
 import ./shapes { points }
 import ./symmetry { Symmetry }
 
-// Such a line, if there is one. Pieces that are too thin are never cut, and holes take two lines.
-pub fn missed_cut(
+// Such a line, if there is one. Pieces that are too thin are never divided, and holes take two
+// lines.
+pub fn missed_line(
   outlines: Outlines,
   flags: [Flag],
   limits: Limits,
@@ -133,15 +134,15 @@ fn divided(outline: [Point], line: Segment, limits: Limits) -> List<List<Point>>
   if is_blunt { halves } else { none }
 }
 
-test "the model sees the cut for a notch and for a neck, if it's short enough and leaves room" {
+test "the model sees the line for a notch and for a neck, if it's short enough and leaves room" {
   notched: Outlines = [
     points([(20.0, 20.0), (80.0, 20.0), (80.0, 70.0), (50.0, 24.0), (20.0, 70.0)]),
   ]
   flag =
     each(Flag { kind: :corner, at: point(50.0, 24.0) }, Flag { kind: :neck, at: point(50.0, 22.0) })
   fourfold = Symmetry { repeats: 4, is_mirrored: false }
-  cut = missed_cut(notched, [flag], Limits {}, fourfold) else panic("there's a cut")
-  expect is_same(cut.end, point(50.0, 20.0))
-  expect missed_cut(notched, [flag], Limits { longest: 3.9 }, fourfold) is none
-  expect missed_cut(notched, [flag], Limits { neck: 22.0 }, fourfold) is none
+  line = missed_line(notched, [flag], Limits {}, fourfold) else panic("there's a line")
+  expect is_same(line.end, point(50.0, 20.0))
+  expect missed_line(notched, [flag], Limits { longest: 3.9 }, fourfold) is none
+  expect missed_line(notched, [flag], Limits { neck: 22.0 }, fourfold) is none
 }

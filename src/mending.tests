@@ -24,12 +24,12 @@ test "a ring is opened even if the cutter can manage its corners" {
     == "7 pieces, 6 added, flaws: "
 }
 
-test "a mirrored ring is cut on its mirrors, where that takes the fewest lines" {
+test "a mirrored ring is divided on its mirrors, where that takes the fewest lines" {
   expect outcome("repeat 6 mirrored polygon red 0,0 80@0 via 80@15 80@30")
     == "7 pieces, 6 added, flaws: "
 }
 
-test "a thin neck is cut across even if its corners are gentle" {
+test "a thin neck gets a line across it even if its corners are gentle" {
   petal = "repeat 4 mirrored polygon red 0,0 0,100 12,100 1,60 14,14"
   expect outcome(petal, Limits { corner: 170.0, longest: 3.0 }).starts_with("9 pieces, 4 added")
 }
@@ -38,7 +38,7 @@ test "no line is added to mend a tail" {
   expect outcome("repeat 6 polygon red 0,0 200@0 200@8") == "12 pieces, 0 added, flaws: tail"
 }
 
-test "a hole that only one cut can reach keeps no loose line" {
+test "a hole that only one line can reach keeps no loose line" {
   expect outcome("repeat 2 polygon red 92,0 40,20 40,-20", Limits { longest: 9.0 })
     == "3 pieces, 0 added, flaws: corner hole"
 }
@@ -48,7 +48,7 @@ test "a ring that's too thin is left whole" {
     == "2 pieces, 0 added, flaws: sliver bay hole"
 }
 
-test "glass that's exactly as wide as the limit is cut like any other" {
+test "glass that's exactly as wide as the limit is divided like any other" {
   expect outcome(
     each(
       "repeat 6 mirrored polygon red 0,0 95@0 via 95@15 95@30",

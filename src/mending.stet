@@ -1,12 +1,12 @@
 // Adds lines to a window until no flaw is left that a line can mend.
-import ./cuts { Bench, Cut, Division }
+import ./bench { Bench, Division }
 import ./flaws { Limits }
 import ./geometry { Point }
 import ./patches { HoleId, Patch }
 import ./regions { Region }
 import ./shape { Shape }
 import ./symmetry { Edge, Node, Symmetry }
-import ./window { Window }
+import ./window { Line, Window }
 
 // The bench looks for tails in the parts that a line leaves. But they're measured roughly, so a
 // copy of a part, or a piece with a new node, may get another answer. So the finished pieces are
@@ -50,43 +50,44 @@ fn are_within(spots: [Point], shapes: [Shape]) -> Bool {
 }
 
 // Returns one copy of each line that it added. If it's given `tailed`, it makes sure that no other
-// glass gains a tail. This ends, because each cut either ties a hole to the rest of its piece, or
+// glass gains a tail. This ends, because each line either ties a hole to the rest of its piece, or
 // divides the piece into parts that are no thinner than the limit.
 fn mend(edit window: Window, limits: Limits, tailed: List<Shape>?) -> List<Edge> {
   var lines = List<Edge>()
   loop {
-    more = cut_each_piece(edit window, limits, tailed)
+    more = divide_each_piece(edit window, limits, tailed)
     if more.is_empty() { break }
     lines.append(more)
   }
 
-  // A hole that got its first cut may have had no room for a second.
+  // A hole that got its first line may have had no room for a second.
   window.remove_loose_lines()
   lines
 }
 
-fn cut_each_piece(edit window: Window, limits: Limits, tailed: List<Shape>?) -> List<Edge> {
+fn divide_each_piece(edit window: Window, limits: Limits, tailed: List<Shape>?) -> List<Edge> {
   var waiting = window.original_pieces().reversed(), lines = List<Edge>()
   var search = Search { symmetry: window.symmetry, limits, junctions: window.junctions() }
   while waiting.pop() is some(piece) {
-    // If a neighbor's cut has ended on this piece, it has a new node, and waits for the next round.
+    // If a neighbor's line has ended on this piece, it has a new node, and waits for the next
+    // round.
     if not window.has_piece(piece) { continue }
 
     glass = window.glass(piece)
-    division = search.next_division(piece, cut => {
+    division = search.next_division(piece, line => {
       shapes = tailed else return true
       var finished = copy window
-      finished.add_line(cut, glass)
+      finished.add_line(line, glass)
       finished.remove_loose_lines()
-      are_within(tailed_spots(finished, [cut.line], limits), shapes)
+      are_within(tailed_spots(finished, [line.edge], limits), shapes)
     }) else continue
 
-    window.add_line(division.cut, glass)
-    for line in window.symmetry.copies(division.cut.line) {
-      search.junctions.extend([line.from, line.to])
+    window.add_line(division.line, glass)
+    for edge in window.symmetry.copies(division.line.edge) {
+      search.junctions.extend([edge.from, edge.to])
     }
 
-    lines.push(division.cut.line)
+    lines.push(division.line.edge)
 
     var seen = Set<Edge>()
     waiting.append(division.parts.filter(part => seen.add(window.identity(part))))
@@ -95,7 +96,7 @@ fn cut_each_piece(edit window: Window, limits: Limits, tailed: List<Shape>?) -> 
   lines
 }
 
-// One round's search for cuts. A cut is tried along with its copies, so where none helped, none
+// One round's search for lines. A line is tried along with its copies, so where none helped, none
 // would help at a copy of that flaw or hole either.
 type Search {
   symmetry: Symmetry,
@@ -105,7 +106,7 @@ type Search {
   stuck_holes: Set<HoleId> = Set(),  // Those that no line in their own patch helped.
 }
 
-fn Search.next_division(edit self, piece: Region, allows: fn(Cut) -> Bool) -> Division? {
+fn Search.next_division(edit self, piece: Region, allows: fn(Line) -> Bool) -> Division? {
   for hole in patches.crowded_holes(@symmetry, piece, @limits) {
     id = HoleId.of(@symmetry, piece.loops[hole])
     if @stuck_holes.has(id) { continue }
@@ -117,37 +118,37 @@ fn Search.next_division(edit self, piece: Region, allows: fn(Cut) -> Bool) -> Di
 }
 
 // The line is chosen on a patch, which can't tell what parts it leaves of the whole piece.
-fn Search.division_near(self, piece: Region, hole: Int, allows: fn(Cut) -> Bool) -> Division? {
+fn Search.division_near(self, piece: Region, hole: Int, allows: fn(Line) -> Bool) -> Division? {
   moves = piece.own_moves(@symmetry)
   patch = Patch.round(@symmetry, piece, hole, @limits)
   var stuck = Set<List<Node>>(), parts = List<Region>()
   chosen = try first_division(
     Bench.for_patch(@symmetry, patch, moves, @junctions),
     edit stuck,
-    cut => {
-      parts = cuts.divide(@symmetry, piece, cut, moves)
-      parts.all(part => part.shape.has_room(@limits.neck)) and allows(cut)
+    line => {
+      parts = bench.divide(@symmetry, piece, line, moves)
+      parts.all(part => part.shape.has_room(@limits.neck)) and allows(line)
     },
   )
 
-  Division { cut: chosen.cut, parts }
+  Division { line: chosen.line, parts }
 }
 
 fn first_division(
   take bench: Bench,
   edit stuck: Set<List<Node>>,
-  allows: fn(Cut) -> Bool,
+  allows: fn(Line) -> Bool,
 ) -> Division? {
   if mend_a_flaw(edit bench, edit stuck, allows) is some(division) { return division }
   bench.count_whole_bays()
   mend_a_flaw(edit bench, edit stuck, allows)
 }
 
-// `stuck` has the sites where no cut helped earlier.
+// `stuck` has the sites where no line helped earlier.
 fn mend_a_flaw(
   edit bench: Bench,
   edit stuck: Set<List<Node>>,
-  allows: fn(Cut) -> Bool,
+  allows: fn(Line) -> Bool,
 ) -> Division? {
   if bench.flaws.is_empty() or not bench.has_room() { return none }
 

@@ -9,35 +9,33 @@ import ./regions { Region }
 import ./shape { Shape, Vertex }
 import ./symmetry { Edge, Move, Node, Symmetry, center }
 import ./tails
+import ./window { Line }
 
-// Angles are in degrees. A cut never makes a point that's sharper than the first, and would rather
+// Angles are in degrees. A line never makes a point that's sharper than the first, and would rather
 // not make one that's sharper than the second.
 const min_point_angle = 15.0
 const easy_point_angle = 70.0
 const pointiness_weight = 3.0
 
-// A cut ends at a node, or at least this many millimeters from one.
+// A line ends at a node, or at least this many millimeters from one.
 const min_stub = 0.2
 
-// It looks like a slip if a cut misses a junction by less than this, and tidy if it ends on one.
+// It looks like a slip if a line misses a junction by less than this, and tidy if it ends on one.
 const near_miss = 5.0
 const near_miss_factor = 1.5
 const junction_factor = 0.85
 
-// A cut doesn't pass nearer than this to another line.
+// A line doesn't pass nearer than this to another line.
 const clearance = 0.02
 
-// How many cuts are tried for a flaw, and how many more if none of those helps.
+// How many lines are tried for a flaw, and how many more if none of those helps.
 const usual_trials = 12
 const most_trials = 48
 
-// If `line` ends partway along one of the piece's edges, that's `lands_on`.
-pub data Cut { line: Edge, lands_on: Edge? }
+// A line, and the pieces that it and its copies leave of one piece.
+pub data Division { line: Line, parts: List<Region> }
 
-// A cut, and the pieces that it and its copies leave of one piece.
-pub data Division { cut: Cut, parts: List<Region> }
-
-data Candidate { cut: Cut, segment: Segment, estimate: F64 }
+data Candidate { line: Line, segment: Segment, estimate: F64 }
 
 // `flaws` has a list for each part, and `price` is the lead that's spent for each flaw mended.
 data Offer { division: Division, flaws: List<List<Flaw>>, price: F64 }
@@ -99,26 +97,26 @@ pub fn Bench.count_whole_bays(edit self) {
   @flaws = @flaws.filter(flaw => flaw.kind != :bay) + flaws.find_bays(@piece.shape, @limits, :whole)
 }
 
-// Each part needs this much room, so no cut is worth trying if the whole piece hasn't got it.
+// Each part needs this much room, so no line is worth trying if the whole piece hasn't got it.
 pub fn Bench.has_room(self) -> Bool { @piece.shape.has_room(@limits.neck) }
 
-// The nodes that a flaw's cuts would start from. It's the same for each copy of the flaw.
+// The nodes that a flaw's lines would start from. It's the same for each copy of the flaw.
 pub fn Bench.site(self, flaw: Flaw) -> List<Node> {
   flaw.starts.map(start => @symmetry.original_node(@piece.node(start))).sorted()
 }
 
-// The cut that mends the most for the least lead, of those that the caller allows.
-pub fn Bench.best_division(edit self, flaw: Flaw, allows: fn(Cut) -> Bool) -> Division? {
+// The line that mends the most for the least lead, of those that the caller allows.
+pub fn Bench.best_division(edit self, flaw: Flaw, allows: fn(Line) -> Bool) -> Division? {
   shortlist = @shortlist(flaw)
   var offers = List<Offer>()
   for trial, candidate in shortlist {
     if @offer(candidate) is some(offer) { offers.push(offer) }
     if trial + 1 < min(usual_trials, shortlist.size) { continue }
 
-    // Tails are slow to find, so that's left until a cut would be chosen.
+    // Tails are slow to find, so that's left until a line would be chosen.
     while offers.find_min_by(offer => offer.price) is some(cheapest) {
       best = offers.remove(cheapest)
-      if not @gains_tail(best) and allows(best.division.cut) { return best.division }
+      if not @gains_tail(best) and allows(best.division.line) { return best.division }
     }
   }
 
@@ -127,25 +125,25 @@ pub fn Bench.best_division(edit self, flaw: Flaw, allows: fn(Cut) -> Bool) -> Di
 
 // Tries a line with its copies. It's none if they don't help.
 fn Bench.offer(edit self, candidate: Candidate) -> Offer? {
-  line = candidate.cut.line
-  moves = @own_moves.filter(move => @has_copy(candidate.cut, move))
-  parts = divide(@symmetry, @piece, candidate.cut, moves)
-  if @ends_new_tail(line, parts) { return none }
+  edge = candidate.line.edge
+  moves = @own_moves.filter(move => @has_copy(candidate.line, move))
+  parts = divide(@symmetry, @piece, candidate.line, moves)
+  if @ends_new_tail(edge, parts) { return none }
   if not parts.all(part => part.shape.has_room(@limits.neck)) { return none }
 
   left = parts.map(part => flaws.find(part.shape, @limits, @bays))
   mended = severity(@flaws) - severity(left.flat_map(each => each))
   if mended < 0.05 { return none }
 
-  lines = Set.of(moves.map(move => @symmetry.moved_edge(line, move).undirected()))
+  lines = Set.of(moves.map(move => @symmetry.moved_edge(edge, move).undirected()))
   length = F64(lines.size) * candidate.segment.length()
-  cost = @cost(parts, moves.size, length * @untidiness(line.from) * @untidiness(line.to))
-  Offer { division: Division { cut: candidate.cut, parts }, flaws: left, price: cost / mended }
+  cost = @cost(parts, moves.size, length * @untidiness(edge.from) * @untidiness(edge.to))
+  Offer { division: Division { line: candidate.line, parts }, flaws: left, price: cost / mended }
 }
 
-// A whole piece has every copy of a cut, and a patch has those with both ends on it.
-fn Bench.has_copy(self, cut: Cut, move: Move) -> Bool {
-  [cut.line.from, cut.lands_on?.from else cut.line.to].all(end => {
+// A whole piece has every copy of a line, and a patch has those with both ends on it.
+fn Bench.has_copy(self, line: Line, move: Move) -> Bool {
+  [line.edge.from, line.lands_on?.from else line.edge.to].all(end => {
     end == center or @nodes.has(@symmetry.moved_node(end, move))
   })
 }
@@ -161,9 +159,9 @@ fn Bench.gains_tail(edit self, offer: Offer) -> Bool {
 }
 
 // A quick test for the usual way to gain one, which is by a line across a long neck.
-fn Bench.ends_new_tail(edit self, line: Edge, parts: [Region]) -> Bool {
+fn Bench.ends_new_tail(edit self, edge: Edge, parts: [Region]) -> Bool {
   ends_tail = parts.any(part => part.shape.vertices().any(vertex => {
-    [line.from, line.to].has(part.node(vertex))
+    [edge.from, edge.to].has(part.node(vertex))
       and tails.is_plainly_in_tail(part.shape, vertex, @limits.neck)
   }))
 
@@ -213,8 +211,8 @@ fn Bench.shortlist(self, flaw: Flaw) -> List<Candidate> {
   ranked.sorted_by(((rank, _)) => rank).map(((_, candidate)) => candidate)
 }
 
-// A few that are spread along the flaw, a few at junctions, and a few on mirrors, where a cut needs
-// fewer copies.
+// A few that are spread along the flaw, a few at junctions, and a few on mirrors, where a line
+// needs fewer copies.
 fn Bench.likely_starts(self, flaw: Flaw) -> List<Vertex> {
   on_mirrors = flaw.starts.filter(start => {
     node = @piece.node(start)
@@ -293,13 +291,13 @@ fn Bench.to_side(self, start: Vertex, end: Vertex, landing: Point) -> Candidate?
 }
 
 fn Bench.candidate(self, start: Vertex, to: Node, lands_on: Edge?, end_factor: F64) -> Candidate? {
-  line = Edge { from: @piece.node(start), to }
-  segment = @symmetry.segment(line)
+  edge = Edge { from: @piece.node(start), to }
+  segment = @symmetry.segment(edge)
   if not (clearance < segment.length() <= @limits.longest) { return none }
 
   start_factor = try @vertex_factor(start, segment.end)
   Candidate {
-    cut: Cut { line, lands_on },
+    line: Line { edge, lands_on },
     segment,
     estimate: segment.length() * start_factor * end_factor,
   }
@@ -330,21 +328,22 @@ fn pointiness(angle: F64) -> F64 {
 fn Bench.clears_walls(self, candidate: Candidate, walls: Gauge, near: [Vertex]) -> Bool {
   not walls.any_along(candidate.segment, clearance, at => {
     edge = @piece.edge_from(near[at])
-    edge.undirected() != candidate.cut.lands_on?.undirected() and not edge.meets(candidate.cut.line)
+    edge.undirected() != candidate.line.lands_on?.undirected()
+      and not edge.meets(candidate.line.edge)
   })
 }
 
 // Copies may share an end, if they don't make too sharp a point there.
 fn Bench.clears_own_copies(self, candidate: Candidate) -> Bool {
-  line = candidate.cut.line
+  edge = candidate.line.edge
   @own_moves.all(move => {
-    other = @symmetry.moved_edge(line, move)
-    if not other.meets(line) {
+    other = @symmetry.moved_edge(edge, move)
+    if not other.meets(edge) {
       return @symmetry.segment(other).gap(candidate.segment) >= clearance
     }
 
-    other.undirected() == line.undirected()
-      or @angle_between(line, other) >= min_point_angle - corners.angle_error
+    other.undirected() == edge.undirected()
+      or @angle_between(edge, other) >= min_point_angle - corners.angle_error
   })
 }
 
@@ -354,17 +353,17 @@ fn Bench.angle_between(self, a: Edge, b: Edge) -> F64 {
   if a.from == b.from or a.to == b.to { angle } else { 180.0 - angle }
 }
 
-// The parts that a cut leaves, when it's made under each of these moves.
-pub fn divide(symmetry: Symmetry, piece: Region, cut: Cut, moves: [Move]) -> List<Region> {
+// The parts that a line leaves, when it's made under each of these moves.
+pub fn divide(symmetry: Symmetry, piece: Region, line: Line, moves: [Move]) -> List<Region> {
   var stops = Map<Edge, List<Node>>()
-  if cut.lands_on is some(edge) {
+  if line.lands_on is some(edge) {
     for move in moves {
       stops.get_or_insert(symmetry.moved_edge(edge, move).undirected(), [])
-        .push(symmetry.moved_node(cut.line.to, move))
+        .push(symmetry.moved_node(line.edge.to, move))
     }
   }
 
-  lines = Set.of(moves.map(move => symmetry.moved_edge(cut.line, move).undirected()))
+  lines = Set.of(moves.map(move => symmetry.moved_edge(line.edge, move).undirected()))
   piece.divided(symmetry, lines.keys(), stops)
 }
 
