@@ -33,7 +33,7 @@ pub type GlassId = Size
 pub data Polygon { glass: GlassId, corners: List<Point>, line: Int }
 
 // A lead that the hobbyist asks for. Its seam runs from the center to the rim.
-pub data SeamCut { at: Point, seam: Segment, line: Int }
+pub data Cut { at: Point, seam: Segment, line: Int }
 
 // Later polygons cover earlier ones. No two glasses have the same color.
 pub data Design {
@@ -42,7 +42,7 @@ pub data Design {
   glasses: List<Glass>,
   background: GlassId,
   polygons: List<Polygon>,
-  cuts: List<SeamCut> = [],
+  cuts: List<Cut> = [],
 }
 
 pub data Mistake { line: Int?, message: Text }
@@ -183,7 +183,7 @@ fn parse_polygon(statement: Statement, edit glasses: List<Glass>) -> Polygon {
   Polygon { glass, corners, line: statement.line }
 }
 
-fn parse_cut(statement: Statement, radius: Radius, symmetry: Symmetry) -> SeamCut {
+fn parse_cut(statement: Statement, radius: Radius, symmetry: Symmetry) -> Cut {
   [word] = statement.words else fail statement.mistake("cut takes one point")
   at = parse_point(word)
   if at.length() > radius - rounding_error { fail word.mistake("isn't on a seam inside the rim") }
@@ -194,7 +194,7 @@ fn parse_cut(statement: Statement, radius: Radius, symmetry: Symmetry) -> SeamCu
 
   degrees = symmetry.wedge_angle().to_degrees().round_to(4)
   match seams.filter(seam => seam.distance_to(at) <= cut_reach) {
-    [seam] => SeamCut { at, seam, line: statement.line }
+    [seam] => Cut { at, seam, line: statement.line }
     [] => fail word.mistake("isn't within 0.1 mm of the seam at 0° or the one at {degrees}°")
     else => fail word.mistake("is within 0.1 mm of both seams")
   }

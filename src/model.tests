@@ -4,9 +4,9 @@ import math { tau }
 import ./design { Design }
 import ./flaws { Limits }
 import ./geometry { Bounds, Point, Segment, point }
-import ./model_mending
+import ./model_cuts
 import ./model_flaws
-import ./model_seams
+import ./model_mending
 import ./model_tails
 import ./plan { Placed, Plan }
 import ./ruler { Lines, Outlines, mirrored, turned }
@@ -102,11 +102,11 @@ fn Subject.expect_symmetrical_lines(self) {
 
 // A line that's longer than the limit is a copy of one of the hobbyist's cuts.
 fn Subject.expect_cuts_and_short_lines(self) {
-  made = model_seams.expect_made_or_warned(@design, @plan, @wedge())
+  made = model_cuts.expect_made_or_warned(@design, @plan, @wedge())
     .flat_map(cut => model_mending.copies(cut, @design.symmetry))
   for line in @plan.added_lines() {
     expect ruler.length(line) <= @plan.limits.longest
-      or made.any(cut => model_seams.runs_along(line, cut))
+      or made.any(cut => model_cuts.runs_along(line, cut))
   }
 }
 

@@ -1,10 +1,10 @@
 // The finished window, with every piece in its place and counted under its template.
+import ./cuts
 import ./design { Design, Glass, Mistake }
 import ./flaws { Limits }
 import ./geometry { Segment }
 import ./pieces { Flag, Piece }
 import ./regions { Region }
-import ./seams
 import ./shape { Shape, Spot, Vertex }
 import ./symmetry { Edge, Move, Symmetry }
 import ./templates { Drawer, Match }
@@ -50,7 +50,7 @@ pub fn Plan.new(design: Design, limits: Limits) -> Plan {
     result.pieces.size > 0 and tiling.find_misfit(design.radius, result.shapes()) is none
   }
 
-  (window, cut_warnings) = seams.cut_window(design, limits)
+  (window, cut_warnings) = cuts.cut_window(design, limits)
   plan = Plan.of(window, design, limits, polygon_warnings(window, design) + cut_warnings)
   if tiling.find_misfit(design.radius, plan.shapes()) is some(misfit) { fail misfit }
   plan

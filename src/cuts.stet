@@ -1,8 +1,8 @@
 // Makes the cuts that the hobbyist asks for along the seams.
-import ./mending
-import ./design { Design, Mistake, SeamCut, cut_reach }
+import ./design { Design, Mistake, Cut, cut_reach }
 import ./flaws { Limits }
 import ./geometry { Segment }
+import ./mending
 import ./network { weld_distance }
 import ./regions { Region }
 import ./shape { Shape }
@@ -49,7 +49,7 @@ pub fn cut_window(design: Design, limits: Limits) -> (Window, List<Mistake>) {
 
 // The stretch of its seam that each cut stands for, running outward. Copies of a stretch come out
 // the same. It's none if the cut's point is on a lead.
-fn stretches(drawn: Window, asked: [SeamCut]) -> List<Edge?> {
+fn stretches(drawn: Window, asked: [Cut]) -> List<Edge?> {
   if asked.is_empty() { return [] }
 
   (symmetry, leads, nodes) = (drawn.symmetry, drawn.leads(), drawn.original_nodes().keys().sorted())
@@ -143,7 +143,7 @@ fn is_made(added: AddedLeads, drawn: Edge?, shown: Edge?) -> Bool {
 // `drawn` and `shown` have each cut's stretch, before and after the loose leads were removed.
 fn warnings(
   added: AddedLeads,
-  asked: [SeamCut],
+  asked: [Cut],
   drawn: [Edge?],
   shown: [Edge?],
   refused: Map<Edge, Refusal>,
