@@ -1,7 +1,7 @@
 // Chooses the best dividing line for one flaw in one piece. It measures each likely line roughly,
 // and then tries the best few, along with their copies, to see what pieces they really leave.
 import ./corners
-import ./flaws { Bays, Flaw, Limits }
+import ./flaws { Curves, Flaw, Limits }
 import ./gauge { Gauge }
 import ./geometry { Bounds, Point, Segment, rounding_error }
 import ./patches { Patch }
@@ -44,7 +44,7 @@ data Offer { division: Division, flaws: List<List<Flaw>>, price: F64 }
 pub type Bench {
   symmetry: Symmetry,
   limits: Limits,
-  bays: Bays = :round,
+  curves: Curves = :round,
   piece: Region,
   nodes: Set<Node>,
   own_moves: List<Move>,     // Those that move the whole piece onto itself.
@@ -92,9 +92,10 @@ pub fn Bench.flaws_to_mend(self) -> List<Flaw> {
 
 // At first only the round parts of deep curves count. A line that ties two holes together joins
 // their curves into a longer one, so it would seem to make things worse.
-pub fn Bench.count_whole_bays(edit self) {
-  @bays = :whole
-  @flaws = @flaws.filter(flaw => flaw.kind != :bay) + flaws.find_bays(@piece.shape, @limits, :whole)
+pub fn Bench.count_whole_curves(edit self) {
+  @curves = :whole
+  @flaws = @flaws.filter(flaw => flaw.kind != :deep_curve)
+    + flaws.find_deep_curves(@piece.shape, @limits, :whole)
 }
 
 // Each part needs this much room, so no line is worth trying if the whole piece hasn't got it.
@@ -131,7 +132,7 @@ fn Bench.offer(edit self, candidate: Candidate) -> Offer? {
   if @ends_new_tail(edge, parts) { return none }
   if not parts.all(part => part.shape.has_room(@limits.neck)) { return none }
 
-  left = parts.map(part => flaws.find(part.shape, @limits, @bays))
+  left = parts.map(part => flaws.find(part.shape, @limits, @curves))
   mended = severity(@flaws) - severity(left.flat_map(each => each))
   if mended < 0.05 { return none }
 

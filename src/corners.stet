@@ -11,8 +11,8 @@ pub const angle_error = 0.01
 // Corners that are closer than this act as one, so rounding off a notch's tip doesn't hide it.
 const wheel_reach = 1.5
 
-// Glass can't be broken out of a bay that curves round by more degrees than this.
-pub const max_bay_turn = 170.0
+// Glass can't be broken out of an inward curve that turns by more degrees than this.
+pub const max_curve_turn = 170.0
 
 // Only rounding makes a straight line turn by this many degrees.
 const straight = 0.000_1
@@ -46,14 +46,19 @@ fn within_reach(shape: Shape, vertex: Vertex, direction: Int) -> Point {
 }
 
 // A stretch of outline with no sharp inward corner. `turn` has its outward turns taken off.
-pub data Bay { vertices: List<Vertex>, turn: F64 }
+pub data DeepCurve { vertices: List<Vertex>, turn: F64 }
 
-// Each bay is as deep as it can be, and none overlaps another. To find just the round parts of
-// them, give `most_back`, which ends a bay where the outline has turned back by that many degrees.
-pub fn deep_bays(shape: Shape, limit: CornerLimit, most_back: F64 = F64.infinity()) -> List<Bay> {
-  var bays = List<Bay>()
+// Each curve is as deep as it can be, and none overlaps another. To find just the round parts of
+// them, give `most_back`, which ends a curve where the outline has turned back by that many
+// degrees.
+pub fn deep_curves(
+  shape: Shape,
+  limit: CornerLimit,
+  most_back: F64 = F64.infinity(),
+) -> List<DeepCurve> {
+  var curves = List<DeepCurve>()
   for outline, points in shape.outlines {
-    // No bay can go past a sharp corner, which needs a line of its own.
+    // No deep curve can go past a sharp corner, which needs a line of its own.
     turns = List.filled_by(points.size, index => {
       vertex = Vertex { outline, index }
       if is_sharp(shape, vertex, limit) { -F64.infinity() } else { shape.inward_turn(vertex) }
@@ -61,12 +66,15 @@ pub fn deep_bays(shape: Shape, limit: CornerLimit, most_back: F64 = F64.infinity
 
     start = after_most_outward(turns)
     round = turns[start..] + turns[..start]
-    var found = List<Bay>(), from = 0
+    var found = List<DeepCurve>(), from = 0
     while from < round.size {
       (count, turn) = deepest_start(round[from..], most_back)
-      if turn > max_bay_turn + angle_error {
+      if turn > max_curve_turn + angle_error {
         first = Vertex { outline, index: (start + from) % points.size }
-        found.push(Bay { vertices: List.filled_by(count, steps => shape.step(first, steps)), turn })
+        found.push(DeepCurve {
+          vertices: List.filled_by(count, steps => shape.step(first, steps)),
+          turn,
+        })
       }
 
       from += max(count, 1)
@@ -74,14 +82,16 @@ pub fn deep_bays(shape: Shape, limit: CornerLimit, most_back: F64 = F64.infinity
 
     // They're listed from the outline's first outward corner, since rounding can decide `start`.
     first_out = turns.find_where(turn => turn < -angle_error) else 0
-    bays.append(found.sorted_by(bay => (bay.vertices[0].index - first_out).floor_mod(points.size)))
+    curves.append(
+      found.sorted_by(curve => (curve.vertices[0].index - first_out).floor_mod(points.size))
+    )
   }
 
-  bays
+  curves
 }
 
-// Where to open a loop of turns so that no bay is broken. Going round twice finds a stretch that
-// runs on past the loop's end.
+// Where to open a loop of turns so that no deep curve is broken. Going round twice finds a stretch
+// that runs on past the loop's end.
 fn after_most_outward(turns: [F64]) -> Int {
   var outward = 0.0, most = 0.0, start = 0
   for at in 0..2 * turns.size {
@@ -112,7 +122,7 @@ fn deepest_start(turns: [F64], most_back: F64) -> (Int, F64) {
 }
 
 // A node partway along a straight side doesn't count as a corner.
-pub fn Bay.middle_corner(self, shape: Shape) -> Vertex {
+pub fn DeepCurve.middle_corner(self, shape: Shape) -> Vertex {
   corners = @vertices.filter(vertex => shape.inward_turn(vertex).abs() >= straight)
   corners[corners.size / 2]
 }

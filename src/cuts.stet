@@ -1,5 +1,5 @@
 // Makes the cuts that the hobbyist asks for along the seams.
-import ./design { Design, Mistake, Cut, cut_reach }
+import ./design { Cut, Design, Mistake, cut_reach }
 import ./flaws { Limits }
 import ./geometry { Segment }
 import ./mending

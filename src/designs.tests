@@ -149,10 +149,10 @@ pub fn crowd(seed: u32, symmetry: Symmetry) -> Text {
 pub table Ornament | flaw: flaws.Kind {
   star             | :corner
   dumbbell         | :neck
-  horseshoe        | :bay
+  horseshoe        | :deep_curve
   disk             | :hole
-  pebble           | :bay
-  flower           | :bay
+  pebble           | :deep_curve
+  flower           | :deep_curve
 }
 
 // A window with one ornament of some size and slant, in the middle of its wedge.

@@ -16,10 +16,10 @@ pub data Limits {
 
 // The cases are in the order that they're best mended in.
 pub table Kind | label: Str {
-  sliver       | "too thin"
+  too_thin     | "too thin"
   neck         | "thin neck"
   corner       | "sharp inward corner"
-  bay          | "deep inward curve"
+  deep_curve   | "deep inward curve"
   hole         | "hole"
   tail         | "thin tail"
 }
@@ -30,18 +30,18 @@ pub data Flaw { kind: Kind, at: Point, severity: F64, starts: List<Vertex> }
 
 // What to look for: all of each deep curve, or just its parts that are deep without turning back by
 // more than a dent does.
-pub table Bays | most_back: F64 {
-  round        | 10.0
-  whole        | F64.infinity()
+pub table Curves | most_back: F64 {
+  round          | 10.0
+  whole          | F64.infinity()
 }
 
 // All but the tails. No line is added to mend those, so they take no part in pricing a line.
-pub fn find(shape: Shape, limits: Limits, bays: Bays = :whole) -> List<Flaw> {
+pub fn find(shape: Shape, limits: Limits, curves: Curves = :whole) -> List<Flaw> {
   var flaws = List<Flaw>()
 
   // The margin keeps this flag off every copy of a part that a line was allowed to make.
   if not shape.has_room(room_slack * limits.neck) {
-    flaws.push(Flaw { kind: :sliver, at: shape.deepest_spot().at, severity: 1.0, starts: [] })
+    flaws.push(Flaw { kind: :too_thin, at: shape.deepest_spot().at, severity: 1.0, starts: [] })
   } else {
     for neck in necks.find(shape, limits.neck) {
       flaws.push(Flaw { kind: :neck, at: neck.middle(), severity: 1.0, starts: [neck.vertex] })
@@ -54,7 +54,7 @@ pub fn find(shape: Shape, limits: Limits, bays: Bays = :whole) -> List<Flaw> {
     flaws.push(Flaw { kind: :corner, at: shape.point(vertex), severity, starts: [vertex] })
   }
 
-  flaws.append(find_bays(shape, limits, bays))
+  flaws.append(find_deep_curves(shape, limits, curves))
 
   for hole in holes(shape) {
     // A hole that touches nothing takes two lines to open.
@@ -65,19 +65,25 @@ pub fn find(shape: Shape, limits: Limits, bays: Bays = :whole) -> List<Flaw> {
   flaws
 }
 
-pub fn find_bays(shape: Shape, limits: Limits, bays: Bays) -> List<Flaw> {
-  corners.deep_bays(shape, limits.corner, bays.most_back).map(bay => {
-    // The square makes a line in the middle of a bay count for more than one near its end. With the
-    // outward turns taken off, each half of a scalloped bay would be nearly as bad as all of it.
-    inward = bay.vertices.sum(vertex => max(shape.inward_turn(vertex), 0.0))
-    severity = (inward / corners.max_bay_turn).powi(2)
-    Flaw { kind: :bay, at: shape.point(bay.middle_corner(shape)), severity, starts: bay.vertices }
+pub fn find_deep_curves(shape: Shape, limits: Limits, curves: Curves) -> List<Flaw> {
+  corners.deep_curves(shape, limits.corner, curves.most_back).map(curve => {
+    // The square makes a line in the middle of a curve count for more than one near its end. With
+    // the outward turns taken off, each half of a scalloped curve would be nearly as bad as all of
+    // it.
+    inward = curve.vertices.sum(vertex => max(shape.inward_turn(vertex), 0.0))
+    severity = (inward / corners.max_curve_turn).powi(2)
+    Flaw {
+      kind: :deep_curve,
+      at: shape.point(curve.middle_corner(shape)),
+      severity,
+      starts: curve.vertices,
+    }
   })
 }
 
 // `others` are what `find` gave for this shape, which can be slow to find again.
 pub fn find_tails(shape: Shape, limits: Limits, others: [Flaw]) -> List<Flaw> {
-  if others.any(flaw => flaw.kind == :sliver) { return [] }
+  if others.any(flaw => flaw.kind == :too_thin) { return [] }
 
   flagged_necks = others.filter(flaw => flaw.kind == :neck).map(flaw => flaw.at)
   tails.find(shape, limits.neck, flagged_necks)

@@ -4,7 +4,7 @@ import ./shapes { points, polygon }
 fn kinds(shape: Shape) -> List<Kind> {
   find(shape, Limits { corner: 170.0, neck: 5.0 })
     .map(flaw => flaw.kind)
-    .filter(kind => kind != :bay)
+    .filter(kind => kind != :deep_curve)
 }
 
 const square = [(0.0, 0.0), (60.0, 0.0), (60.0, 60.0), (0.0, 60.0)]
@@ -14,7 +14,7 @@ test "a square has no flaws" {
 }
 
 test "a piece that's nowhere as wide as the limit is too thin" {
-  expect kinds(polygon([(0.0, 0.0), (60.0, 0.0), (60.0, 4.5), (0.0, 4.5)])) == [:sliver]
+  expect kinds(polygon([(0.0, 0.0), (60.0, 0.0), (60.0, 4.5), (0.0, 4.5)])) == [:too_thin]
   expect kinds(polygon([(0.0, 0.0), (60.0, 0.0), (60.0, 5.0), (0.0, 5.0)])) == []
 }
 

@@ -140,7 +140,7 @@ fn first_division(
   allows: fn(Line) -> Bool,
 ) -> Division? {
   if mend_a_flaw(edit bench, edit stuck, allows) is some(division) { return division }
-  bench.count_whole_bays()
+  bench.count_whole_curves()
   mend_a_flaw(edit bench, edit stuck, allows)
 }
 

@@ -45,7 +45,7 @@ test "a hole that only one line can reach keeps no loose line" {
 
 test "a ring that's too thin is left whole" {
   expect outcome("repeat 6 polygon red 0,0 97@0 via 97@30 97@60")
-    == "2 pieces, 0 added, flaws: sliver bay hole"
+    == "2 pieces, 0 added, flaws: too_thin deep_curve hole"
 }
 
 test "glass that's exactly as wide as the limit is divided like any other" {

@@ -38,13 +38,13 @@ data Stretch { from: Int, size: Int, turn: F64 }
 // The stretch that turns inward the most has one flag, at its middle corner. So has the deepest of
 // those that don't overlap it, and so on, while they're deep. There's no other such flag.
 pub fn expect_deep_curves_flagged(outlines: Outlines, flags: [Flag]) {
-  var bays = places(flags, :bay)
+  var curves = places(flags, :deep_curve)
   for outline in outlines {
     bends = bends_of(outline, places(flags, :corner))
 
     // Where two stretches turn as far, either will do.
     ranked = deep_stretches(bends).sorted_by(stretch => {
-      -stretch.turn - if stretch.flag(bends, bays) is none { 0.0 } else { 0.001 }
+      -stretch.turn - if stretch.flag(bends, curves) is none { 0.0 } else { 0.001 }
     })
 
     var taken = Set<Int>()
@@ -52,13 +52,13 @@ pub fn expect_deep_curves_flagged(outlines: Outlines, flags: [Flag]) {
       if any step in 0..stretch.size { taken.has((stretch.from + step) % bends.size) } { continue }
       for step in 0..stretch.size { taken.add((stretch.from + step) % bends.size) }
 
-      flag = stretch.flag(bends, bays)
+      flag = stretch.flag(bends, curves)
       expect flag is not none or stretch.turn < 170.02
-      if flag is some(at) { _ = bays.remove(at) }
+      if flag is some(at) { _ = curves.remove(at) }
     }
   }
 
-  expect bays == []
+  expect curves == []
 }
 
 fn bends_of(outline: [Point], sharp: [Point]) -> List<Bend> {
@@ -107,7 +107,7 @@ pub fn runs(size: Int, passes: fn(Int) -> Bool) -> List<List<Int>> {
 
 pub fn expect_thin_places_flagged(outlines: Outlines, flags: [Flag], limits: Limits) {
   sides = ruler.sides(outlines)
-  if places(flags, :sliver).size > 0 {
+  if places(flags, :too_thin).size > 0 {
     expect not ruler.has_room(sides, 1.000_1 * limits.neck)
     return
   }

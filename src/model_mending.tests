@@ -18,7 +18,7 @@ pub fn missed_line(
   limits: Limits,
   symmetry: Symmetry,
 ) -> Segment? {
-  if flags.any(flag => flag.kind is :sliver | :hole) { return none }
+  if flags.any(flag => flag.kind is :too_thin | :hole) { return none }
 
   outline = outlines[0]
   (corners, necks) = (places(flags, :corner), places(flags, :neck))

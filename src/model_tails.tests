@@ -106,7 +106,7 @@ pub fn may_have_tail(outlines: Outlines, limits: Limits) -> Bool {
 
 pub fn expect_tails_flagged(outlines: Outlines, flags: [Flag], limits: Limits) {
   tails = places(flags, :tail)
-  if places(flags, :sliver).size > 0 {
+  if places(flags, :too_thin).size > 0 {
     expect tails == []
     return
   }

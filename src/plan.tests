@@ -55,7 +55,7 @@ test "a deep curve is found though a long outward curve runs on from it" {
 
   flagged =
     checked_plan(hook, Limits { longest: 0.0 }).pieces.flat_map(placed => placed.piece.flags())
-  expect flagged.any(flag => flag.kind == :bay and flag.at.x < 1000.0 and flag.at.x > 800.0)
+  expect flagged.any(flag => flag.kind == :deep_curve and flag.at.x < 1000.0 and flag.at.x > 800.0)
 }
 
 // How far round a point each ivory piece goes, in degrees, counting its sides that are this near.

@@ -22,8 +22,8 @@ test "the deepest spot is in the widest part" {
 }
 
 test "a hairline has a spot inside it" {
-  sliver = Shape { outlines: [[point(0.0, 0.0), point(300.0, 200.0), point(300.0, 200.1)]] }
-  expect sliver.has(sliver.deepest_spot().at)
+  hairline = Shape { outlines: [[point(0.0, 0.0), point(300.0, 200.0), point(300.0, 200.1)]] }
+  expect hairline.has(hairline.deepest_spot().at)
 }
 
 test "a strip has room for its own width, and not for much more" (width: u8) {
