@@ -1,15 +1,15 @@
 // Chooses the best dividing line for one flaw in one piece. It measures each likely line roughly,
 // and then tries the best few, along with their copies, to see what pieces they really leave.
 import ./corners
-import ./flaws { Curves, Flaw, Limits }
+import ./flaws { Curves, Flaw }
 import ./gauge { Gauge }
 import ./geometry { Bounds, Point, Segment, rounding_error }
-import ./patches { Patch }
 import ./regions { Region }
 import ./shape { Shape, Vertex }
 import ./symmetry { Edge, Move, Node, Symmetry, center }
 import ./tails
 import ./window { Line }
+import ./workpiece { Workpiece }
 
 // Angles are in degrees. A line never makes a point that's sharper than the first, and would rather
 // not make one that's sharper than the second.
@@ -40,54 +40,21 @@ data Candidate { line: Line, segment: Segment, estimate: F64 }
 // `flaws` has a list for each part, and `price` is the lead that's spent for each flaw mended.
 data Offer { division: Division, flaws: List<List<Flaw>>, price: F64 }
 
-// A piece that's being divided, or a patch of one.
+// A workpiece, and the flaws that lines are tried against.
 pub type Bench {
-  symmetry: Symmetry,
-  limits: Limits,
+  pub readonly work: read Workpiece,
   curves: Curves = :round,
-  piece: Region,
-  nodes: Set<Node>,
-  own_moves: List<Move>,     // Those that move the whole piece onto itself.
-  junctions: Set<Node>,      // The piece's nodes where three or more lines meet.
-  only_hole: Size? = none,   // In a patch, the outline whose flaws are to be mended.
   known_tail: Bool? = none,  // Whether the piece has a tail, once that's been needed.
   pub readonly flaws: List<Flaw>,
 }
 
-pub fn Bench.new(
-  symmetry: Symmetry,
-  limits: Limits,
-  take piece: Region,
-  all_junctions: Set<Node>,
-) -> Bench {
-  nodes = Set.of(piece.loops.flat_map(each => each))
-  Bench {
-    symmetry,
-    limits,
-    own_moves: piece.own_moves(symmetry),
-    junctions: nodes.intersection(all_junctions),
-    flaws: flaws.find(piece.shape, limits, :round),
-    nodes,
-    piece,
-  }
-}
-
-// `moves` are those of the piece that the patch is from.
-pub fn Bench.for_patch(
-  symmetry: Symmetry,
-  take patch: Patch,
-  moves: [Move],
-  all_junctions: Set<Node>,
-) -> Bench {
-  bench = Bench.new(symmetry, patch.limits, patch.region, all_junctions)
-  Bench { ..bench, own_moves: copy moves, only_hole: patch.hole }
+pub fn Bench.new(work: Workpiece) -> Bench {
+  Bench { work, flaws: flaws.find(work.region.shape, work.limits, :round) }
 }
 
 // In the order that they're best mended in.
 pub fn Bench.flaws_to_mend(self) -> List<Flaw> {
-  @flaws
-    .filter(flaw => @only_hole is none or flaw.starts.first()?.outline == @only_hole)
-    .sorted_by(flaw => (Int(flaw.kind), -flaw.severity))
+  @flaws.sorted_by(flaw => (Int(flaw.kind), -flaw.severity))
 }
 
 // At first only the round parts of deep curves count. A line that ties two holes together joins
@@ -95,15 +62,7 @@ pub fn Bench.flaws_to_mend(self) -> List<Flaw> {
 pub fn Bench.count_whole_curves(edit self) {
   @curves = :whole
   @flaws = @flaws.filter(flaw => flaw.kind != :deep_curve)
-    + flaws.find_deep_curves(@piece.shape, @limits, :whole)
-}
-
-// Each part needs this much room, so no line is worth trying if the whole piece hasn't got it.
-pub fn Bench.has_room(self) -> Bool { @piece.shape.has_room(@limits.neck) }
-
-// The nodes that a flaw's lines would start from. It's the same for each copy of the flaw.
-pub fn Bench.site(self, flaw: Flaw) -> List<Node> {
-  flaw.starts.map(start => @symmetry.original_node(@piece.node(start))).sorted()
+    + flaws.find_deep_curves(@work.region.shape, @work.limits, :whole)
 }
 
 // The line that mends the most for the least lead, of those that the caller allows.
@@ -127,33 +86,28 @@ pub fn Bench.best_division(edit self, flaw: Flaw, allows: fn(Line) -> Bool) -> D
 // Tries a line with its copies. It's none if they don't help.
 fn Bench.offer(edit self, candidate: Candidate) -> Offer? {
   edge = candidate.line.edge
-  moves = @own_moves.filter(move => @has_copy(candidate.line, move))
-  parts = divide(@symmetry, @piece, candidate.line, moves)
+  moves = @work.moves_for(candidate.line)
+  parts = divide(@work.symmetry, @work.region, candidate.line, moves)
   if @ends_new_tail(edge, parts) { return none }
-  if not parts.all(part => part.shape.has_room(@limits.neck)) { return none }
+  if not parts.all(part => part.shape.has_room(@work.limits.neck)) { return none }
 
-  left = parts.map(part => flaws.find(part.shape, @limits, @curves))
+  left = parts.map(part => flaws.find(part.shape, @work.limits, @curves))
   mended = severity(@flaws) - severity(left.flat_map(each => each))
   if mended < 0.05 { return none }
 
-  lines = Set.of(moves.map(move => @symmetry.moved_edge(edge, move).undirected()))
+  lines = Set.of(moves.map(move => @work.symmetry.moved_edge(edge, move).undirected()))
   length = F64(lines.size) * candidate.segment.length()
   cost = @cost(parts, moves.size, length * @untidiness(edge.from) * @untidiness(edge.to))
   Offer { division: Division { line: candidate.line, parts }, flaws: left, price: cost / mended }
-}
-
-// A whole piece has every copy of a line, and a patch has those with both ends on it.
-fn Bench.has_copy(self, line: Line, move: Move) -> Bool {
-  [line.edge.from, line.lands_on?.from else line.edge.to].all(end => {
-    end == center or @nodes.has(@symmetry.moved_node(end, move))
-  })
 }
 
 // Whether a part has a thin tail, though the piece has none.
 fn Bench.gains_tail(edit self, offer: Offer) -> Bool {
   if @known_tail == true { return false }
   for at, part in offer.division.parts {
-    if flaws.find_tails(part.shape, @limits, offer.flaws[at]).size > 0 { return not @has_tail() }
+    if flaws.find_tails(part.shape, @work.limits, offer.flaws[at]).size > 0 {
+      return not @has_tail()
+    }
   }
 
   false
@@ -163,7 +117,7 @@ fn Bench.gains_tail(edit self, offer: Offer) -> Bool {
 fn Bench.ends_new_tail(edit self, edge: Edge, parts: [Region]) -> Bool {
   ends_tail = parts.any(part => part.shape.vertices().any(vertex => {
     [edge.from, edge.to].has(part.node(vertex))
-      and tails.is_plainly_in_tail(part.shape, vertex, @limits.neck)
+      and tails.is_plainly_in_tail(part.shape, vertex, @work.limits.neck)
   }))
 
   ends_tail and not @has_tail()
@@ -171,7 +125,7 @@ fn Bench.ends_new_tail(edit self, edge: Edge, parts: [Region]) -> Bool {
 
 fn Bench.has_tail(edit self) -> Bool {
   if @known_tail is none {
-    @known_tail = flaws.find_tails(@piece.shape, @limits, @flaws).size > 0
+    @known_tail = flaws.find_tails(@work.region.shape, @work.limits, @flaws).size > 0
   }
 
   @known_tail == true
@@ -179,11 +133,12 @@ fn Bench.has_tail(edit self) -> Bool {
 
 // How much dearer a line is for the way that it looks at this end.
 fn Bench.untidiness(self, end: Node) -> F64 {
-  if @junctions.has(end) { return junction_factor }
+  if @work.junctions.has(end) { return junction_factor }
 
-  at = @symmetry.point(end)
-  is_near_miss =
-    @junctions.any(junction => geometry.distance(@symmetry.point(junction), at) < near_miss)
+  at = @work.symmetry.point(end)
+  is_near_miss = @work.junctions.any(
+    junction => geometry.distance(@work.symmetry.point(junction), at) < near_miss
+  )
   if is_near_miss { near_miss_factor } else { 1.0 }
 }
 
@@ -193,10 +148,10 @@ fn Bench.shortlist(self, flaw: Flaw) -> List<Candidate> {
   if starts.is_empty() { return [] }
 
   near = @within_reach(starts)
-  walls = Gauge.new(near.map(vertex => @piece.shape.side_from(vertex)))
+  walls = Gauge.new(near.map(vertex => @work.region.shape.side_from(vertex)))
   var ranked = List<(Int, Candidate)>()
   for start in starts {
-    bisector = fan(@piece.shape, start)[0]
+    bisector = fan(@work.region.shape, start)[0]
     var rank = 0
     for candidate in @candidates(start, near).sorted_by(each => each.estimate) {
       // A long arc has so many corners that the shortest lines may all be alike, so the line that
@@ -216,11 +171,11 @@ fn Bench.shortlist(self, flaw: Flaw) -> List<Candidate> {
 // needs fewer copies.
 fn Bench.likely_starts(self, flaw: Flaw) -> List<Vertex> {
   on_mirrors = flaw.starts.filter(start => {
-    node = @piece.node(start)
-    @own_moves.any(move => move.is_flipped and @symmetry.moved_node(node, move) == node)
+    node = @work.region.node(start)
+    @work.own_moves.any(move => move.is_flipped and @work.symmetry.moved_node(node, move) == node)
   })
 
-  at_junctions = flaw.starts.filter(start => @junctions.has(@piece.node(start)))
+  at_junctions = flaw.starts.filter(start => @work.junctions.has(@work.region.node(start)))
   var starts = Set.of(on_mirrors.first_items(2) + at_junctions.first_items(2))
   count = min(flaw.starts.size, 7)
   for at in 0..count {
@@ -232,16 +187,16 @@ fn Bench.likely_starts(self, flaw: Flaw) -> List<Vertex> {
 
 // The vertices whose sides a line from one of these starts could reach, and perhaps a few more.
 fn Bench.within_reach(self, starts: [Vertex]) -> List<Vertex> {
-  shape = @piece.shape
+  shape = @work.region.shape
   reach =
-    Bounds.of(starts.map(start => shape.point(start))).grown(@limits.longest + 2.0 * clearance)
+    Bounds.of(starts.map(start => shape.point(start))).grown(@work.limits.longest + 2.0 * clearance)
   shape.vertices().filter(vertex => shape.side_from(vertex).bounds().overlaps(reach))
 }
 
 // The lines from a vertex to each other vertex, straight across to each side, in a fan of
 // directions, and to the center of the window.
 fn Bench.candidates(self, start: Vertex, near: [Vertex]) -> List<Candidate> {
-  shape = @piece.shape
+  shape = @work.region.shape
   from = shape.point(start)
   rays = fan(shape, start)
   var found = List<Candidate>()
@@ -255,7 +210,7 @@ fn Bench.candidates(self, start: Vertex, near: [Vertex]) -> List<Candidate> {
     }
   }
 
-  if shape.depth(@symmetry.point(center)) > clearance {
+  if shape.depth(@work.symmetry.point(center)) > clearance {
     if @candidate(start, center, none, 1.0) is some(candidate) { found.push(candidate) }
   }
 
@@ -275,26 +230,36 @@ fn fan(shape: Shape, vertex: Vertex) -> List<Segment> {
 }
 
 fn Bench.to_vertex(self, start: Vertex, end: Vertex) -> Candidate? {
-  shape = @piece.shape
+  shape = @work.region.shape
   factor = try @vertex_factor(end, shape.point(start))
-  to = @piece.node(end)
-  @candidate(start, to, none, if @junctions.has(to) { factor * junction_factor } else { factor })
+  to = @work.region.node(end)
+  @candidate(
+    start,
+    to,
+    none,
+    if @work.junctions.has(to) { factor * junction_factor } else { factor },
+  )
 }
 
 fn Bench.to_side(self, start: Vertex, end: Vertex, landing: Point) -> Candidate? {
-  shape = @piece.shape
+  shape = @work.region.shape
   side = shape.side_from(end)
   stub = min(geometry.distance(landing, side.start), geometry.distance(landing, side.end))
   if stub < min_stub { return none }
 
   factor = try split_factor(180.0, geometry.sweep(side.direction(), shape.point(start) - landing))
-  @candidate(start, @symmetry.node(landing, rounding_error), @piece.edge_from(end), factor)
+  @candidate(
+    start,
+    @work.symmetry.node(landing, rounding_error),
+    @work.region.edge_from(end),
+    factor,
+  )
 }
 
 fn Bench.candidate(self, start: Vertex, to: Node, lands_on: Edge?, end_factor: F64) -> Candidate? {
-  edge = Edge { from: @piece.node(start), to }
-  segment = @symmetry.segment(edge)
-  if not (clearance < segment.length() <= @limits.longest) { return none }
+  edge = Edge { from: @work.region.node(start), to }
+  segment = @work.symmetry.segment(edge)
+  if not (clearance < segment.length() <= @work.limits.longest) { return none }
 
   start_factor = try @vertex_factor(start, segment.end)
   Candidate {
@@ -306,10 +271,10 @@ fn Bench.candidate(self, start: Vertex, to: Node, lands_on: Edge?, end_factor: F
 
 // How much dearer a line is for meeting this vertex. It's cheaper if it mends a sharp corner.
 fn Bench.vertex_factor(self, vertex: Vertex, toward: Point) -> F64? {
-  ahead = @piece.shape.side_from(vertex)
-  inside = @piece.shape.inside_angle(vertex)
+  ahead = @work.region.shape.side_from(vertex)
+  inside = @work.region.shape.inside_angle(vertex)
   angle = geometry.sweep(ahead.direction(), toward - ahead.start)
-  sharp = 180.0 + @limits.corner + corners.angle_error
+  sharp = 180.0 + @work.limits.corner + corners.angle_error
   is_mended = inside > sharp and max(angle, inside - angle) <= sharp
   (try split_factor(inside, angle)) * if is_mended { 0.5 } else { 1.0 }
 }
@@ -328,7 +293,7 @@ fn pointiness(angle: F64) -> F64 {
 // start at the vertices in `near`.
 fn Bench.clears_walls(self, candidate: Candidate, walls: Gauge, near: [Vertex]) -> Bool {
   not walls.any_along(candidate.segment, clearance, at => {
-    edge = @piece.edge_from(near[at])
+    edge = @work.region.edge_from(near[at])
     edge.undirected() != candidate.line.lands_on?.undirected()
       and not edge.meets(candidate.line.edge)
   })
@@ -337,10 +302,10 @@ fn Bench.clears_walls(self, candidate: Candidate, walls: Gauge, near: [Vertex]) 
 // Copies may share an end, if they don't make too sharp a point there.
 fn Bench.clears_own_copies(self, candidate: Candidate) -> Bool {
   edge = candidate.line.edge
-  @own_moves.all(move => {
-    other = @symmetry.moved_edge(edge, move)
+  @work.own_moves.all(move => {
+    other = @work.symmetry.moved_edge(edge, move)
     if not other.meets(edge) {
-      return @symmetry.segment(other).gap(candidate.segment) >= clearance
+      return @work.symmetry.segment(other).gap(candidate.segment) >= clearance
     }
 
     other.undirected() == edge.undirected()
@@ -350,7 +315,10 @@ fn Bench.clears_own_copies(self, candidate: Candidate) -> Bool {
 
 // The lines have to share one end.
 fn Bench.angle_between(self, a: Edge, b: Edge) -> F64 {
-  angle = geometry.turn(@symmetry.segment(a).direction(), @symmetry.segment(b).direction()).abs()
+  angle = geometry.turn(
+    @work.symmetry.segment(a).direction(),
+    @work.symmetry.segment(b).direction(),
+  ).abs()
   if a.from == b.from or a.to == b.to { angle } else { 180.0 - angle }
 }
 
@@ -370,7 +338,8 @@ pub fn divide(symmetry: Symmetry, piece: Region, line: Line, moves: [Move]) -> L
 
 // A length of lead, made dearer by the sharp points that it adds.
 fn Bench.cost(self, parts: [Region], moves: Int, length: F64) -> F64 {
-  new_points = parts.sum(part => total_pointiness(part.shape)) - total_pointiness(@piece.shape)
+  new_points =
+    parts.sum(part => total_pointiness(part.shape)) - total_pointiness(@work.region.shape)
   length * (1.0 + pointiness_weight * new_points / F64(moves))
 }
 

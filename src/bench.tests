@@ -1,17 +1,16 @@
 import ./design
+import ./flaws { Limits }
 import ./window { Window }
 
 // The line for the first flaw in the smallest flawed piece, as its two ends and how many parts it
 // leaves.
 fn first_line(text: Str, limits: Limits = Limits {}) -> Text {
   window = Window.new(design.parse("radius 200 background ivory {text}"))
-  var bench = Bench.new(
-    window.symmetry,
-    limits,
-    window.original_pieces().first_where(piece => flaws.find(piece.shape, limits).size > 0)
-      else panic("a piece has a flaw"),
-    window.junctions(),
-  )
+  piece = window.original_pieces().first_where(each => flaws.find(each.shape, limits).size > 0)
+    else panic("a piece has a flaw")
+  own_moves = piece.own_moves(window.symmetry)
+  work = Workpiece.new(window.symmetry, limits, piece, own_moves, window.junctions())
+  var bench = Bench.new(work)
   division = bench.best_division(bench.flaws[0], _ => true) else return "none"
   segment = window.symmetry.segment(division.line.edge)
   ends =

@@ -1,12 +1,13 @@
 // Adds lines to a window until no flaw is left that a line can mend.
 import ./bench { Bench, Division }
-import ./flaws { Limits }
+import ./flaws { Flaw, Limits }
 import ./geometry { Point }
 import ./patches { HoleId, Patch }
 import ./regions { Region }
 import ./shape { Shape }
 import ./symmetry { Edge, Node, Symmetry }
 import ./window { Line, Window }
+import ./workpiece { Workpiece }
 
 // The bench looks for tails in the parts that a line leaves. But they're measured roughly, so a
 // copy of a part, or a piece with a new node, may get another answer. So the finished pieces are
@@ -114,46 +115,46 @@ fn Search.next_division(edit self, piece: Region, allows: fn(Line) -> Bool) -> D
     @stuck_holes.add(id)
   }
 
-  first_division(Bench.new(@symmetry, @limits, piece, @junctions), edit @stuck_sites, allows)
+  whole = Workpiece.new(@symmetry, @limits, piece, piece.own_moves(@symmetry), @junctions)
+  first_division(whole, _ => true, edit @stuck_sites, allows)
 }
 
 // The line is chosen on a patch, which can't tell what parts it leaves of the whole piece.
 fn Search.division_near(self, piece: Region, hole: Int, allows: fn(Line) -> Bool) -> Division? {
-  moves = piece.own_moves(@symmetry)
-  patch = Patch.round(@symmetry, piece, hole, @limits)
+  patch = Patch.round(@symmetry, piece, hole, @limits, @junctions)
   var stuck = Set<List<Node>>(), parts = List<Region>()
-  chosen = try first_division(
-    Bench.for_patch(@symmetry, patch, moves, @junctions),
-    edit stuck,
-    line => {
-      parts = bench.divide(@symmetry, piece, line, moves)
-      parts.all(part => part.shape.has_room(@limits.neck)) and allows(line)
-    },
-  )
+  chosen = try first_division(patch.work, flaw => patch.is_for(flaw), edit stuck, line => {
+    parts = bench.divide(@symmetry, piece, line, patch.work.own_moves)
+    parts.all(part => part.shape.has_room(@limits.neck)) and allows(line)
+  })
 
   Division { line: chosen.line, parts }
 }
 
+// The best line for the first wanted flaw that has one. `stuck` has the sites where none helped.
 fn first_division(
-  take bench: Bench,
+  work: Workpiece,
+  is_wanted: fn(Flaw) -> Bool,
   edit stuck: Set<List<Node>>,
   allows: fn(Line) -> Bool,
 ) -> Division? {
-  if mend_a_flaw(edit bench, edit stuck, allows) is some(division) { return division }
+  var bench = Bench.new(work)
+  if mend_a_flaw(edit bench, is_wanted, edit stuck, allows) is some(division) { return division }
   bench.count_whole_curves()
-  mend_a_flaw(edit bench, edit stuck, allows)
+  mend_a_flaw(edit bench, is_wanted, edit stuck, allows)
 }
 
-// `stuck` has the sites where no line helped earlier.
 fn mend_a_flaw(
   edit bench: Bench,
+  is_wanted: fn(Flaw) -> Bool,
   edit stuck: Set<List<Node>>,
   allows: fn(Line) -> Bool,
 ) -> Division? {
-  if bench.flaws.is_empty() or not bench.has_room() { return none }
+  if bench.flaws.is_empty() or not bench.work.has_room() { return none }
 
   for flaw in bench.flaws_to_mend() {
-    site = bench.site(flaw)
+    if not is_wanted(flaw) { continue }
+    site = bench.work.site(flaw)
     if stuck.has(site) { continue }
     if bench.best_division(flaw, allows) is some(division) { return division }
     stuck.add(site)

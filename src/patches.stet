@@ -1,10 +1,11 @@
 // A piece with thousands of holes is too large to try every line on. So its lines are chosen on
 // patches, each of which has one hole and its neighbors.
-import ./flaws { Limits }
+import ./flaws { Flaw, Limits }
 import ./geometry { Bounds, point, rounding_error }
 import ./regions { Region }
 import ./shape { Shape }
 import ./symmetry { Node, Symmetry }
+import ./workpiece { Workpiece }
 
 // With no more holes than this, a patch would have most of the piece.
 const few_holes = 20
@@ -13,8 +14,8 @@ const few_holes = 20
 // they make.
 const margin = 6.0
 
-// `hole` is the outline in `region` that the patch is for. `limits` keep its lines in the patch.
-pub data Patch { region: Region, hole: Size, limits: Limits }
+// `hole` is the outline in `work` that the patch is for. Its limits keep its lines in the patch.
+pub type Patch { pub readonly work: Workpiece, hole: Size }
 
 // One copy of each hole, as its position in the piece's loops, if the piece is crowded. The
 // smallest come first, so that they're joined into long strings as late as can be.
@@ -42,7 +43,13 @@ pub fn HoleId.of(symmetry: Symmetry, nodes: [Node]) -> HoleId {
 }
 
 // Its lines can be twice as long as the holes would be apart if they were evenly spread.
-pub fn Patch.round(symmetry: Symmetry, piece: Region, hole: Int, limits: Limits) -> Patch {
+pub fn Patch.round(
+  symmetry: Symmetry,
+  piece: Region,
+  hole: Int,
+  limits: Limits,
+  junctions: Set<Node>,
+) -> Patch {
   outlines = piece.shape.outlines
   spacing = (piece.shape.area() / F64(outlines.size)).sqrt()
   longest = min(limits.longest, 2.0 * spacing)
@@ -59,15 +66,22 @@ pub fn Patch.round(symmetry: Symmetry, piece: Region, hole: Int, limits: Limits)
     loops.insert(0, frame(symmetry, held.grown(reach)))
   }
 
+  shape = Shape { outlines: loops.map(nodes => nodes.map(node => symmetry.point(node))) }
+  own_moves = piece.own_moves(symmetry)
   Patch {
     hole: loops.find(piece.loops[hole]) else panic("the hole is near itself"),
-    region: Region {
-      shape: Shape { outlines: loops.map(nodes => nodes.map(node => symmetry.point(node))) },
-      loops,
-    },
-    limits: Limits { ..limits, longest },
+    work: Workpiece.new(
+      symmetry,
+      Limits { ..limits, longest },
+      Region { shape, loops },
+      own_moves,
+      junctions,
+    ),
   }
 }
+
+// Only the flaws of its own hole are mended on a patch, since the others may be near its edge.
+pub fn Patch.is_for(self, flaw: Flaw) -> Bool { flaw.starts.first()?.outline == @hole }
 
 // This stands in for the outside of the piece, if that's out of reach.
 fn frame(symmetry: Symmetry, bounds: Bounds) -> List<Node> {
