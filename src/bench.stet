@@ -4,6 +4,7 @@ import ./corners
 import ./flaws { Curves, Flaw }
 import ./gauge { Gauge }
 import ./geometry { Bounds, Point, Segment, rounding_error }
+import ./prices { junction_factor }
 import ./regions { Region }
 import ./shape { Shape, Vertex }
 import ./symmetry { Edge, Move, Node, Symmetry, center }
@@ -11,19 +12,11 @@ import ./tails
 import ./window { Line }
 import ./workpiece { Workpiece }
 
-// Angles are in degrees. A line never makes a point that's sharper than the first, and would rather
-// not make one that's sharper than the second.
+// A line never makes a point that's sharper than this many degrees.
 const min_point_angle = 15.0
-const easy_point_angle = 70.0
-const pointiness_weight = 3.0
 
 // A line ends at a node, or at least this many millimeters from one.
 const min_stub = 0.2
-
-// It looks like a slip if a line misses a junction by less than this, and tidy if it ends on one.
-const near_miss = 5.0
-const near_miss_factor = 1.5
-const junction_factor = 0.85
 
 // A line doesn't pass nearer than this to another line.
 const clearance = 0.02
@@ -95,9 +88,7 @@ fn Bench.offer(edit self, candidate: Candidate) -> Offer? {
   mended = severity(@flaws) - severity(left.flat_map(each => each))
   if mended < 0.05 { return none }
 
-  lines = Set.of(moves.map(move => @work.symmetry.moved_edge(edge, move).undirected()))
-  length = F64(lines.size) * candidate.segment.length()
-  cost = @cost(parts, moves.size, length * @untidiness(edge.from) * @untidiness(edge.to))
+  cost = prices.cost(@work, edge, moves, parts)
   Offer { division: Division { line: candidate.line, parts }, flaws: left, price: cost / mended }
 }
 
@@ -129,17 +120,6 @@ fn Bench.has_tail(edit self) -> Bool {
   }
 
   @known_tail == true
-}
-
-// How much dearer a line is for the way that it looks at this end.
-fn Bench.untidiness(self, end: Node) -> F64 {
-  if @work.junctions.has(end) { return junction_factor }
-
-  at = @work.symmetry.point(end)
-  is_near_miss = @work.junctions.any(
-    junction => geometry.distance(@work.symmetry.point(junction), at) < near_miss
-  )
-  if is_near_miss { near_miss_factor } else { 1.0 }
 }
 
 // The lines that are worth trying. Each start has its turn before any has a second.
@@ -282,11 +262,7 @@ fn Bench.vertex_factor(self, vertex: Vertex, toward: Point) -> F64? {
 // It's none if the line is outside the glass, or would make too sharp a point.
 fn split_factor(inside: F64, angle: F64) -> F64? {
   if min(angle, inside - angle) < min_point_angle { return none }
-  1.0 + pointiness_weight * (pointiness(angle) + pointiness(inside - angle))
-}
-
-fn pointiness(angle: F64) -> F64 {
-  (max(easy_point_angle - angle, 0.0) / easy_point_angle).powi(2)
+  prices.points_factor(angle, inside - angle)
 }
 
 // Whether a line keeps clear of the piece's edges, except at its ends. `walls` has the sides that
@@ -334,17 +310,6 @@ pub fn divide(symmetry: Symmetry, piece: Region, line: Line, moves: [Move]) -> L
 
   lines = Set.of(moves.map(move => symmetry.moved_edge(line.edge, move).undirected()))
   piece.divided(symmetry, lines.keys(), stops)
-}
-
-// A length of lead, made dearer by the sharp points that it adds.
-fn Bench.cost(self, parts: [Region], moves: Int, length: F64) -> F64 {
-  new_points =
-    parts.sum(part => total_pointiness(part.shape)) - total_pointiness(@work.region.shape)
-  length * (1.0 + pointiness_weight * new_points / F64(moves))
-}
-
-fn total_pointiness(shape: Shape) -> F64 {
-  shape.vertices().sum(vertex => pointiness(shape.inside_angle(vertex)))
 }
 
 fn severity(found: [Flaw]) -> F64 { found.sum(flaw => flaw.severity) }
