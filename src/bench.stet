@@ -1,8 +1,8 @@
 // Chooses the best dividing line for one flaw in one piece. It measures each likely line roughly,
 // and then tries the best few, along with their copies, to see what pieces they really leave.
+import ./clearance { Walls, min_gap, min_point_angle }
 import ./corners
 import ./flaws { Curves, Flaw }
-import ./gauge { Gauge }
 import ./geometry { Bounds, Point, Segment, rounding_error }
 import ./prices { junction_factor }
 import ./regions { Region }
@@ -12,14 +12,8 @@ import ./tails
 import ./window { Line }
 import ./workpiece { Workpiece }
 
-// A line never makes a point that's sharper than this many degrees.
-const min_point_angle = 15.0
-
 // A line ends at a node, or at least this many millimeters from one.
 const min_stub = 0.2
-
-// A line doesn't pass nearer than this to another line.
-const clearance = 0.02
 
 // How many lines are tried for a flaw, and how many more if none of those helps.
 const usual_trials = 12
@@ -128,7 +122,7 @@ fn Bench.shortlist(self, flaw: Flaw) -> List<Candidate> {
   if starts.is_empty() { return [] }
 
   near = @within_reach(starts)
-  walls = Gauge.new(near.map(vertex => @work.region.shape.side_from(vertex)))
+  walls = Walls.new(@work, near)
   var ranked = List<(Int, Candidate)>()
   for start in starts {
     bisector = fan(@work.region.shape, start)[0]
@@ -138,7 +132,8 @@ fn Bench.shortlist(self, flaw: Flaw) -> List<Candidate> {
       // halves the angle is always tried.
       is_full = rank * starts.size >= most_trials
       if is_full and bisector.distance_to(candidate.segment.end) > min_stub { continue }
-      if not @clears_walls(candidate, walls, near) or not @clears_own_copies(candidate) { continue }
+      if not walls.are_clear_of(candidate.line, candidate.segment) { continue }
+      if not clearance.clears_own_copies(@work, candidate.line.edge, candidate.segment) { continue }
       ranked.push((rank, candidate))
       rank += 1
     }
@@ -169,7 +164,7 @@ fn Bench.likely_starts(self, flaw: Flaw) -> List<Vertex> {
 fn Bench.within_reach(self, starts: [Vertex]) -> List<Vertex> {
   shape = @work.region.shape
   reach =
-    Bounds.of(starts.map(start => shape.point(start))).grown(@work.limits.longest + 2.0 * clearance)
+    Bounds.of(starts.map(start => shape.point(start))).grown(@work.limits.longest + 2.0 * min_gap)
   shape.vertices().filter(vertex => shape.side_from(vertex).bounds().overlaps(reach))
 }
 
@@ -184,13 +179,13 @@ fn Bench.candidates(self, start: Vertex, near: [Vertex]) -> List<Candidate> {
     if @to_vertex(start, end) is some(candidate) { found.push(candidate) }
 
     side = shape.side_from(end)
-    if side.length() < 2.0 * min_stub or side.offset(from) < clearance { continue }
+    if side.length() < 2.0 * min_stub or side.offset(from) < min_gap { continue }
     for landing in [side.nearest(from)] + rays.filter_map(ray => side.crossing(ray)) {
       if @to_side(start, end, landing) is some(candidate) { found.push(candidate) }
     }
   }
 
-  if shape.depth(@work.symmetry.point(center)) > clearance {
+  if shape.depth(@work.symmetry.point(center)) > min_gap {
     if @candidate(start, center, none, 1.0) is some(candidate) { found.push(candidate) }
   }
 
@@ -239,7 +234,7 @@ fn Bench.to_side(self, start: Vertex, end: Vertex, landing: Point) -> Candidate?
 fn Bench.candidate(self, start: Vertex, to: Node, lands_on: Edge?, end_factor: F64) -> Candidate? {
   edge = Edge { from: @work.region.node(start), to }
   segment = @work.symmetry.segment(edge)
-  if not (clearance < segment.length() <= @work.limits.longest) { return none }
+  if not (min_gap < segment.length() <= @work.limits.longest) { return none }
 
   start_factor = try @vertex_factor(start, segment.end)
   Candidate {
@@ -263,39 +258,6 @@ fn Bench.vertex_factor(self, vertex: Vertex, toward: Point) -> F64? {
 fn split_factor(inside: F64, angle: F64) -> F64? {
   if min(angle, inside - angle) < min_point_angle { return none }
   prices.points_factor(angle, inside - angle)
-}
-
-// Whether a line keeps clear of the piece's edges, except at its ends. `walls` has the sides that
-// start at the vertices in `near`.
-fn Bench.clears_walls(self, candidate: Candidate, walls: Gauge, near: [Vertex]) -> Bool {
-  not walls.any_along(candidate.segment, clearance, at => {
-    edge = @work.region.edge_from(near[at])
-    edge.undirected() != candidate.line.lands_on?.undirected()
-      and not edge.meets(candidate.line.edge)
-  })
-}
-
-// Copies may share an end, if they don't make too sharp a point there.
-fn Bench.clears_own_copies(self, candidate: Candidate) -> Bool {
-  edge = candidate.line.edge
-  @work.own_moves.all(move => {
-    other = @work.symmetry.moved_edge(edge, move)
-    if not other.meets(edge) {
-      return @work.symmetry.segment(other).gap(candidate.segment) >= clearance
-    }
-
-    other.undirected() == edge.undirected()
-      or @angle_between(edge, other) >= min_point_angle - corners.angle_error
-  })
-}
-
-// The lines have to share one end.
-fn Bench.angle_between(self, a: Edge, b: Edge) -> F64 {
-  angle = geometry.turn(
-    @work.symmetry.segment(a).direction(),
-    @work.symmetry.segment(b).direction(),
-  ).abs()
-  if a.from == b.from or a.to == b.to { angle } else { 180.0 - angle }
 }
 
 // The parts that a line leaves, when it's made under each of these moves.
