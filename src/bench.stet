@@ -1,11 +1,11 @@
 // Chooses the best dividing line for one flaw. It tries the likeliest few, along with their copies,
 // to see what parts they really leave.
 import ./candidates
+import ./first_tails { PieceGuard }
 import ./flaws { Curves, Flaw }
 import ./prices
 import ./regions { Region }
 import ./symmetry { Edge, Move, Node, Symmetry }
-import ./tails
 import ./window { Line }
 import ./workpiece { Workpiece }
 
@@ -19,16 +19,21 @@ pub data Division { line: Line, parts: List<Region> }
 // `flaws` has a list for each part, and `price` is the lead that's spent for each flaw mended.
 data Offer { division: Division, flaws: List<List<Flaw>>, price: F64 }
 
-// A workpiece, and the flaws that lines are tried against.
-pub type Bench {
-  pub readonly work: read Workpiece,
-  curves: Curves = :round,
-  known_tail: Bool? = none,  // Whether the piece has a tail, once that's been needed.
-  pub readonly flaws: List<Flaw>,
+// A workpiece, and the flaws that lines are tried against. `curves` is how those were found, and
+// the parts that a line leaves are measured in the same way.
+pub type Bench { pub readonly work: read Workpiece, curves: Curves, pub readonly flaws: List<Flaw> }
+
+// This counts only the round parts of deep curves. A line that ties two holes together joins their
+// curves into a longer one, so it would otherwise seem to make things worse.
+pub fn Bench.for_round_curves(work: Workpiece) -> Bench {
+  Bench { work, curves: :round, flaws: flaws.find(work.region.shape, work.limits, :round) }
 }
 
-pub fn Bench.new(work: Workpiece) -> Bench {
-  Bench { work, flaws: flaws.find(work.region.shape, work.limits, :round) }
+// A second bench, which counts all of each deep curve. The other flaws needn't be found again.
+pub fn Bench.for_whole_curves(self) -> Bench {
+  others = @flaws.filter(flaw => flaw.kind != :deep_curve)
+  curves = flaws.find_deep_curves(@work.region.shape, @work.limits, :whole)
+  Bench { work: @work, curves: :whole, flaws: others + curves }
 }
 
 // In the order that they're best mended in.
@@ -36,26 +41,24 @@ pub fn Bench.flaws_to_mend(self) -> List<Flaw> {
   @flaws.sorted_by(flaw => (Int(flaw.kind), -flaw.severity))
 }
 
-// At first only the round parts of deep curves count. A line that ties two holes together joins
-// their curves into a longer one, so it would seem to make things worse.
-pub fn Bench.count_whole_curves(edit self) {
-  @curves = :whole
-  @flaws = @flaws.filter(flaw => flaw.kind != :deep_curve)
-    + flaws.find_deep_curves(@work.region.shape, @work.limits, :whole)
-}
-
 // The line that mends the most for the least lead, of those that the caller allows.
-pub fn Bench.best_division(edit self, flaw: Flaw, allows: fn(Line) -> Bool) -> Division? {
+pub fn Bench.best_division(
+  self,
+  flaw: Flaw,
+  edit guard: PieceGuard,
+  allows: fn(Line) -> Bool,
+) -> Division? {
   shortlist = candidates.shortlist(@work, flaw, most_trials)
   var offers = List<Offer>()
   for trial, line in shortlist {
-    if @offer(line) is some(offer) { offers.push(offer) }
+    if @offer(line, edit guard) is some(offer) { offers.push(offer) }
     if trial + 1 < min(usual_trials, shortlist.size) { continue }
 
     // Tails are slow to find, so that's left until a line would be chosen.
     while offers.find_min_by(offer => offer.price) is some(cheapest) {
       best = offers.remove(cheapest)
-      if not @gains_tail(best) and allows(best.division.line) { return best.division }
+      if guard.forbids(best.division.parts, best.flaws) { continue }
+      if allows(best.division.line) { return best.division }
     }
   }
 
@@ -63,10 +66,10 @@ pub fn Bench.best_division(edit self, flaw: Flaw, allows: fn(Line) -> Bool) -> D
 }
 
 // Tries a line with its copies. It's none if they don't help.
-fn Bench.offer(edit self, line: Line) -> Offer? {
+fn Bench.offer(self, line: Line, edit guard: PieceGuard) -> Offer? {
   moves = @work.moves_for(line)
   parts = divide(@work.symmetry, @work.region, line, moves)
-  if @ends_new_tail(line.edge, parts) { return none }
+  if guard.plainly_forbids(line.edge, parts) { return none }
   if not parts.all(part => part.shape.has_room(@work.limits.neck)) { return none }
 
   left = parts.map(part => flaws.find(part.shape, @work.limits, @curves))
@@ -75,36 +78,6 @@ fn Bench.offer(edit self, line: Line) -> Offer? {
 
   cost = prices.cost(@work, line.edge, moves, parts)
   Offer { division: Division { line, parts }, flaws: left, price: cost / mended }
-}
-
-// Whether a part has a thin tail, though the piece has none.
-fn Bench.gains_tail(edit self, offer: Offer) -> Bool {
-  if @known_tail == true { return false }
-  for at, part in offer.division.parts {
-    if flaws.find_tails(part.shape, @work.limits, offer.flaws[at]).size > 0 {
-      return not @has_tail()
-    }
-  }
-
-  false
-}
-
-// A quick test for the usual way to gain one, which is by a line across a long neck.
-fn Bench.ends_new_tail(edit self, edge: Edge, parts: [Region]) -> Bool {
-  ends_tail = parts.any(part => part.shape.vertices().any(vertex => {
-    [edge.from, edge.to].has(part.node(vertex))
-      and tails.is_plainly_in_tail(part.shape, vertex, @work.limits.neck)
-  }))
-
-  ends_tail and not @has_tail()
-}
-
-fn Bench.has_tail(edit self) -> Bool {
-  if @known_tail is none {
-    @known_tail = flaws.find_tails(@work.region.shape, @work.limits, @flaws).size > 0
-  }
-
-  @known_tail == true
 }
 
 // The parts that a line leaves, when it's made under each of these moves.

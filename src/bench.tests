@@ -10,8 +10,9 @@ fn first_line(text: Str, limits: Limits = Limits {}) -> Text {
     else panic("a piece has a flaw")
   own_moves = piece.own_moves(window.symmetry)
   work = Workpiece.new(window.symmetry, limits, piece, own_moves, window.junctions())
-  var bench = Bench.new(work)
-  division = bench.best_division(bench.flaws[0], _ => true) else return "none"
+  bench = Bench.for_round_curves(work)
+  var guard = PieceGuard.new(work, bench.flaws)
+  division = bench.best_division(bench.flaws[0], edit guard, _ => true) else return "none"
   segment = window.symmetry.segment(division.line.edge)
   ends =
     [segment.start, segment.end].map(at => "{at.x.round() + 0.0},{at.y.round() + 0.0}").sorted()

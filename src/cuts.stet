@@ -103,7 +103,8 @@ fn parts(take window: Window) -> List<Shape> {
   window.original_pieces().map(piece => piece.shape)
 }
 
-// No later line could mend either of these, so no added line may cause them.
+// No later line could mend either of these, so no added line may cause them. first_tails.stet keeps
+// the program's own lines from giving a tail.
 fn harm(shapes: [Shape], had_tail: Bool, limits: Limits) -> Refusal? {
   if not shapes.all(part => part.has_room(limits.neck)) { return :too_thin }
   if not had_tail and shapes.any(part => flaws.has_tail(part, limits)) { :tail } else { none }

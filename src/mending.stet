@@ -1,62 +1,37 @@
 // Adds lines to a window until no flaw is left that a line can mend.
 import ./bench { Bench, Division }
+import ./design { GlassId }
+import ./first_tails { PieceGuard, WindowGuard }
 import ./flaws { Flaw, Limits }
-import ./geometry { Point }
 import ./patches { HoleId, Patch }
 import ./regions { Region }
-import ./shape { Shape }
 import ./symmetry { Edge, Node, Symmetry }
 import ./window { Line, Window }
 import ./workpiece { Workpiece }
 
-// The bench looks for tails in the parts that a line leaves. But they're measured roughly, so a
-// copy of a part, or a piece with a new node, may get another answer. So the finished pieces are
-// measured too, just as they will be for their flags. If one has gained a tail, it starts again,
-// and does that after every line, which is too slow to do always.
+// Mends the window with the program's own lines, none of which gives a piece its first tail.
 pub fn add_lines(edit window: Window, limits: Limits) {
   before = window
-  lines = mend(edit window, limits, none)
-  found = tailed_spots(window, lines, limits)
-  if found.is_empty() { return }
+  var guard = WindowGuard.new(before, limits)
+  lines = mend(edit window, limits, (_, _, _) => true)
+  if not guard.sees_new_tail(window, lines) { return }
 
-  tailed = tailed_shapes(before, limits)
-  if are_within(found, tailed) { return }
-
+  // That's rare. It starts again, and asks the guard about each line, which is much slower.
   window = before
-  _ = mend(edit window, limits, tailed)
+  _ = mend(edit window, limits, (so_far, line, glass) => guard.allows(so_far, line, glass))
 }
 
-// A point in each piece that has a tail, and that one of these lines ends on.
-fn tailed_spots(window: Window, lines: [Edge], limits: Limits) -> List<Point> {
-  if lines.is_empty() { return [] }
-
-  symmetry = window.symmetry
-  ends =
-    Set.of(lines.flat_map(line => [line.from, line.to]).map(end => symmetry.original_node(end)))
-  window.original_pieces()
-    .filter(piece => piece.edges().any(edge => ends.has(symmetry.original_node(edge.from))))
-    .filter(piece => flaws.has_tail(piece.shape, limits))
-    .map(piece => piece.shape.deepest_spot().at)
-}
-
-// Every copy of each piece that has a tail.
-fn tailed_shapes(window: Window, limits: Limits) -> List<Shape> {
-  window.original_pieces().filter(piece => flaws.has_tail(piece.shape, limits)).flat_map(piece => {
-    piece.placements(window.symmetry).map(move => piece.moved_shape(window.symmetry, move))
-  })
-}
-
-fn are_within(spots: [Point], shapes: [Shape]) -> Bool {
-  spots.all(at => shapes.any(shape => shape.has(at)))
-}
-
-// Returns one copy of each line that it added. If it's given `tailed`, it makes sure that no other
-// glass gains a tail. This ends, because each line either ties a hole to the rest of its piece, or
-// divides the piece into parts that are no thinner than the limit.
-fn mend(edit window: Window, limits: Limits, tailed: List<Shape>?) -> List<Edge> {
+// Adds only the lines that the caller allows, and returns one copy of each. This ends, because each
+// line either ties a hole to the rest of its piece, or divides the piece into parts that are no
+// thinner than the limit.
+fn mend(
+  edit window: Window,
+  limits: Limits,
+  allows: fn(Window, Line, GlassId) -> Bool,
+) -> List<Edge> {
   var lines = List<Edge>()
   loop {
-    more = divide_each_piece(edit window, limits, tailed)
+    more = divide_each_piece(edit window, limits, allows)
     if more.is_empty() { break }
     lines.append(more)
   }
@@ -66,7 +41,11 @@ fn mend(edit window: Window, limits: Limits, tailed: List<Shape>?) -> List<Edge>
   lines
 }
 
-fn divide_each_piece(edit window: Window, limits: Limits, tailed: List<Shape>?) -> List<Edge> {
+fn divide_each_piece(
+  edit window: Window,
+  limits: Limits,
+  allows: fn(Window, Line, GlassId) -> Bool,
+) -> List<Edge> {
   var waiting = window.original_pieces().reversed(), lines = List<Edge>()
   var search = Search { symmetry: window.symmetry, limits, junctions: window.junctions() }
   while waiting.pop() is some(piece) {
@@ -75,14 +54,7 @@ fn divide_each_piece(edit window: Window, limits: Limits, tailed: List<Shape>?) 
     if not window.has_piece(piece) { continue }
 
     glass = window.glass(piece)
-    division = search.next_division(piece, line => {
-      shapes = tailed else return true
-      var finished = copy window
-      finished.add_line(line, glass)
-      finished.remove_loose_lines()
-      are_within(tailed_spots(finished, [line.edge], limits), shapes)
-    }) else continue
-
+    division = search.next_division(piece, line => allows(window, line, glass)) else continue
     window.add_line(division.line, glass)
     for edge in window.symmetry.copies(division.line.edge) {
       search.junctions.extend([edge.from, edge.to])
@@ -138,14 +110,15 @@ fn first_division(
   edit stuck: Set<List<Node>>,
   allows: fn(Line) -> Bool,
 ) -> Division? {
-  var bench = Bench.new(work)
-  if mend_a_flaw(edit bench, is_wanted, edit stuck, allows) is some(division) { return division }
-  bench.count_whole_curves()
-  mend_a_flaw(edit bench, is_wanted, edit stuck, allows)
+  round = Bench.for_round_curves(work)
+  var guard = PieceGuard.new(work, round.flaws)
+  mend_a_flaw(round, edit guard, is_wanted, edit stuck, allows)
+    else mend_a_flaw(round.for_whole_curves(), edit guard, is_wanted, edit stuck, allows)
 }
 
 fn mend_a_flaw(
-  edit bench: Bench,
+  bench: Bench,
+  edit guard: PieceGuard,
   is_wanted: fn(Flaw) -> Bool,
   edit stuck: Set<List<Node>>,
   allows: fn(Line) -> Bool,
@@ -156,7 +129,7 @@ fn mend_a_flaw(
     if not is_wanted(flaw) { continue }
     site = bench.work.site(flaw)
     if stuck.has(site) { continue }
-    if bench.best_division(flaw, allows) is some(division) { return division }
+    if bench.best_division(flaw, edit guard, allows) is some(division) { return division }
     stuck.add(site)
   }
 
