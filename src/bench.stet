@@ -16,6 +16,24 @@ const most_trials = 48
 // A line, and the pieces that it and its copies leave of one piece.
 pub data Division { line: Line, parts: List<Region> }
 
+// The line is added under each of these moves.
+pub fn Division.new(symmetry: Symmetry, piece: Region, line: Line, moves: [Move]) -> Division {
+  var stops = Map<Edge, List<Node>>()
+  if line.lands_on is some(edge) {
+    for move in moves {
+      stops.get_or_insert(symmetry.moved_edge(edge, move).undirected(), [])
+        .push(symmetry.moved_node(line.edge.to, move))
+    }
+  }
+
+  lines = Set.of(moves.map(move => symmetry.moved_edge(line.edge, move).undirected()))
+  Division { line, parts: piece.divided(symmetry, lines.keys(), stops) }
+}
+
+pub fn Division.leaves_room(self, width: F64) -> Bool {
+  @parts.all(part => part.shape.has_room(width))
+}
+
 // `flaws` has a list for each part, and `price` is the lead that's spent for each flaw mended.
 data Offer { division: Division, flaws: List<List<Flaw>>, price: F64 }
 
@@ -41,12 +59,13 @@ pub fn Bench.flaws_to_mend(self) -> List<Flaw> {
   @flaws.sorted_by(flaw => (Int(flaw.kind), -flaw.severity))
 }
 
-// The line that mends the most for the least lead, of those that the caller allows.
+// Offers divisions to `accept`, starting with the one that mends the most for the least lead, and
+// returns its first answer.
 pub fn Bench.best_division(
   self,
   flaw: Flaw,
   edit guard: PieceGuard,
-  allows: fn(Line) -> Bool,
+  accept: fn(Division) -> Division?,
 ) -> Division? {
   shortlist = candidates.shortlist(@work, flaw, most_trials)
   var offers = List<Offer>()
@@ -58,7 +77,7 @@ pub fn Bench.best_division(
     while offers.find_min_by(offer => offer.price) is some(cheapest) {
       best = offers.remove(cheapest)
       if guard.forbids(best.division.parts, best.flaws) { continue }
-      if allows(best.division.line) { return best.division }
+      if accept(best.division) is some(accepted) { return accepted }
     }
   }
 
@@ -68,30 +87,16 @@ pub fn Bench.best_division(
 // Tries a line with its copies. It's none if they don't help.
 fn Bench.offer(self, line: Line, edit guard: PieceGuard) -> Offer? {
   moves = @work.moves_for(line)
-  parts = divide(@work.symmetry, @work.region, line, moves)
-  if guard.plainly_forbids(line.edge, parts) { return none }
-  if not parts.all(part => part.shape.has_room(@work.limits.neck)) { return none }
+  division = Division.new(@work.symmetry, @work.region, line, moves)
+  if guard.plainly_forbids(line.edge, division.parts) { return none }
+  if not division.leaves_room(@work.limits.neck) { return none }
 
-  left = parts.map(part => flaws.find(part.shape, @work.limits, @curves))
+  left = division.parts.map(part => flaws.find(part.shape, @work.limits, @curves))
   mended = severity(@flaws) - severity(left.flat_map(each => each))
   if mended < 0.05 { return none }
 
-  cost = prices.cost(@work, line.edge, moves, parts)
-  Offer { division: Division { line, parts }, flaws: left, price: cost / mended }
-}
-
-// The parts that a line leaves, when it's made under each of these moves.
-pub fn divide(symmetry: Symmetry, piece: Region, line: Line, moves: [Move]) -> List<Region> {
-  var stops = Map<Edge, List<Node>>()
-  if line.lands_on is some(edge) {
-    for move in moves {
-      stops.get_or_insert(symmetry.moved_edge(edge, move).undirected(), [])
-        .push(symmetry.moved_node(line.edge.to, move))
-    }
-  }
-
-  lines = Set.of(moves.map(move => symmetry.moved_edge(line.edge, move).undirected()))
-  piece.divided(symmetry, lines.keys(), stops)
+  cost = prices.cost(@work, line.edge, moves, division.parts)
+  Offer { division, flaws: left, price: cost / mended }
 }
 
 fn severity(found: [Flaw]) -> F64 { found.sum(flaw => flaw.severity) }

@@ -12,7 +12,7 @@ fn first_line(text: Str, limits: Limits = Limits {}) -> Text {
   work = Workpiece.new(window.symmetry, limits, piece, own_moves, window.junctions())
   bench = Bench.for_round_curves(work)
   var guard = PieceGuard.new(work, bench.flaws)
-  division = bench.best_division(bench.flaws[0], edit guard, _ => true) else return "none"
+  division = bench.best_division(bench.flaws[0], edit guard, best => best) else return "none"
   segment = window.symmetry.segment(division.line.edge)
   ends =
     [segment.start, segment.end].map(at => "{at.x.round() + 0.0},{at.y.round() + 0.0}").sorted()

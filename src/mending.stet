@@ -88,19 +88,19 @@ fn Search.next_division(edit self, piece: Region, allows: fn(Line) -> Bool) -> D
   }
 
   whole = Workpiece.new(@symmetry, @limits, piece, piece.own_moves(@symmetry), @junctions)
-  first_division(whole, _ => true, edit @stuck_sites, allows)
+  first_division(whole, _ => true, edit @stuck_sites, division => {
+    if allows(division.line) { division } else { none }
+  })
 }
 
 // The line is chosen on a patch, which can't tell what parts it leaves of the whole piece.
 fn Search.division_near(self, piece: Region, hole: Int, allows: fn(Line) -> Bool) -> Division? {
   patch = Patch.round(@symmetry, piece, hole, @limits, @junctions)
-  var stuck = Set<List<Node>>(), parts = List<Region>()
-  chosen = try first_division(patch.work, flaw => patch.is_for(flaw), edit stuck, line => {
-    parts = bench.divide(@symmetry, piece, line, patch.work.own_moves)
-    parts.all(part => part.shape.has_room(@limits.neck)) and allows(line)
+  var stuck = Set<List<Node>>()
+  first_division(patch.work, flaw => patch.is_for(flaw), edit stuck, on_patch => {
+    division = Division.new(@symmetry, piece, on_patch.line, patch.work.own_moves)
+    if division.leaves_room(@limits.neck) and allows(division.line) { division } else { none }
   })
-
-  Division { line: chosen.line, parts }
 }
 
 // The best line for the first wanted flaw that has one. `stuck` has the sites where none helped.
@@ -108,12 +108,12 @@ fn first_division(
   work: Workpiece,
   is_wanted: fn(Flaw) -> Bool,
   edit stuck: Set<List<Node>>,
-  allows: fn(Line) -> Bool,
+  accept: fn(Division) -> Division?,
 ) -> Division? {
   round = Bench.for_round_curves(work)
   var guard = PieceGuard.new(work, round.flaws)
-  mend_a_flaw(round, edit guard, is_wanted, edit stuck, allows)
-    else mend_a_flaw(round.for_whole_curves(), edit guard, is_wanted, edit stuck, allows)
+  mend_a_flaw(round, edit guard, is_wanted, edit stuck, accept)
+    else mend_a_flaw(round.for_whole_curves(), edit guard, is_wanted, edit stuck, accept)
 }
 
 fn mend_a_flaw(
@@ -121,7 +121,7 @@ fn mend_a_flaw(
   edit guard: PieceGuard,
   is_wanted: fn(Flaw) -> Bool,
   edit stuck: Set<List<Node>>,
-  allows: fn(Line) -> Bool,
+  accept: fn(Division) -> Division?,
 ) -> Division? {
   if bench.flaws.is_empty() or not bench.work.has_room() { return none }
 
@@ -129,7 +129,7 @@ fn mend_a_flaw(
     if not is_wanted(flaw) { continue }
     site = bench.work.site(flaw)
     if stuck.has(site) { continue }
-    if bench.best_division(flaw, edit guard, allows) is some(division) { return division }
+    if bench.best_division(flaw, edit guard, accept) is some(division) { return division }
     stuck.add(site)
   }
 
