@@ -4,6 +4,7 @@ import ./flaws { Limits }
 import ./geometry { Segment }
 import ./mending
 import ./network { weld_distance }
+import ./patches
 import ./regions { Region }
 import ./shape { Shape }
 import ./symmetry { Edge, Symmetry }
@@ -21,7 +22,11 @@ table Refusal | reason: Str {
 
 // The window with the hobbyist's cuts and then the program's lines, and a warning for each cut
 // that's left out.
-pub fn cut_window(design: Design, limits: Limits) -> (Window, List<Mistake>) {
+pub fn cut_window(
+  design: Design,
+  limits: Limits,
+  budget: Int = patches.usual_budget,
+) -> (Window, List<Mistake>) {
   claim if succeeds { result.0.symmetry == design.symmetry }
 
   drawn = Window.new(design)
@@ -33,7 +38,7 @@ pub fn cut_window(design: Design, limits: Limits) -> (Window, List<Mistake>) {
     var window = drawn
     refused = make_cuts(edit window, wanted, limits)
     window.remove_loose_lines_but_ties()
-    mending.add_lines(edit window, limits)
+    mending.add_lines(edit window, limits, budget)
 
     // Only now is it known which cuts are loose. Those mustn't leave a part behind, or sway the
     // other lines, so it starts again without them.

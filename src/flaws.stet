@@ -5,14 +5,8 @@ import ./necks { NeckLimit }
 import ./shape { Shape, Vertex, room_slack }
 import ./tails
 
-// What the cutter can manage, and the longest line that may be added. A piece with many holes is
-// mended in patches if it would take over `most_work` as a whole, which is about ten seconds.
-pub data Limits {
-  corner: CornerLimit = 30.0,
-  neck: NeckLimit = 5.0,
-  longest: F64 = F64.infinity(),
-  most_work: Int = 10_000_000,
-}
+// What the cutter can manage, and the longest line that may be added.
+pub data Limits { corner: CornerLimit = 30.0, neck: NeckLimit = 5.0, longest: F64 = F64.infinity() }
 
 // The cases are in the order that they're best mended in.
 pub table Kind | label: Str {

@@ -10,15 +10,16 @@ import ./window { Line, Window }
 import ./workpiece { Workpiece }
 
 // Mends the window with the program's own lines, none of which gives a piece its first tail.
-pub fn add_lines(edit window: Window, limits: Limits) {
+// `budget` is the most work to spend on a whole piece, before it's mended in patches.
+pub fn add_lines(edit window: Window, limits: Limits, budget: Int = patches.usual_budget) {
   before = window
   var guard = WindowGuard.new(before, limits)
-  lines = mend(edit window, limits, (_, _, _) => true)
+  lines = mend(edit window, limits, budget, (_, _, _) => true)
   if not guard.sees_new_tail(window, lines) { return }
 
   // That's rare. It starts again, and asks the guard about each line, which is much slower.
   window = before
-  _ = mend(edit window, limits, (so_far, line, glass) => guard.allows(so_far, line, glass))
+  _ = mend(edit window, limits, budget, (so_far, line, glass) => guard.allows(so_far, line, glass))
 }
 
 // Adds only the lines that the caller allows, and returns one copy of each. This ends, because each
@@ -27,11 +28,12 @@ pub fn add_lines(edit window: Window, limits: Limits) {
 fn mend(
   edit window: Window,
   limits: Limits,
+  budget: Int,
   allows: fn(Window, Line, GlassId) -> Bool,
 ) -> List<Edge> {
   var lines = List<Edge>()
   loop {
-    more = divide_each_piece(edit window, limits, allows)
+    more = divide_each_piece(edit window, limits, budget, allows)
     if more.is_empty() { break }
     lines.append(more)
   }
@@ -44,10 +46,11 @@ fn mend(
 fn divide_each_piece(
   edit window: Window,
   limits: Limits,
+  budget: Int,
   allows: fn(Window, Line, GlassId) -> Bool,
 ) -> List<Edge> {
   var waiting = window.original_pieces().reversed(), lines = List<Edge>()
-  var search = Search { symmetry: window.symmetry, limits, junctions: window.junctions() }
+  var search = Search { symmetry: window.symmetry, limits, budget, junctions: window.junctions() }
   while waiting.pop() is some(piece) {
     // If a neighbor's line has ended on this piece, it has a new node, and waits for the next
     // round.
@@ -74,13 +77,14 @@ fn divide_each_piece(
 type Search {
   symmetry: Symmetry,
   limits: Limits,
+  budget: Int,
   junctions: Set<Node>,
   stuck_sites: Set<List<Node>> = Set(),
   stuck_holes: Set<HoleId> = Set(),  // Those that no line in their own patch helped.
 }
 
 fn Search.next_division(edit self, piece: Region, allows: fn(Line) -> Bool) -> Division? {
-  for hole in patches.crowded_holes(@symmetry, piece, @limits) {
+  for hole in patches.crowded_holes(@symmetry, piece, @budget) {
     id = HoleId.of(@symmetry, piece.loops[hole])
     if @stuck_holes.has(id) { continue }
     if @division_near(piece, hole, allows) is some(division) { return division }

@@ -10,6 +10,10 @@ import ./workpiece { Workpiece }
 // With no more holes than this, a patch would have most of the piece.
 const few_holes = 20
 
+// A piece with more is mended in patches if it would take over this much work as a whole, which is
+// about ten seconds. A test passes less, so that a small design will do.
+pub const usual_budget = 10_000_000
+
 // A patch goes this many times the neck limit beyond its lines, so that it has all of any tail that
 // they make.
 const margin = 6.0
@@ -19,12 +23,12 @@ pub type Patch { pub readonly work: Workpiece, hole: Size }
 
 // One copy of each hole, as its position in the piece's loops, if the piece is crowded. The
 // smallest come first, so that they're joined into long strings as late as can be.
-pub fn crowded_holes(symmetry: Symmetry, piece: Region, limits: Limits) -> List<Int> {
+pub fn crowded_holes(symmetry: Symmetry, piece: Region, budget: Int) -> List<Int> {
   if piece.loops.size - 1 <= few_holes { return [] }
 
   // Each trial looks at every corner, and the trials are in step with those that aren't copies.
   corners = piece.loops.sum(nodes => nodes.size)
-  if corners * corners / piece.own_moves(symmetry).size <= limits.most_work { return [] }
+  if corners * corners / piece.own_moves(symmetry).size <= budget { return [] }
 
   // Of a string's copies, the one that's most nearly upright has the fewest holes in its bounds.
   var seen = Set<HoleId>()

@@ -3,6 +3,7 @@ import ./cuts
 import ./design { Design, Glass, Mistake }
 import ./flaws { Limits }
 import ./geometry { Segment }
+import ./patches
 import ./pieces { Flag, Piece }
 import ./regions { Region }
 import ./shape { Shape, Spot, Vertex }
@@ -40,7 +41,8 @@ pub type Plan {
     template.quantity == @pieces.count(placed => placed.template == at)
   }
 
-pub fn Plan.new(design: Design, limits: Limits) -> Plan {
+// Only a test changes `budget`, which decides when a piece is mended in patches.
+pub fn Plan.new(design: Design, limits: Limits, budget: Int = patches.usual_budget) -> Plan {
   claim if succeeds {
     result.symmetry == design.symmetry and identical(result.limits, limits)
   }
@@ -50,7 +52,7 @@ pub fn Plan.new(design: Design, limits: Limits) -> Plan {
     result.pieces.size > 0 and tiling.find_misfit(design.radius, result.shapes()) is none
   }
 
-  (window, cut_warnings) = cuts.cut_window(design, limits)
+  (window, cut_warnings) = cuts.cut_window(design, limits, budget)
   plan = Plan.of(window, design, limits, polygon_warnings(window, design) + cut_warnings)
   if tiling.find_misfit(design.radius, plan.shapes()) is some(misfit) { fail misfit }
   plan

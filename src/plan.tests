@@ -13,9 +13,9 @@ const hearts: Str = embed "../examples/hearts.glass"
 const pinwheel: Str = embed "../examples/pinwheel.glass"
 const snowflake: Str = embed "../examples/snowflake.glass"
 
-fn checked_plan(text: Str, limits: Limits = Limits {}) -> Plan {
+fn checked_plan(text: Str, limits: Limits = Limits {}, budget: Int = patches.usual_budget) -> Plan {
   drawing = design.parse(text)
-  plan = Plan.new(drawing, limits)
+  plan = Plan.new(drawing, limits, budget)
   model.expect_rules(drawing, plan)
   model_output.expect_output(plan, 3.0, picture.draw(plan, 3.0), report.cut_list(plan))
   plan
@@ -269,7 +269,7 @@ test "any crowded piece keeps the rules when it's mended in patches" (
   set_time_limit(120s)
   text = designs.crowd(seed, Symmetry { repeats, is_mirrored })
   longest = [200.0, 200.0, 30.0][seed % 3]
-  _ = checked_plan(text, Limits { longest, most_work: 0 })
+  _ = checked_plan(text, Limits { longest }, budget: 0)
 }
 
 type StripWidth = Int where 3 <= it <= 8
