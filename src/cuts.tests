@@ -2,8 +2,9 @@ import ./design
 
 fn stretches_in(text: Str) -> List<Text> {
   drawing = design.parse("radius 100 background ivory {text}")
-  stretches(Window.new(drawing), drawing.cuts).map(stretch => {
-    line = drawing.symmetry.segment(stretch else return "on a lead")
+  leads = DrawnLeads.of(Window.new(drawing))
+  drawing.cuts.map(cut => {
+    line = drawing.symmetry.segment(leads.stretch(cut) else return "on a lead")
     degrees = line.end.x.atan2(line.end.y).to_degrees()
     "{line.start.length().round()}-{line.end.length().round()}@{degrees.round()}"
   })
