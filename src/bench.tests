@@ -1,5 +1,6 @@
 import ./design
 import ./flaws { Limits }
+import ./shapes
 import ./window { Window }
 
 // The line for the first flaw in the smallest flawed piece, as its two ends and how many parts it
@@ -14,8 +15,7 @@ fn first_line(text: Str, limits: Limits = Limits {}) -> Text {
   var guard = PieceGuard.new(work, bench.flaws)
   division = bench.best_division(bench.flaws[0], edit guard, best => best) else return "none"
   segment = window.symmetry.segment(division.line.edge)
-  ends =
-    [segment.start, segment.end].map(at => "{at.x.round() + 0.0},{at.y.round() + 0.0}").sorted()
+  ends = [segment.start, segment.end].map(shapes.rounded).sorted()
   "{ends.join(" to ")} leaves {division.parts.size}"
 }
 

@@ -12,6 +12,9 @@ pub fn rounded_up(length: F64) -> Int {
   (length - 0.001).ceil().to_int() else panic("the length is finite")
 }
 
+// Rounding can leave -0, which would print with its sign. Adding 0 changes only that value.
+pub fn without_minus_zero(length: F64) -> F64 { length + 0.0 }
+
 pub fn point(x: F64, y: F64) -> Point { Vec2 { x, y } }
 
 // The angle is in radians, clockwise from 12 o'clock.

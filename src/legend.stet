@@ -40,7 +40,7 @@ fn draw_entry(plan: Plan, at: Int) -> Html {
 
   shape = template.shape.laid_flat()
   bounds = shape.bounds()
-  size = bounds.high - bounds.low
+  size = bounds.size()
   scale = thumbnail_size / size.max_abs_component()
   thumbnail = shape.mapped(corner => (corner - bounds.center()) * scale)
 

@@ -43,7 +43,7 @@ fn draw_piece(plan: Plan, placed: Placed) -> Html {
 // A pale core tells an added lead from the hobbyist's own.
 fn draw_added_line(line: Segment) -> Html {
   """
-    <path class="added" d="M{svg.x(line.start)},{svg.y(line.start)} {svg.x(line.end)},{svg.y(line.end)}"/>
+    <path class="added" d="{svg.line([line.start, line.end])}"/>
 
     """
 }

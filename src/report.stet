@@ -2,7 +2,7 @@
 import math { tau }
 import ./booklet { Booklet }
 import ./flaws { Kind }
-import ./geometry { Point }
+import ./geometry { Point, without_minus_zero }
 import ./plan { Plan }
 
 pub fn summary(plan: Plan) -> Text {
@@ -42,7 +42,9 @@ fn flag_list(plan: Plan) -> Text {
   text
 }
 
-// Pieces that share a template differ a little, so a later one may have a new kind of flag.
+// Keeps the other lines in order, and puts each template's tail after the last line for that
+// template or an earlier one. A piece's own tails already come last. But pieces that share a
+// template differ a little, so a later one may have a new kind of flag.
 fn tails_last(lines: [(Size, Kind)]) -> List<(Size, Kind)> {
   var ordered = lines.filter(((_, kind)) => kind != :tail)
   for (template, kind) in lines {
@@ -65,7 +67,8 @@ pub fn pattern_list(plan: Plan, book: Booklet) -> Text {
   text + "\n" + shopping_list(plan, book)
 }
 
-pub fn heart(book: Booklet) -> Text { "{book.heart + 0.0} mm heart" }
+// `--heart -0` is allowed.
+pub fn heart(book: Booklet) -> Text { "{without_minus_zero(book.heart)} mm heart" }
 
 fn pattern_entry(book: Booklet, template: Int) -> Text {
   pattern = book.patterns[template] else return "no glass is left"
@@ -99,4 +102,6 @@ fn hundreds(amount: F64) -> Int {
 }
 
 // As they're written in a design.
-pub fn coordinates(at: Point) -> Text { "{at.x.round_to(1) + 0.0},{at.y.round_to(1) + 0.0}" }
+pub fn coordinates(at: Point) -> Text {
+  "{without_minus_zero(at.x.round_to(1))},{without_minus_zero(at.y.round_to(1))}"
+}

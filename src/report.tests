@@ -52,3 +52,8 @@ test "a window with no glass left has no pages" {
     "lead: 0.4 m, and 0.1 m for the rim",
   ]
 }
+
+test "a zero is never printed with a minus sign" {
+  expect listed("radius 50 repeat 2", -0.0).has("Patterns on 1 A4 page, less a 0 mm heart:")
+  expect coordinates(geometry.point(-0.04, -0.0)) == "0,0"
+}

@@ -58,7 +58,7 @@ pub fn Shape.gauge(self) -> Gauge { Gauge.new(@sides()) }
 // The same shape with its holes in rings round the origin. A gauge is quicker if neighbors come
 // together.
 pub fn Shape.with_sorted_holes(self) -> Shape {
-  ring_width = 2.0 * (@bounds().high.x - @bounds().low.x) / F64(@outlines.size).sqrt()
+  ring_width = 2.0 * @bounds().size().x / F64(@outlines.size).sqrt()
   var sorted = self
   sorted.outlines[1..].sort_by(hole => {
     middle = Bounds.of(hole).center()
@@ -89,7 +89,7 @@ fn Shape.search(self, is_done: fn(F64, F64) -> Bool) -> Spot {
   var best = spot(measure, @centroid()), cells = Heap<Cell>()
   var cell = Cell {
     middle: spot(measure, bounds.center()),
-    half_side: (bounds.high - bounds.low).max_abs_component() / 2.0,
+    half_side: bounds.size().max_abs_component() / 2.0,
   }
 
   while not is_done(best.depth, cell.potential()) {
@@ -170,11 +170,7 @@ pub fn Shape.mapped(self, move: fn(Point) -> Point) -> Shape {
 // A spot that's nearly as deep as any, and as near to the middle of the shape as that allows.
 pub fn Shape.label_spot(self) -> Spot {
   (deepest, centroid, measure) = (@deepest_spot(), @centroid(), @gauge())
-  inward = @sides().map(side => {
-    normal = point(-side.direction().y, side.direction().x) / side.length()
-    side.nearest(centroid) + normal * deepest.depth
-  })
-
+  inward = @sides().map(side => side.nearest(centroid) + side.normal() * deepest.depth)
   for at in ([centroid, deepest.at] + inward).sorted_by(at => geometry.distance(at, centroid)) {
     found = spot(measure, at)
     if found.depth >= deepest.depth - 0.07 * deepest.depth.abs() { return found }

@@ -44,5 +44,5 @@ test "a tilted rectangle is laid flat" {
     at => at.rotate(geometry.polar(1.0, F64(25).to_radians()))
   )
   bounds = tilted.laid_flat().bounds()
-  expect geometry.distance(bounds.high - bounds.low, point(40.0, 10.0)) < 0.01
+  expect geometry.distance(bounds.size(), point(40.0, 10.0)) < 0.01
 }

@@ -1,6 +1,6 @@
 // The parts of an SVG file. One unit is a millimeter, so a picture prints at its true size.
 import markup
-import ./geometry { Bounds, Point }
+import ./geometry { Bounds, Point, without_minus_zero }
 import ./shape { Shape }
 
 const paper = "#faf7f0"
@@ -9,7 +9,7 @@ pub const ink = "#26262b"
 // `bounds` has y running up, like every point that's given to this module.
 pub fn document(title: Str, bounds: Bounds, body: Html) -> Text {
   (left, top) = (number(bounds.low.x), number(-bounds.high.y))
-  (width, height) = (number(bounds.high.x - bounds.low.x), number(bounds.high.y - bounds.low.y))
+  (width, height) = (number(bounds.size().x), number(bounds.size().y))
   page: Html = """
     <svg xmlns="http://www.w3.org/2000/svg" width="{width}mm" height="{height}mm" viewBox="{left} {top} {width} {height}" font-family="Helvetica, Arial, sans-serif">
     <title>{title}</title>
@@ -22,7 +22,7 @@ pub fn document(title: Str, bounds: Bounds, body: Html) -> Text {
 }
 
 // Rounds to a micrometer.
-pub fn number(value: F64) -> Text { (value.round_to(3) + 0.0).without_exponent() }
+pub fn number(value: F64) -> Text { without_minus_zero(value.round_to(3)).without_exponent() }
 
 pub fn x(at: Point) -> Text { number(at.x) }
 

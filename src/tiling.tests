@@ -1,4 +1,4 @@
-import ./shapes { arc, points, polygon }
+import ./shapes { arc, points, polygon, rounded }
 
 const radius = 50.0
 
@@ -15,7 +15,7 @@ fn piece(outline: List<Point>) -> Shape { Shape { outlines: [outline] } }
 
 fn misfit(shapes: [Shape]) -> Text {
   found = find_misfit(radius, shapes) else return "none"
-  "{found.at.x.round() + 0.0},{found.at.y.round() + 0.0}"
+  rounded(found.at)
 }
 
 test "pieces that fill the window pass" {
