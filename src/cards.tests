@@ -1,15 +1,11 @@
 import ./shape { Shape }
-import ./shapes { points, polygon }
+import ./shapes { polygon, rectangle, tile }
 
 const area = Extent { width: 190, height: 250 }
 const label = Extent { width: 21, height: 14 }
 
 fn cards(shape: Shape) -> List<Card> {
   for_pattern(Pattern.of(shape, 0.0) else panic("glass is left"), label, area)
-}
-
-fn tile(width: F64, height: F64) -> Shape {
-  polygon([(0.0, 0.0), (width, 0.0), (width, height), (0.0, height)])
 }
 
 fn sizes(shape: Shape) -> List<(Int, Int)> {
@@ -29,7 +25,7 @@ test "a pattern that just fits has a card, and one that just doesn't has none" {
 
 test "a frame that leaves no room for its label has the page to itself" {
   var frame = tile(245.0, 185.0)
-  frame.outlines.push(points([(5.0, 5.0), (5.0, 180.0), (240.0, 180.0), (240.0, 5.0)]))
+  frame.outlines.push(rectangle(5.0, 5.0, 240.0, 180.0).reversed())
   pose = Pose { is_turned: true, middle: point(95.0, -125.0), label: none }
   expect cards(frame) == [Card { size: area, pose }]
 }

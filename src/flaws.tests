@@ -1,4 +1,4 @@
-import ./shapes { points, polygon }
+import ./shapes { points, polygon, tile }
 
 // With so high a limit, no right angle is sharp.
 fn kinds(shape: Shape) -> List<Kind> {
@@ -14,8 +14,8 @@ test "a square has no flaws" {
 }
 
 test "a piece that's nowhere as wide as the limit is too thin" {
-  expect kinds(polygon([(0.0, 0.0), (60.0, 0.0), (60.0, 4.5), (0.0, 4.5)])) == [:too_thin]
-  expect kinds(polygon([(0.0, 0.0), (60.0, 0.0), (60.0, 5.0), (0.0, 5.0)])) == []
+  expect kinds(tile(60.0, 4.5)) == [:too_thin]
+  expect kinds(tile(60.0, 5.0)) == []
 }
 
 test "a hole is a flaw, even if it touches the outside or is tied to it" {

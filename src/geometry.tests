@@ -1,6 +1,4 @@
-fn segment(x1: F64, y1: F64, x2: F64, y2: F64) -> Segment {
-  Segment { start: point(x1, y1), end: point(x2, y2) }
-}
+import ./shapes { segment }
 
 test "a hull is convex, and is made of the points that it holds" (corners: List<(i8, i8)>) {
   points = ([(0, 0), (1, 0), (0, 1)] + corners).map(((x, y)) => point(F64(x), F64(y)))
@@ -54,10 +52,9 @@ test "segments that are in line, but apart, don't meet at any slant" {
 
 test "a segment is clipped to some bounds" {
   bounds = Bounds { low: point(0.0, 0.0), high: point(4.0, 2.0) }
-  expect Segment { start: point(-4.0, -1.0), end: point(12.0, 3.0) }.clipped(bounds)
-    == Segment { start: point(0.0, 0.0), end: point(4.0, 1.0) }
-  expect Segment { start: point(3.0, 4.0), end: point(6.0, 1.0) }.clipped(bounds) is none
+  expect segment(-4.0, -1.0, 12.0, 3.0).clipped(bounds) == segment(0.0, 0.0, 4.0, 1.0)
+  expect segment(3.0, 4.0, 6.0, 1.0).clipped(bounds) is none
 
-  edge = Segment { start: point(0.1, 2.0), end: point(3.3, 2.0) }
+  edge = segment(0.1, 2.0, 3.3, 2.0)
   expect edge.clipped(bounds) == edge
 }

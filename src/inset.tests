@@ -3,7 +3,7 @@ import ./design
 import ./designs { Kind }
 import ./model_inset
 import ./plan { Plan }
-import ./shapes { points, polygon }
+import ./shapes { polygon, rectangle, square, tile }
 
 fn checked_parts(shape: Shape, heart: F64) -> List<Shape> {
   found = parts(shape, heart / 2.0)
@@ -16,18 +16,13 @@ fn checked_parts(shape: Shape, heart: F64) -> List<Shape> {
   found
 }
 
-fn rectangle(x: F64, y: F64, width: F64, height: F64) -> List<Point> {
-  points([(x, y), (x + width, y), (x + width, y + height), (x, y + height)])
-}
-
 test "a rectangle loses half the heart on each side" {
-  [part] = checked_parts(Shape { outlines: [rectangle(0.0, 0.0, 40.0, 30.0)] }, 2.0)
-    else panic("it's whole")
+  [part] = checked_parts(tile(40.0, 30.0), 2.0) else panic("it's whole")
   expect part.outlines.size == 1 and part.area().is_near(38.0 * 28.0, 0.02)
 }
 
 test "a hole grows, and its corners are rounded" {
-  outlines = [rectangle(0.0, 0.0, 40.0, 40.0), rectangle(15.0, 15.0, 10.0, 10.0).reversed()]
+  outlines = [square(0.0, 40.0), square(15.0, 25.0).reversed()]
   [part] = checked_parts(Shape { outlines }, 4.0) else panic("it's whole")
   expect part.area().is_near(36.0 * 36.0 - (100.0 + 4.0 * 20.0 + pi * 4.0), 0.05)
 }
@@ -35,7 +30,7 @@ test "a hole grows, and its corners are rounded" {
 test "nothing is left of glass that's no wider than the heart" (slant: u8) {
   turn = geometry.polar(1.0, F64(slant))
   for (width, count) in [(0.1, 0), (1.49, 0), (1.5, 0), (1.53, 0), (1.55, 1)] {
-    strip = Shape { outlines: [rectangle(0.0, 0.0, each(1.6, 300.0), width)] }
+    strip = tile(each(1.6, 300.0), width)
     expect checked_parts(strip.mapped(at => at.rotate(turn)), 1.5).size == count
   }
 }
@@ -53,14 +48,14 @@ test "a dumbbell falls apart unless its bar is wider than the heart" {
 
 test "a fence of holes leaves an island, which keeps its own hole" {
   fence = [
-    rectangle(10.0, 10.0, 39.0, 2.0),
-    rectangle(50.0, 10.0, 2.0, 39.0),
-    rectangle(13.0, 50.0, 39.0, 2.0),
-    rectangle(10.0, 13.0, 2.0, 39.0),
-    rectangle(30.0, 30.0, 2.0, 2.0),
+    rectangle(10.0, 10.0, 49.0, 12.0),
+    rectangle(50.0, 10.0, 52.0, 49.0),
+    rectangle(13.0, 50.0, 52.0, 52.0),
+    rectangle(10.0, 13.0, 12.0, 52.0),
+    square(30.0, 32.0),
   ]
 
-  yard = Shape { outlines: [rectangle(0.0, 0.0, 62.0, 62.0)] + fence.map(hole => hole.reversed()) }
+  yard = Shape { outlines: [square(0.0, 62.0)] + fence.map(hole => hole.reversed()) }
   expect checked_parts(yard, 2.0).map(part => part.outlines.size) == [2, 2]
 }
 

@@ -1,4 +1,4 @@
-import ./shapes { points, polygon }
+import ./shapes { points, polygon, square }
 
 fn widths(shape: Shape, limit: NeckLimit) -> List<F64> {
   find(shape, limit).map(neck => neck.across.length().round_to(3))
@@ -52,7 +52,7 @@ test "a narrow slot is a gap, and not a neck" {
 }
 
 test "a hole near the outside makes a neck" {
-  outside = points([(0.0, 0.0), (60.0, 0.0), (60.0, 60.0), (0.0, 60.0)])
+  outside = square(0.0, 60.0)
   hole = points([(30.0, 1.0), (20.0, 30.0), (40.0, 30.0)])
   expect widths(Shape { outlines: [outside, hole] }, 5.0) == [1.0]
 }

@@ -1,11 +1,8 @@
 import random
 import ./geometry { point, polar }
+import ./shapes { segment }
 
 const quarter = Symmetry { repeats: 4, is_mirrored: false }
-
-fn segment(x1: F64, y1: F64, x2: F64, y2: F64) -> Segment {
-  Segment { start: point(x1, y1), end: point(x2, y2) }
-}
 
 test "crossing lines are split, and overlapping ones are shared" {
   expect untangle(quarter, [segment(1.0, 1.0, 9.0, 9.0), segment(1.0, 9.0, 9.0, 1.0)]).size == 4

@@ -1,4 +1,4 @@
-import ./shapes { polygon }
+import ./shapes { polygon, tile }
 
 fn slanted(shape: Shape, slant: u8) -> Shape {
   shape.mapped(at => at.rotate(geometry.polar(1.0, F64(slant))) + point(300.0, -70.0))
@@ -13,8 +13,7 @@ test "a tile's pattern is smaller by the heart, with its longer side first" (
   heart: WholeHeart,
   slant: u8,
 ) {
-  tile = polygon([(0.0, 0.0), (F64(a), 0.0), (F64(a), F64(b)), (0.0, F64(b))])
-  found = Pattern.of(slanted(tile, slant), F64(heart))
+  found = Pattern.of(slanted(tile(F64(a), F64(b)), slant), F64(heart))
   expect (found is none) == (min(a, b) <= heart)
 
   pattern = found else return

@@ -7,6 +7,7 @@ import ./model_output
 import ./picture
 import ./report
 import ./ruler
+import ./shapes
 
 const blossom: Str = embed "../examples/blossom.glass"
 const hearts: Str = embed "../examples/hearts.glass"
@@ -363,8 +364,8 @@ test "the legend gives the size of any rectangle, at any slant" (
   slant: u8,
 ) {
   (long, short) = (F64(max(a, b)), F64(min(a, b)))
-  corners = [(0.0, 0.0), (long, 0.0), (long, short), (0.0, short)]
-    .map(((x, y)) => geometry.point(x, y).rotate(geometry.polar(1.0, F64(slant))))
+  corners = shapes.rectangle(0.0, 0.0, long, short)
+    .map(at => at.rotate(geometry.polar(1.0, F64(slant))))
     .map(at => "{at.x + 500.0},{at.y}")
   tile = design.parse("radius 1000 repeat 2 background ivory polygon red {corners.join(" ")}")
   plan = Plan.new(tile, Limits { longest: 0.0 })

@@ -1,13 +1,9 @@
-import ./shapes
-
-fn rectangle(low: Point, high: Point) -> List<Point> {
-  [low, point(high.x, low.y), high, point(low.x, high.y)]
-}
+import ./shapes { rectangle, square, tile }
 
 // A square frame that's 2 wide on three sides, and 12 wide on the right.
 fn frame() -> Shape {
-  hole = rectangle(point(2.0, 2.0), point(18.0, 28.0)).reversed()
-  Shape { outlines: [rectangle(point(0.0, 0.0), point(30.0, 30.0)), hole] }
+  hole = rectangle(2.0, 2.0, 18.0, 28.0).reversed()
+  Shape { outlines: [square(0.0, 30.0), hole] }
 }
 
 test "a hole isn't part of a shape" {
@@ -28,7 +24,7 @@ test "a hairline has a spot inside it" {
 
 test "a strip has room for its own width, and not for much more" (width: u8) {
   side = F64(width) + 1.0
-  strip = Shape { outlines: [rectangle(point(0.0, 0.0), point(side, 400.0))] }
+  strip = tile(side, 400.0)
   expect strip.has_room(side)
   expect not strip.has_room(side * 1.04)
   expect strip.centroid().x.is_near(side / 2.0, geometry.rounding_error)
@@ -40,9 +36,7 @@ test "a curved strip is labeled in its middle" {
 }
 
 test "a tilted rectangle is laid flat" {
-  tilted = Shape { outlines: [rectangle(point(0.0, 0.0), point(10.0, 40.0))] }.mapped(
-    at => at.rotate(geometry.polar(1.0, F64(25).to_radians()))
-  )
+  tilted = tile(10.0, 40.0).mapped(at => at.rotate(geometry.polar(1.0, F64(25).to_radians())))
   bounds = tilted.laid_flat().bounds()
   expect geometry.distance(bounds.size(), point(40.0, 10.0)) < 0.01
 }

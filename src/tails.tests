@@ -1,7 +1,7 @@
 import ./flaws { Limits }
 import ./geometry { point }
 import ./report
-import ./shapes { arc, points, polygon }
+import ./shapes { arc, points, polygon, tile }
 
 fn tips(shape: Shape) -> List<Text> {
   found = flaws.find_tails(shape, Limits {}, flaws.find(shape, Limits {}))
@@ -68,7 +68,7 @@ test "a tail with a hole in it is one tail" {
 }
 
 test "a long neck isn't a tail, beside a hole or with a slot in it" {
-  frame = polygon([(0.0, 0.0), (120.0, 0.0), (120.0, 60.0), (0.0, 60.0)])
+  frame = tile(120.0, 60.0)
   expect tips(frame.with_hole([(2.0, 2.0), (2.0, 58.0), (90.0, 58.0), (90.0, 2.0)])) == []
 
   bar = square_with([

@@ -1,14 +1,10 @@
-import ./shapes { arc, points, polygon, rounded }
+import ./shapes { arc, points, polygon, rounded, square }
 
 const radius = 50.0
 
 // A round piece with these holes.
 fn disk(holes: [List<Point>] = []) -> Shape {
   Shape { outlines: [arc(radius, 0, 355, 5).reversed()] + holes.map(hole => hole.reversed()) }
-}
-
-fn square(low: F64, high: F64) -> List<Point> {
-  points([(low, low), (high, low), (high, high), (low, high)])
 }
 
 fn piece(outline: List<Point>) -> Shape { Shape { outlines: [outline] } }
