@@ -1,9 +1,21 @@
-// Random designs and limits for other tests.
+// The examples, and random designs and limits, for other tests.
 import math { tau }
 import random { Rng }
 import ./flaws { Limits }
 import ./geometry { Point, point }
 import ./symmetry { Symmetry }
+
+const blossom: Str = embed "../examples/blossom.glass"
+const hearts: Str = embed "../examples/hearts.glass"
+const pinwheel: Str = embed "../examples/pinwheel.glass"
+const snowflake: Str = embed "../examples/snowflake.glass"
+
+pub const examples = [blossom, hearts, pinwheel, snowflake]
+
+// A design's `repeat` statement.
+pub fn repeat(symmetry: Symmetry) -> Text {
+  "repeat {symmetry.repeats}{if symmetry.is_mirrored { " mirrored" } else { "" }}"
+}
 
 // Corners on a grid often meet each other, the seams and the rim. Rough ones just miss them.
 // A hand that goes astray is free, but puts some corners near the center, in any direction.
@@ -22,8 +34,7 @@ pub data Sketch {
 
 pub fn Sketch.draw(self, seed: u32) -> Text {
   var rng = random.new(seed)
-  var text = "radius {@radius} background ivory repeat {@symmetry.repeats}"
-  if @symmetry.is_mirrored { text.add(" mirrored") }
+  var text = "radius {@radius} background ivory {repeat(@symmetry)}"
   for _ in 0..@polygons {
     text.add("\npolygon {["red", "blue", "ivory"][rng.below(3)]}")
     corners = List.filled_by(3 + rng.below(@most_corners - 2), _ => @corner(edit rng))
@@ -128,8 +139,7 @@ pub fn fins(seed: u32, repeats: Int) -> Text {
 // A window that's strewn with small beads and polygons, some of which are on seams or overlap.
 pub fn crowd(seed: u32, symmetry: Symmetry) -> Text {
   var rng = random.new(seed)
-  var text = "radius 200 background ivory repeat {symmetry.repeats}"
-  if symmetry.is_mirrored { text.add(" mirrored") }
+  var text = "radius 200 background ivory {repeat(symmetry)}"
   for _ in 0..Int(48).ceil_div(symmetry.moves().size) {
     across = (1.4 * rng.float() - 0.2).clamp(0.0, 1.0)
     middle = geometry.polar(200.0 * rng.float().sqrt(), symmetry.wedge_angle() * across)
@@ -168,7 +178,7 @@ pub fn Ornament.draw(self, seed: u32, symmetry: Symmetry) -> Text {
 
   """
     radius {middle.length() + 80.0} background ivory
-    repeat {symmetry.repeats} {if symmetry.is_mirrored { "mirrored" } else { "" }}
+    {repeat(symmetry)}
     polygon red {words.join(" ")}
     """
 }

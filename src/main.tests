@@ -1,6 +1,8 @@
 // These tests run the real main on a simulated machine.
 import server/scenarios { CommandResult, read_file, run_command }
+import ./designs
 import ./model_output
+import ./symmetry { Symmetry }
 
 const star = """
   radius 100 repeat 5 mirrored background ivory
@@ -312,17 +314,17 @@ test "a polygon that doesn't show gets a warning" with scenarios {
 }
 
 // The picture and the warnings for a red ring, which is drawn on line 2.
-fn draw_ring(repeats: Int, is_mirrored: Bool, inner: F64) -> CommandResult {
-  wedge = 360.0 / F64(repeats) / if is_mirrored { 2.0 } else { 1.0 }
+fn draw_ring(symmetry: Symmetry, inner: F64) -> CommandResult {
+  wedge = 360.0 / F64(symmetry.repeats) / if symmetry.is_mirrored { 2.0 } else { 1.0 }
   run_command("- --longest 0 -o ring.svg", input: """
-    radius 60 background ivory repeat {repeats} {if is_mirrored { "mirrored" } else { "" }}
+    radius 60 background ivory {designs.repeat(symmetry)}
     polygon red {inner}@0 via {inner}@{wedge / 2.0} {inner}@{wedge} 50@{wedge} via 50@{wedge / 2.0} 50@0
     """)
 }
 
 test "a ring whose middle is lost gets a warning" with scenarios {
   with_tool(() => {
-    expect draw_ring(360, true, 15.0).stderr
+    expect draw_ring(Symmetry { repeats: 360, is_mirrored: true }, 15.0).stderr
       == "glass: line 2: this polygon loses its detail within 22.9 mm of the center\n"
   })
 }
@@ -337,7 +339,7 @@ test "a ring keeps its middle, or else there's a warning" (
 ) with scenarios {
   set_time_limit(120s)
   with_tool(() => {
-    result = draw_ring(repeats, is_mirrored, F64(tenths) / 10.0)
+    result = draw_ring(Symmetry { repeats, is_mirrored }, F64(tenths) / 10.0)
     expect result.exit_code == 0
     expect result.stdout.starts_with("3 pieces") != result.stderr.contains("line 2")
   })

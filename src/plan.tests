@@ -9,11 +9,6 @@ import ./report
 import ./ruler
 import ./shapes
 
-const blossom: Str = embed "../examples/blossom.glass"
-const hearts: Str = embed "../examples/hearts.glass"
-const pinwheel: Str = embed "../examples/pinwheel.glass"
-const snowflake: Str = embed "../examples/snowflake.glass"
-
 fn checked_plan(text: Str, limits: Limits = Limits {}, budget: Int = patches.usual_budget) -> Plan {
   drawing = design.parse(text)
   plan = Plan.new(drawing, limits, budget)
@@ -25,13 +20,13 @@ fn checked_plan(text: Str, limits: Limits = Limits {}, budget: Int = patches.usu
 fn Plan.flag_count(self) -> Int { @pieces.sum(placed => placed.piece.flags().size) }
 
 test "each example keeps the rules, and needs no flags" {
-  expect checked_plan(each(blossom, hearts, pinwheel, snowflake)).flag_count() == 0
+  expect checked_plan(each(designs.examples)).flag_count() == 0
 }
 
 test "each example keeps the rules for other cutters" {
   limits =
     each(Limits { corner: 8.0 }, Limits { corner: 170.0, neck: 12.0 }, Limits { longest: 15.0 })
-  _ = checked_plan(each(blossom, hearts, pinwheel, snowflake), limits)
+  _ = checked_plan(each(designs.examples), limits)
 }
 
 test "tiles of one shape share a template, though they aren't copies under the symmetry" {
@@ -283,7 +278,8 @@ test "any border or bent strip that's as wide as the limit is mended" (
   is_border: Bool,
 ) {
   set_time_limit(120s)
-  (neck, angle) = (F64(width), Symmetry { repeats, is_mirrored }.wedge_angle())
+  symmetry = Symmetry { repeats, is_mirrored }
+  (neck, angle) = (F64(width), symmetry.wedge_angle())
   (inner, degrees) = (130.0 - neck, angle.to_degrees())
   strip = [(0.0, 0.0), (20.0, 0.0), (20.0, neck), (neck, neck), (neck, 20.0), (0.0, 20.0)]
     .map(((x, y)) => geometry.point(x - 10.0, y - 10.0).rotate(geometry.polar(1.0, F64(slant))))
@@ -294,8 +290,7 @@ test "any border or bent strip that's as wide as the limit is mended" (
     strip.map(at => "{at.x},{at.y}").join(" ")
   }
 
-  header =
-    "radius 130 background ivory repeat {repeats} {if is_mirrored { "mirrored" } else { "" }}"
+  header = "radius 130 background ivory {designs.repeat(symmetry)}"
   plan = checked_plan("{header} polygon red {outline}", Limits { neck })
   expect plan.pieces.all(placed => {
     plan.templates[placed.template].glass.name == "ivory" or placed.piece.flags().is_empty()

@@ -5,11 +5,6 @@ import ./model_printout
 import ./patterns { Heart }
 import ./plan { Plan }
 
-const blossom: Str = embed "../examples/blossom.glass"
-const hearts: Str = embed "../examples/hearts.glass"
-const pinwheel: Str = embed "../examples/pinwheel.glass"
-const snowflake: Str = embed "../examples/snowflake.glass"
-
 fn checked(text: Str, heart: Heart, paper: Paper, limits: Limits = Limits {}) -> Booklet {
   plan = Plan.new(design.parse(text), limits)
   book = Booklet.new(plan, heart, paper)
@@ -20,7 +15,7 @@ fn checked(text: Str, heart: Heart, paper: Paper, limits: Limits = Limits {}) ->
 
 test "each example's patterns keep the rules" {
   (heart, paper) = each((1.5, Paper.a4), (0.0, Paper.letter), (5.0, Paper.a4))
-  _ = checked(each(blossom, hearts, pinwheel, snowflake), heart, paper)
+  _ = checked(each(designs.examples), heart, paper)
 }
 
 test "a side along the very edge of a grid is drawn" {

@@ -1,4 +1,5 @@
 import ./design
+import ./designs
 
 // The glass and the area of each original piece in a window of radius 100, from small to large.
 fn pieces(text: Str) -> List<Text> {
@@ -81,12 +82,13 @@ test "any disk that's clear of the center's reach shows, whatever is lost inside
   clearance: Percent,
   lost: Percent,
 ) {
-  angle = Symmetry { repeats, is_mirrored }.wedge_angle()
+  symmetry = Symmetry { repeats, is_mirrored }
+  angle = symmetry.wedge_angle()
   (reach, degrees) = (0.2 / angle.sin(), angle.to_degrees())
   outer = reach * (1.0 + F64(clearance) / 100.0)
   inner = (reach - 0.1) * F64(lost) / 100.0  // It's still lost if a corner snaps to a seam.
   found = pieces("""
-    repeat {repeats} {if is_mirrored { "mirrored" } else { "" }}
+    {designs.repeat(symmetry)}
     polygon blue 0,0 {outer}@0 {outer}@{degrees}
     polygon red -50,0 50,0 50,{inner} -50,{inner}
     """)
