@@ -13,6 +13,31 @@ fn with_tool(scene: fn()) {
   scenarios.run(main, autostart: false, files: [("star", star)], scene)
 }
 
+// Saves a design's picture as a.svg, and returns the cut list. It expects just these warnings.
+fn list_for(design: Str, options: Str = "", warnings: Str = "") -> Text {
+  result = run_command("- -o a.svg {options}", input: design)
+  expect result.exit_code == 0 and result.stderr == warnings
+  result.stdout
+}
+
+// Expects a command to fail with this code and write nothing, and returns its message.
+fn refusal(exit_code: u8, command: Str, input: Str = "") -> Text {
+  result = run_command(command, input: input)
+  expect result.exit_code == exit_code and result.stdout == ""
+  expect read_file("a.svg") is none and read_file("a.html") is none and read_file("star") == star
+  result.stderr
+}
+
+// The same as `list_for`, with patterns. They change nothing else, and all their pages are saved.
+fn list_with_patterns(design: Str, options: Str = "") -> Text {
+  plain = run_command("- {options}", input: design)
+  list = list_for(design, "--patterns a.html {options}")
+  expect read_file("a.svg") == plain.stdout and list.starts_with("{plain.stderr}\nPatterns on ")
+  pages = (read_file("a.html") else "").count("<svg ")
+  expect list.contains("Patterns on {pages} ")
+  list
+}
+
 test "the picture is printed or saved" with scenarios {
   with_tool(() => {
     printed = run_command("star")
@@ -92,12 +117,6 @@ test "what's too hard to cut is flagged if no line may be added" with scenarios 
       == 0
     expect run_command("star --longest 0 --neck 30").stdout.count("<title>thin neck</title>") == 5
   })
-}
-
-fn list_for(text: Str, options: Str = "") -> Text {
-  result = run_command("- -o a.svg {options}", input: text)
-  expect result.exit_code == 0
-  result.stdout
 }
 
 const leaf = """
@@ -347,35 +366,17 @@ test "a ring keeps its middle, or else there's a warning" (
 
 test "each kind of failure has its exit code" with scenarios {
   with_tool(() => {
-    expect run_command("-", input: "radius 5")
-      == failed(1, "line 1: radius takes a length from 10 to 10000 mm")
-    expect run_command("nothing") == failed(2, `"nothing": no such file or folder`)
-    expect run_command("star --lead 0").exit_code == 2
-    expect run_command("star -o nowhere/star.svg").exit_code == 3
+    expect refusal(1, "-", "radius 5")
+      == "glass: line 1: radius takes a length from 10 to 10000 mm\n"
+    expect refusal(2, "nothing") == "glass: \"nothing\": no such file or folder\n"
+    expect refusal(2, "star --lead 0").contains("--lead")
+    expect refusal(3, "star -o nowhere/star.svg").contains("nowhere")
   })
 }
 
 test "the design is never overwritten" with scenarios {
   with_tool(() => {
-    expect run_command("star -o ./star") == failed(2, "--out is the design file")
-    expect read_file("star") == star
-  })
-}
-
-fn failed(exit_code: u8, message: Str) -> CommandResult {
-  CommandResult { exit_code, stderr: "glass: {message}\n" }
-}
-
-fn expect_pattern_list(design: Str, options: Str, list: Str) {
-  with_tool(() => {
-    plain = run_command("- {options}", input: design)
-    expect run_command("- -o a.svg --patterns a.html {options}", input: design)
-      == CommandResult { exit_code: 0, stdout: list }
-
-    // Nothing else is changed by the patterns, and all their pages are in the file.
-    expect read_file("a.svg") == plain.stdout and list.starts_with("{plain.stderr}\nPatterns on ")
-    pages = (read_file("a.html") else "").count("<svg ")
-    expect list.contains("Patterns on {pages} ")
+    expect refusal(2, "star -o ./star") == "glass: --out is the design file\n"
   })
 }
 
@@ -388,10 +389,8 @@ test "a small window's patterns share a page" with scenarios {
     polygon gold 0,0 19@0 via 19@45 19@90
     """
 
-  expect_pattern_list(
-    design,
-    "",
-    """
+  with_tool(() => {
+    expect list_with_patterns(design) == """
       9 pieces from 3 templates, with 0 added lines.
 
       template  quantity  reversed  glass
@@ -412,8 +411,8 @@ test "a small window's patterns share a page" with scenarios {
         teal: 17 cm²
         lead: 0.4 m, and 0.4 m for the rim
 
-      """,
-  )
+      """
+  })
 }
 
 test "a pattern has the heart that's asked for, and serves for reversed pieces" with scenarios {
@@ -425,10 +424,8 @@ test "a pattern has the heart that's asked for, and serves for reversed pieces" 
     polygon red 0,0 27@0 14@60
     """
 
-  expect_pattern_list(
-    design,
-    "--heart 2.5",
-    """
+  with_tool(() => {
+    expect list_with_patterns(design, "--heart 2.5") == """
       10 pieces from 3 templates, with 3 added lines.
 
       template  quantity  reversed  glass
@@ -449,8 +446,8 @@ test "a pattern has the heart that's asked for, and serves for reversed pieces" 
         gold: 24 cm²
         lead: 0.4 m, and 0.3 m for the rim
 
-      """,
-  )
+      """
+  })
 }
 
 test "a large pattern follows the whole ones" with scenarios {
@@ -462,10 +459,8 @@ test "a large pattern follows the whole ones" with scenarios {
     polygon gold 0,0 117@0 via 117@45 117@90
     """
 
-  expect_pattern_list(
-    design,
-    "",
-    """
+  with_tool(() => {
+    expect list_with_patterns(design) == """
       9 pieces from 3 templates, with 0 added lines.
 
       template  quantity  reversed  glass
@@ -486,8 +481,8 @@ test "a large pattern follows the whole ones" with scenarios {
         ivory: 86 cm²
         lead: 1.0 m, and 0.9 m for the rim
 
-      """,
-  )
+      """
+  })
 }
 
 test "Letter has a smaller area" with scenarios {
@@ -498,10 +493,8 @@ test "Letter has a smaller area" with scenarios {
     polygon teal 0,0 0,130 30.8,130 30.8,0
     """
 
-  expect_pattern_list(
-    design,
-    "--heart 0 --paper letter",
-    """
+  with_tool(() => {
+    expect list_with_patterns(design, "--heart 0 --paper letter") == """
       3 pieces from 2 templates, with 0 added lines.
 
       template  quantity  reversed  glass
@@ -519,8 +512,8 @@ test "Letter has a smaller area" with scenarios {
         ivory: 292 cm²
         lead: 0.5 m, and 0.8 m for the rim
 
-      """,
-  )
+      """
+  })
 }
 
 test "a plain disk is spread over a grid, and needs no lead but the rim's" with scenarios {
@@ -530,10 +523,8 @@ test "a plain disk is spread over a grid, and needs no lead but the rim's" with 
     background ivory
     """
 
-  expect_pattern_list(
-    design,
-    "--heart 0",
-    """
+  with_tool(() => {
+    expect list_with_patterns(design, "--heart 0") == """
       1 piece from 1 template, with 0 added lines.
 
       template  quantity  reversed  glass
@@ -548,8 +539,8 @@ test "a plain disk is spread over a grid, and needs no lead but the rim's" with 
         ivory: 1101 cm²
         lead: 0.0 m, and 1.2 m for the rim
 
-      """,
-  )
+      """
+  })
 }
 
 test "a pattern may fall apart, or have no glass left" with scenarios {
@@ -561,10 +552,8 @@ test "a pattern may fall apart, or have no glass left" with scenarios {
     polygon navy 20,0 35,0 35,0.5 20,0.5
     """
 
-  expect_pattern_list(
-    design,
-    "--longest 0",
-    """
+  with_tool(() => {
+    expect list_with_patterns(design, "--longest 0") == """
       5 pieces from 3 templates, with 0 added lines.
 
       template  quantity  reversed  glass
@@ -590,21 +579,15 @@ test "a pattern may fall apart, or have no glass left" with scenarios {
         navy: 0 cm²
         lead: 0.4 m, and 0.4 m for the rim
 
-      """,
-  )
-}
-
-fn expect_refusal(command: Str, design: Str, exit_code: Int, words: Str) {
-  result = run_command(command, input: design)
-  expect result.exit_code == exit_code and result.stdout == "" and result.stderr.contains(words)
-  expect read_file("a.svg") is none and read_file("a.html") is none and read_file("star") == star
+      """
+  })
 }
 
 test "over 200 pages of patterns is refused, and nothing is written" with scenarios {
   with_tool(() => {
     disk = "radius 1500 repeat 4 background ivory"
-    expect_refusal("- -o a.svg --patterns a.html", disk, 1, "200 pages")
-    expect_refusal("- --patterns a.html", disk, 1, "200 pages")
+    expect refusal(1, "- -o a.svg --patterns a.html", disk).contains("200 pages")
+    expect refusal(1, "- --patterns a.html", disk).contains("200 pages")
     expect run_command("- -o a.svg", input: disk).exit_code == 0
   })
 }
@@ -612,26 +595,21 @@ test "over 200 pages of patterns is refused, and nothing is written" with scenar
 test "a bad heart or paper is refused" with scenarios {
   with_tool(() => {
     for option in ["--heart -0.1", "--heart 5.01", "--heart nan", "--heart thin", "--paper a3"] {
-      expect_refusal("star -o a.svg --patterns a.html {option}", "", 2, option.cut(' ').0)
+      expect refusal(2, "star -o a.svg --patterns a.html {option}").contains(option.cut(' ').0)
     }
   })
 }
 
 test "it exits with 3 if the patterns can't be written" with scenarios {
-  with_tool(() => expect_refusal("star -o a.svg --patterns lost/a.html", "", 3, "lost"))
+  with_tool(() => {
+    expect refusal(3, "star -o a.svg --patterns lost/a.html").contains("lost")
+  })
 }
 
 test "the patterns can't go where the design or the picture is" with scenarios {
   with_tool(() => {
-    expect_refusal("star -o a.svg --patterns ./a.svg", "", 2, "is where the picture goes")
-    expect_refusal("star -o a.svg --patterns ./star", "", 2, "is the design file")
-  })
-}
-
-fn expect_list(design: Str, options: Str, list: Str, warnings: Str = "") {
-  with_tool(() => {
-    expect run_command("- -o a.svg {options}", input: design)
-      == CommandResult { exit_code: 0, stdout: list, stderr: warnings }
+    expect refusal(2, "star -o a.svg --patterns ./a.svg").contains("is where the picture goes")
+    expect refusal(2, "star -o a.svg --patterns ./star").contains("is the design file")
   })
 }
 
@@ -644,19 +622,19 @@ test "a cut goes down the middle of a heart, in place of slicing off its lobes" 
     cut 0,60
     """
 
-  list = """
-    16 pieces from 3 templates, with 4 added lines.
+  with_tool(() => {
+    expect list_for(design) == """
+      16 pieces from 3 templates, with 4 added lines.
 
-    template  quantity  reversed  glass
-           1         8         4  red
-           2         4         0  ivory
-           3         4         0  ivory
+      template  quantity  reversed  glass
+             1         8         4  red
+             2         4         0  ivory
+             3         4         0  ivory
 
-    Nothing is flagged.
+      Nothing is flagged.
 
-    """
-
-  expect_list(design, "", list)
+      """
+  })
 }
 
 test "a cut runs from the center to the rim of a plain disk" with scenarios {
@@ -667,17 +645,17 @@ test "a cut runs from the center to the rim of a plain disk" with scenarios {
     background ivory
     """
 
-  list = """
-    3 pieces from 1 template, with 3 added lines.
+  with_tool(() => {
+    expect list_for(design) == """
+      3 pieces from 1 template, with 3 added lines.
 
-    template  quantity  reversed  glass
-           1         3         0  ivory
+      template  quantity  reversed  glass
+             1         3         0  ivory
 
-    Nothing is flagged.
+      Nothing is flagged.
 
-    """
-
-  expect_list(design, "", list)
+      """
+  })
 }
 
 test "two cuts on one stretch are one, and --longest doesn't limit them" with scenarios {
@@ -691,18 +669,18 @@ test "two cuts on one stretch are one, and --longest doesn't limit them" with sc
     cut 0,90
     """
 
-  list = """
-    13 pieces from 2 templates, with 12 added lines.
+  with_tool(() => {
+    expect list_for(design, "--longest 0") == """
+      13 pieces from 2 templates, with 12 added lines.
 
-    template  quantity  reversed  glass
-           1         1         0  gold
-           2        12         0  ivory
+      template  quantity  reversed  glass
+             1         1         0  gold
+             2        12         0  ivory
 
-    Nothing is flagged.
+      Nothing is flagged.
 
-    """
-
-  expect_list(design, "--longest 0", list)
+      """
+  })
 }
 
 test "what the cuts leave is mended" with scenarios {
@@ -714,18 +692,18 @@ test "what the cuts leave is mended" with scenarios {
     cut 20@0
     """
 
-  list = """
-    12 pieces from 2 templates, with 12 added lines.
+  with_tool(() => {
+    expect list_for(design) == """
+      12 pieces from 2 templates, with 12 added lines.
 
-    template  quantity  reversed  glass
-           1         6         0  gold
-           2         6         0  ivory
+      template  quantity  reversed  glass
+             1         6         0  gold
+             2         6         0  ivory
 
-    Nothing is flagged.
+      Nothing is flagged.
 
-    """
-
-  expect_list(design, "", list)
+      """
+  })
 }
 
 test "a cut is in the lead to buy" with scenarios {
@@ -736,24 +714,24 @@ test "a cut is in the lead to buy" with scenarios {
     cut 45@90
     """
 
-  list = """
-    4 pieces from 1 template, with 4 added lines.
+  with_tool(() => {
+    expect list_with_patterns(design) == """
+      4 pieces from 1 template, with 4 added lines.
 
-    template  quantity  reversed  glass
-           1         4         0  ivory
+      template  quantity  reversed  glass
+             1         4         0  ivory
 
-    Nothing is flagged.
+      Nothing is flagged.
 
-    Patterns on 1 A4 page, less a 1.5 mm heart:
-      template 1: 89 × 89 mm, page 1
+      Patterns on 1 A4 page, less a 1.5 mm heart:
+        template 1: 89 × 89 mm, page 1
 
-    To buy, before waste:
-      ivory: 245 cm²
-      lead: 0.4 m, and 0.6 m for the rim
+      To buy, before waste:
+        ivory: 245 cm²
+        lead: 0.4 m, and 0.6 m for the rim
 
-    """
-
-  expect_list(design, "--patterns a.html", list)
+      """
+  })
 }
 
 test "a cut on a drawn lead is left out, with a warning" with scenarios {
@@ -765,26 +743,26 @@ test "a cut on a drawn lead is left out, with a warning" with scenarios {
     cut 50@0
     """
 
-  list = """
-    8 pieces from 2 templates, with 0 added lines.
-
-    template  quantity  reversed  glass
-           1         4         0  ivory
-           2         4         0  teal
-
-    Nothing is flagged.
-
-    """
-
   warning = "glass: line 5: this cut isn't made, since its point is within 0.1 mm of a drawn lead\n"
-  expect_list(design, "", list, warning)
+  with_tool(() => {
+    expect list_for(design, warnings: warning) == """
+      8 pieces from 2 templates, with 0 added lines.
+
+      template  quantity  reversed  glass
+             1         4         0  ivory
+             2         4         0  teal
+
+      Nothing is flagged.
+
+      """
+  })
 }
 
 test "a misplaced cut, or one with two points, is a mistake" with scenarios {
   header = "radius 100\nrepeat 6 mirrored\nbackground ivory\n"
   with_tool(() => {
-    expect_refusal("- -o a.svg", "{header}cut 50@15\n", 1, "seam")
-    expect_refusal("- -o a.svg", "{header}cut 0,20 0,60\n", 1, "line 4")
+    expect refusal(1, "- -o a.svg", "{header}cut 50@15\n").contains("seam")
+    expect refusal(1, "- -o a.svg", "{header}cut 0,20 0,60\n").contains("line 4")
   })
 }
 
@@ -809,12 +787,16 @@ test "a deep curve with a dent gets one flag, at its middle corner" with scenari
   )
 
   flags = "Flagged as too hard to cut:\n  template 1: deep inward curve at 0,40 and 1 more\n"
-  expect_list(slots(side), options, "{slots_list}\n{flags}")
+  with_tool(() => {
+    expect list_for(slots(side), options) == "{slots_list}\n{flags}"
+  })
 }
 
 test "a curve's outward turns are taken off" with scenarios {
   design = slots("6,39 12,40.5 17,44.5 20,50.5 28,110")
-  expect_list(design, "", "{slots_list}\nNothing is flagged.\n")
+  with_tool(() => {
+    expect list_for(design) == "{slots_list}\nNothing is flagged.\n"
+  })
 }
 
 const plain_header = "radius 100\nrepeat 4\nbackground ivory\n"
@@ -822,33 +804,34 @@ const plain_header = "radius 100\nrepeat 4\nbackground ivory\n"
 test "an arc that goes a full turn is a mistake" with scenarios {
   arc = each("20@45 via 20@225 20@405", "20@0 via 20@180 20@360")
   with_tool(() => {
-    expect_refusal("- -o a.svg", "{plain_header}polygon red {arc}\n", 1, each("two arcs", "line 4"))
+    expect refusal(1, "- -o a.svg", "{plain_header}polygon red {arc}\n")
+      .contains(each("two arcs", "line 4"))
   })
 }
 
 test "an arc that stops just short of a full turn is a disk" with scenarios {
-  list = """
-    5 pieces from 2 templates, with 4 added lines.
-
-    template  quantity  reversed  glass
-           1         1         0  red
-           2         4         0  ivory
-
-    Nothing is flagged.
-
-    Patterns on 1 A4 page, less a 1.5 mm heart:
-      template 1: 39 × 39 mm, page 1
-      template 2: 99 × 99 mm, page 1
-
-    To buy, before waste:
-      red: 12 cm²
-      ivory: 292 cm²
-      lead: 0.5 m, and 0.7 m for the rim
-
-    """
-
   design = "{plain_header}polygon red 20@45 via 20@225 20@404.9\ncut 0,60\n"
-  expect_list(design, "--patterns a.html", list)
+  with_tool(() => {
+    expect list_with_patterns(design) == """
+      5 pieces from 2 templates, with 4 added lines.
+
+      template  quantity  reversed  glass
+             1         1         0  red
+             2         4         0  ivory
+
+      Nothing is flagged.
+
+      Patterns on 1 A4 page, less a 1.5 mm heart:
+        template 1: 39 × 39 mm, page 1
+        template 2: 99 × 99 mm, page 1
+
+      To buy, before waste:
+        red: 12 cm²
+        ivory: 292 cm²
+        lead: 0.5 m, and 0.7 m for the rim
+
+      """
+  })
 }
 
 // The ivory polygon's leads are loose, so a cut that ends on one is too.
@@ -864,19 +847,19 @@ fn fins(repeats: Int) -> Text {
 }
 
 test "a cut that the program's own line takes in has no warning" with scenarios {
-  list = """
-    6 pieces from 3 templates, with 4 added lines.
+  with_tool(() => {
+    expect list_for("{fins(2)}cut 0,{each(55, 40)}") == """
+      6 pieces from 3 templates, with 4 added lines.
 
-    template  quantity  reversed  glass
-           1         2         0  ivory
-           2         2         0  red
-           3         2         0  ivory
+      template  quantity  reversed  glass
+             1         2         0  ivory
+             2         2         0  red
+             3         2         0  ivory
 
-    Nothing is flagged.
+      Nothing is flagged.
 
-    """
-
-  expect_list("{fins(2)}cut 0,{each(55, 40)}", "", list)
+      """
+  })
 }
 
 test "nor has one that was refused for its tail, if the line is there" with scenarios {
@@ -894,18 +877,18 @@ test "nor has one that was refused for its tail, if the line is there" with scen
 }
 
 test "the same cut has a warning if the program's lines go elsewhere" with scenarios {
-  list = """
-    9 pieces from 3 templates, with 4 added lines.
-
-    template  quantity  reversed  glass
-           1         1         0  ivory
-           2         4         0  ivory
-           3         4         0  red
-
-    Nothing is flagged.
-
-    """
-
   warning = "glass: line 6: this cut isn't made, since it would have the same piece on both sides\n"
-  expect_list("{fins(4)}cut 0,55", "", list, warning)
+  with_tool(() => {
+    expect list_for("{fins(4)}cut 0,55", warnings: warning) == """
+      9 pieces from 3 templates, with 4 added lines.
+
+      template  quantity  reversed  glass
+             1         1         0  ivory
+             2         4         0  ivory
+             3         4         0  red
+
+      Nothing is flagged.
+
+      """
+  })
 }
