@@ -8,6 +8,17 @@ pub const star = """
   polygon gold 0,0 80@0 30@36  // Half of one point.
   """
 
+// The cut list for a window that's all one piece.
+pub const plain_disk_list = """
+  1 piece from 1 template, with 0 added lines.
+
+  template  quantity  reversed  glass
+         1         1         0  ivory
+
+  Nothing is flagged.
+
+  """
+
 pub fn with_tool(scene: fn()) {
   scenarios.run(program.main, autostart: false, files: [("star", star)], scene)
 }

@@ -1,6 +1,6 @@
 // The hobbyist's cuts, as the command reports them. Those that are made come first.
 import server/scenarios { read_file, run_command }
-import ./command { list_for, list_with_patterns, refusal, with_tool }
+import ./command { list_for, list_with_patterns, plain_disk_list, refusal, with_tool }
 
 test "a cut goes down the middle of a heart, in place of slicing off its lobes" with scenarios {
   design = """
@@ -140,6 +140,45 @@ test "a cut on a drawn lead is left out, with a warning" with scenarios {
       template  quantity  reversed  glass
              1         4         0  ivory
              2         4         0  teal
+
+      Nothing is flagged.
+
+      """
+  })
+}
+
+test "a cut that would give a tail, or too thin a piece, is left out" with scenarios {
+  (design, reason) = each(
+    (
+      "radius 300\nrepeat 36\nbackground ivory\ncut 0,100\n",
+      "give a thin tail to a piece that has none",
+    ),
+    ("radius 100\nrepeat 180\nbackground ivory\ncut 0,50\n", "leave a piece that's too thin"),
+  )
+
+  warning = "glass: line 4: this cut isn't made, since it would {reason}\n"
+  with_tool(() => {
+    expect list_for(design, warnings: warning) == plain_disk_list
+  })
+}
+
+test "of two cuts that can't both be made, the one at 12 o'clock is" with scenarios {
+  design = """
+    radius 100
+    repeat 18 mirrored
+    background ivory
+    cut 50@10
+    cut 50@0
+    """
+
+  warning =
+    "glass: line 4: this cut isn't made, since it would give a thin tail to a piece that has none\n"
+  with_tool(() => {
+    expect list_for(design, warnings: warning) == """
+      18 pieces from 1 template, with 18 added lines.
+
+      template  quantity  reversed  glass
+             1        18         0  ivory
 
       Nothing is flagged.
 

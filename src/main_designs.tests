@@ -1,10 +1,51 @@
 // How the command takes a design: what it makes of it, warns of, and refuses.
 import server/scenarios { CommandResult, run_command }
-import ./command { list_with_patterns, refusal, star, with_tool }
+import ./command { list_for, list_with_patterns, plain_disk_list, refusal, star, with_tool }
 import ./designs
 import ./symmetry { Symmetry }
 
 const plain_header = "radius 100\nrepeat 4\nbackground ivory\n"
+
+test "a design can have Windows line ends, comments, and a color that's spelled two ways"
+    with scenarios {
+  design = """
+    radius 100
+    repeat 4
+    background ivory // A comment.
+    polygon red 0,0 200@0 200@30
+    polygon #f00 0,0
+      200@60 200@90
+
+    """
+
+  with_tool(() => {
+    expect list_for(design.replace("\n", "\r\n")) == """
+      8 pieces from 2 templates, with 0 added lines.
+
+      template  quantity  reversed  glass
+             1         4         0  red
+             2         4         0  ivory
+
+      Nothing is flagged.
+
+      """
+  })
+}
+
+test "a polygon of the background's glass keeps its leads" with scenarios {
+  with_tool(() => {
+    expect list_for("{plain_header}polygon ivory 0,0 200@10 200@40\n") == """
+      8 pieces from 2 templates, with 0 added lines.
+
+      template  quantity  reversed  glass
+             1         4         0  ivory
+             2         4         0  ivory
+
+      Nothing is flagged.
+
+      """
+  })
+}
 
 test "an arc that goes a full turn is a mistake" with scenarios {
   arc = each("20@45 via 20@225 20@405", "20@0 via 20@180 20@360")
@@ -46,6 +87,21 @@ test "a polygon that doesn't show gets a warning" with scenarios {
     expect result.stderr.starts_with(
       "glass: line 3: this polygon is covered, too thin or outside the wedge\n"
     )
+  })
+}
+
+test "a window is still made if its only polygon doesn't show" with scenarios {
+  design = "{plain_header}polygon red -9,9 -20,9 -20,20\n"
+  warning = "glass: line 4: this polygon is covered, too thin or outside the wedge\n"
+  with_tool(() => {
+    expect list_for(design, warnings: warning) == plain_disk_list
+  })
+}
+
+test "a wedge that's too narrow even at the rim is a mistake" with scenarios {
+  with_tool(() => {
+    expect refusal(1, "- -o a.svg", "radius 24\nrepeat 360 mirrored\nbackground ivory\n")
+      .contains("under 0.21 mm wide")
   })
 }
 
