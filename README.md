@@ -127,6 +127,18 @@ A cut is left out, with a warning that gives its line and the reason, if:
 There's no warning if the cut's whole stretch ends up as an added line anyway, whoever chose that line.
 A point on a lead that's in the picture has no stretch, so it always gets one.
 
+## Known limits
+
+- If `-o` names standard output in another way, as in `-o b.svg > b.svg`, the picture is spoiled or
+  the cut list is lost.
+- If a design's lines end with CR alone, the first `//` drops the rest of the design.
+- A hair-thin polygon of two arcs, such as `10,50 via 10.02,55 10,60 via 9.98,55`, is refused as
+  having too few points.
+- A long color name can run under the next thumbnail in the legend.
+- A thin waist under a wide, flat head isn't flagged as a neck.
+- A `cut` may split a flagged tail so thinly that its pattern loses it, with no warning.
+- The cut list can say "Nothing is flagged" even though "no glass is left" of a pattern.
+
 ## What's proved, and what's only tested
 
 Proved, for every run that finishes. These are about what the program works out. Reading your design,
@@ -156,8 +168,8 @@ Checked on every run, before anything is written:
   its flags. If it has gained one, the lines are chosen again, with that check after each. None of
   this is proved.
 
-The rest is only tested, mostly against a plain model that has its own geometry. REVIEWS.md has the
-exceptions that have been found.
+The rest is only tested, mostly against a plain model that has its own geometry. The known limits
+above are the exceptions that have been found.
 - Each neck, hole, deep curve and too-thin piece that's left is flagged. The model asks for a neck's
   flag only if there's room for 1.1 times `--neck` on both sides, or a hole beside it. For deep curves,
   it adds up every stretch of outline, and asks for just the flags that are described above.
