@@ -47,13 +47,12 @@ None.
 - Where deep inward curves overlap, the one that turns the most has the flag. So two share a flag if
   the outline between them turns back by less than either turns in. A junction on a straight side
   isn't counted in finding the middle corner.
-- A neck is narrower than `--neck`, and widens on both sides. A tapering point or tail isn't one. To
-  widen, each side needs room for a whole circle that's 1.5 times as wide as the neck, or as wide as
-  `--neck` if that's less, and at least 1.1 times the neck. Necks within `--neck` of each other share
-  a flag.
-- A piece with no room for a circle as wide as `--neck`, give or take 3%, is flagged as "too thin",
-  and is never divided. No added line makes such a piece. Glass that's exactly as wide as `--neck` is
-  divided like any other, so an added line can make a piece that's 1.5% narrower.
+- A neck needs room on each side for a whole circle that's 1.5 times as wide as the neck, or as wide
+  as `--neck` if that's less, and at least 1.1 times the neck. So a tapering point or tail isn't one.
+  Necks within `--neck` of each other share a flag.
+- "Too thin" is measured give or take 3%. Such a piece is never divided, and no added line makes one.
+  Glass that's exactly as wide as `--neck` is divided like any other, so an added line can make a
+  piece that's 1.5% narrower.
 - A long neck's flag stands for the way from one place with room for the circle to another, and any
   bend or bump within twice `--neck` of that way. A longer spur is a tail. So is a dead end, even if
   it's pinched or ends in a small bead, and so has a neck's flag too. If such a way doesn't widen

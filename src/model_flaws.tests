@@ -1,4 +1,4 @@
-// What NOTES.md calls too hard to cut, measured plainly and compared with a piece's flags.
+// What README.md calls too hard to cut, measured plainly and compared with a piece's flags.
 import ./flaws { Kind, Limits }
 import ./geometry { Point, Segment, point }
 import ./pieces { Flag }
